@@ -1,0 +1,40 @@
+// The command: it reads a job file, and says how large its chart is.
+import cli
+import io
+import system
+import ./job { Job }
+
+// Charts the speeds and depths at which a milling cutter cuts without chatter.
+data Options { job: cli.File }
+
+Options is cli.Cli { job as "JOB" }
+
+// The ways that a run can fail. Each one holds the message for the user.
+type Failure = bad_input(Text) | write_failed(Text)
+
+fn read_job(file: cli.File) -> Job {
+  text = io.read(file.path()) catch e { fail Failure.bad_input("{e}") }
+  job.parse(text) catch e { fail Failure.bad_input("{file.text()}: {e}") }
+}
+
+fn run(options: Options) {
+  the_job = read_job(options.job)
+  report = "{the_job.speeds_rpm.list().size} speeds, {the_job.depths_mm.list().size} depths\n"
+  io.with_stdout(add => add(report)) catch e { fail Failure.write_failed("{e}") }
+}
+
+fn report_error(exit_code: u8, message: Str) -> u8 {
+  io.report(exit_code, "chatter: {system.unquoted_line(message)}")
+}
+
+fn main() -> u8 {
+  options = cli.read<Options>("chatter") catch e { return cli.report(e) }
+  run(options) catch failure {
+    return match failure {
+      :bad_input(message) => report_error(2, message)
+      :write_failed(message) => report_error(3, message)
+    }
+  }
+
+  0
+}
