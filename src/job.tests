@@ -1,13 +1,13 @@
-const example: Str = embed "../examples/aluminum.json"
+import ./samples { example_text }
 
 // Returns why the example is refused once `part` of it has been replaced.
 fn refusal(part: Str, replacement: Str) -> Text {
-  _ = parse(example.replace(part, replacement)) catch e { return "{e}" }
+  _ = parse(example_text.replace(part, replacement)) catch e { return "{e}" }
   "accepted"
 }
 
 test "the example is read" {
-  job = parse(example)
+  job = parse(example_text)
   expect job.spindle.modes.size == 4
   expect job.spindle.modes[2].axis == :y
   expect job.cut == Cut { milling: :down, width_mm: 10, feed_per_tooth_mm: 0.12 }
