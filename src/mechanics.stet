@@ -42,6 +42,11 @@ pub data Sweep { pace: Pace, contacts: List<Contact> }
 // The steps of a pass that have a tooth at a contact. They come first, and then the cutter coasts.
 pub fn Sweep.busy_steps(self) -> Int { min(@contacts.size, @pace.steps_per_pass) }
 
+// The root mean square of a window's chip errors, given the sum of their squares.
+pub fn Sweep.ripple(self, squares: F64) -> F64 {
+  (squares / (F64(@contacts.size) * F64(@pace.passes_per_window))).sqrt()
+}
+
 // One mode at one setting. Its state is a position, and a motion, which is how far it moved in the
 // last step. A step adds `push * force - pull * position - drag * motion` to the motion, and then
 // adds that to the position. This is exact for a force that acts as one impulse in each step.

@@ -1,0 +1,43 @@
+// Labels a cut from its ripple: how far the chips' thickness is from nominal, as a root mean square
+// over a window of passes, in feeds per tooth. In a smooth cut each tooth follows the path of the
+// last, so the ripple dies out, however much the cutter is shaken in time with its teeth. A cutter
+// that has jumped clear of the metal still has a ripple, since its chips are missing.
+
+pub type Label = stable | unclear | unstable
+
+const settled_ripple = 1e-4
+const runaway_ripple = 100.0
+
+// A ripple below this that lingers may be rounding noise, so it isn't called chatter.
+const faint_ripple = 1e-3
+
+// The ripple makes progress when it falls below this share of its level at the last progress.
+const progress_share = 0.98
+const max_stalled_windows = 4
+const max_windows = 48
+
+// What has been seen of one cut so far.
+pub type Watch { windows: Int = 0, stalled_windows: Int = 0, level: F64 = F64.infinity() }
+
+pub fn Watch.new() -> Watch { Watch {} }
+
+// Takes the next window's ripple, and returns the label once there is one.
+pub fn Watch.observe(edit self, ripple: F64) -> Label? {
+  // A cut is only stable once its ripple has died out. One that overflowed never is.
+  claim (result is some(:stable)) == (ripple <= settled_ripple)
+  claim if ripple.is_nan() or ripple > runaway_ripple { result is some(:unstable) }
+
+  if ripple <= settled_ripple { return :stable }
+  if ripple.is_nan() or ripple > runaway_ripple { return :unstable }
+
+  @windows += 1
+  if ripple < progress_share * @level {
+    @level = ripple
+    @stalled_windows = 0
+  } else {
+    @stalled_windows += 1
+  }
+
+  if @stalled_windows >= max_stalled_windows and ripple > faint_ripple { return :unstable }
+  if @windows >= max_windows { :unclear } else { none }
+}

@@ -1,0 +1,29 @@
+// Returns the label of a ripple that's multiplied by `factor` in each window, and when it came.
+fn judged(first: F64, factor: F64) -> (Label, Int) {
+  var watch = Watch(), ripple = first, windows = 1
+  loop {
+    if watch.observe(ripple) is some(label) { return (label, windows) }
+    ripple *= factor
+    windows += 1
+  }
+}
+
+test judged {
+  0.5, 0.1            => (:stable, 5)
+  0.5, 0.8            => (:stable, 40)
+  0.5, 0.9            => (:unclear, 48)
+  0.5, 0.99           => (:unclear, 48)
+  0.5, 1.0            => (:unstable, 5)
+  0.5, 1.1            => (:unstable, 5)
+  0.5, 1000.0         => (:unstable, 2)
+  0.0005, 1.0         => (:unclear, 48)
+  0.0005, 1.1         => (:unstable, 9)
+  F64.infinity(), 1.0 => (:unstable, 1)
+  F64.nan(), 1.0      => (:unstable, 1)
+}
+
+test "a ripple that swells for a while can still die out" {
+  var watch = Watch()
+  for ripple in [0.5, 0.7, 0.6, 0.55, 0.2, 0.3, 0.01] { expect watch.observe(ripple) is none }
+  expect watch.observe(0.00001) == :stable
+}
