@@ -13,8 +13,9 @@ const min_passes_per_window = 8.0
 // A window is long enough for the slowest mode's free vibration to shrink by this power of e.
 const decay_per_window = 3.0
 
-// Every mode starts this far from rest, so that each has a vibration that can grow or die out.
-pub const tap: F32 = 0.1
+// Every mode starts away from rest, by this share of the thickest chip, so that each has a
+// vibration that can grow or die out.
+const tap_share = 0.1
 
 // One cell of the chart.
 pub data Setting { rpm: Rpm, depth: Millimeters }
@@ -37,14 +38,21 @@ pub data Contact {
 
 // The contacts are one step apart, from where a tooth enters the metal to where it leaves. So at
 // step s of a pass, there are teeth at s, s + steps_per_pass, s + 2 * steps_per_pass and so on.
-pub data Sweep { pace: Pace, contacts: List<Contact> }
+pub data Sweep {
+  pace: Pace,
+  contacts: List<Contact>,
+  tap: F32,             // where each mode starts
+  squares_in_air: F64,  // the squared errors of a pass that misses the metal altogether
+}
 
 // The steps of a pass that have a tooth at a contact. They come first, and then the cutter coasts.
 pub fn Sweep.busy_steps(self) -> Int { min(@contacts.size, @pace.steps_per_pass) }
 
-// The root mean square of a window's chip errors, given the sum of their squares.
+// Turns the sum of a window's squared chip errors into its ripple. Each error is weighted by the
+// chip's nominal thickness. Where that's nearly nothing, a scratch from the start of the cut takes
+// thousands of passes to be fed away, and mustn't be taken for chatter.
 pub fn Sweep.ripple(self, squares: F64) -> F64 {
-  (squares / (F64(@contacts.size) * F64(@pace.passes_per_window))).sqrt()
+  (squares / (@squares_in_air * F64(@pace.passes_per_window))).sqrt()
 }
 
 // One mode at one setting. Its state is a position, and a motion, which is how far it moved in the
@@ -117,7 +125,9 @@ pub fn Sweep.new(job: Job, pace: Pace) -> Sweep {
     }
   })
 
-  Sweep { pace, contacts }
+  thickest_chip = min(arc, pi / 2.0).sin()
+  squares_in_air = contacts.sum(contact => F64(contact.sine).powi(4))
+  Sweep { pace, contacts, tap: F32(tap_share * thickest_chip), squares_in_air }
 }
 
 pub fn Oscillator.new(job: Job, sweep: Sweep, mode: Mode, setting: Setting) -> Oscillator {

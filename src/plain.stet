@@ -13,7 +13,7 @@ fn Simulation.new(job: Job, sweep: Sweep, setting: Setting) -> Simulation {
   vibrations = job.spindle.modes.map(mode => Vibration {
     axis: mode.axis,
     oscillator: Oscillator(job, sweep, mode, setting),
-    position: mechanics.tap,
+    position: sweep.tap,
     motion: 0.0,
   })
 
@@ -37,17 +37,18 @@ fn Simulation.cut(edit self, sweep: Sweep, step: Int, edit squares: F32) -> (F32
   while at < sweep.contacts.size {
     contact = sweep.contacts[at]
     reach = x.mul_add(contact.sine, y * contact.cosine)
-    error = reach - @surface[at]
-    squares = error.mul_add(error, squares)
-    chip = contact.sine + error
+    var chip = contact.sine + (reach - @surface[at])
     if chip > 0.0 {
       force_x = chip.mul_add(contact.force_x, force_x)
       force_y = chip.mul_add(contact.force_y, force_y)
       @surface[at] = reach
     } else {
+      chip = 0.0
       @surface[at] -= contact.sine  // The metal that this tooth missed is left for the next.
     }
 
+    error = (chip - contact.sine) * contact.sine
+    squares = error.mul_add(error, squares)
     at += sweep.pace.steps_per_pass
   }
 

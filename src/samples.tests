@@ -1,5 +1,7 @@
 // Jobs that the tests of several modules use.
+import random
 import ./job { Cut, Cutter, Depths, Job, Material, Millimeters, Milling, Mode, Speeds, Spindle }
+import ./mechanics { Setting }
 
 pub const example_text: Str = embed "../examples/aluminum.json"
 
@@ -20,4 +22,28 @@ pub fn benchmark(milling: Milling, width_mm: Millimeters) -> Job {
     speeds_rpm: Speeds { from: 5000, to: 25_000, step: 100 },
     depths_mm: Depths { from: 0.1, to: 10, step: 0.1 },
   }
+}
+
+// The benchmark's material, with any likely spindle, cutter and cut.
+pub fn random_job(edit rng: random.Rng) -> Job {
+  var modes = List<Mode>()
+  for _ in 0..=rng.below(4) {
+    modes.push(Mode {
+      axis: if rng.below(2) == 0 { :x } else { :y },
+      frequency_hz: 600.0 + 1200.0 * rng.float(),
+      damping_ratio: 0.02 + 0.06 * rng.float(),
+      stiffness_n_per_um: 1.0 + 15.0 * rng.float(),
+    })
+  }
+
+  milling: Milling = if rng.below(2) == 0 { :up } else { :down }
+  Job {
+    ..benchmark(milling, job.Thousandths.units(500 * (1 + rng.below(20)))),
+    spindle: Spindle { power_limit_kw: 1, modes },
+    cutter: Cutter { teeth: 1 + rng.below(6), diameter_mm: 10 },
+  }
+}
+
+pub fn random_setting(edit rng: random.Rng) -> Setting {
+  Setting { rpm: 8000 + rng.below(20_000), depth: job.Thousandths.units(100 + rng.below(8000)) }
 }

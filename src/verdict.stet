@@ -1,7 +1,7 @@
-// Labels a cut from its ripple: how far the chips' thickness is from nominal, as a root mean square
-// over a window of passes, in feeds per tooth. In a smooth cut each tooth follows the path of the
-// last, so the ripple dies out, however much the cutter is shaken in time with its teeth. A cutter
-// that has jumped clear of the metal still has a ripple, since its chips are missing.
+// Labels a cut from its ripple: the root mean square of the error in the chips' thickness over a
+// window of passes, as a share of their nominal thickness. In a smooth cut each tooth follows the
+// path of the last, so the ripple dies out, however much the cutter is shaken in time with its
+// teeth. A cutter that has jumped clear of the metal has a ripple of 1, as its chips are missing.
 
 pub type Label = stable | unclear | unstable
 
