@@ -1,8 +1,11 @@
-// The command: it reads a job file, and says how large its chart is.
+// The command: it reads a job file, simulates each speed and depth, and draws the chart.
 import cli
 import io
 import system
+import ./chart { Chart }
 import ./job { Job }
+import ./plain
+import ./text_chart
 
 // Charts the speeds and depths at which a milling cutter cuts without chatter.
 data Options { job: cli.File }
@@ -18,8 +21,9 @@ fn read_job(file: cli.File) -> Job {
 }
 
 fn run(options: Options) {
-  the_job = read_job(options.job)
-  report = "{the_job.speeds_rpm.list().size} speeds, {the_job.depths_mm.list().size} depths\n"
+  job = read_job(options.job)
+  chart = Chart(job, settings => plain.label_all(job, settings))
+  report = text_chart.draw(chart)
   io.with_stdout(add => add(report)) catch e { fail Failure.write_failed("{e}") }
 }
 

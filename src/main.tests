@@ -2,13 +2,35 @@
 import server/scenarios { CommandResult, run_command, write_file }
 import ./samples { example_text }
 
-fn with_tool(scene: fn()) {
-  scenarios.run(main, autostart: false, files: [("job.json", example_text)], scene)
+// The example, with a coarse chart.
+fn small_job() -> Text {
+  example_text
+    .replace(`"step": 100`, `"step": 2000`)
+    .replace(`"from": 0.1, "to": 10, "step": 0.1`, `"from": 1, "to": 6, "step": 1`)
 }
 
-test "a job is read" with scenarios {
+const small_report = """
+        mm
+     6.000 |######.####
+     5.000 |#####?..###
+     4.000 |#.###...?##
+     3.000 |#.###....##
+     2.000 |#..........
+     1.000 |...........
+            +---------+
+       rpm  4000      24000
+
+  . 33 stable   ? 2 unclear   # 31 unstable
+
+  """
+
+fn with_tool(scene: fn()) {
+  scenarios.run(main, autostart: false, files: [("job.json", small_job())], scene)
+}
+
+test "a job is charted" with scenarios {
   with_tool(() => {
-    expect run_command("job.json") == CommandResult { stdout: "201 speeds, 100 depths\n" }
+    expect run_command("job.json") == CommandResult { stdout: small_report }
   })
 }
 

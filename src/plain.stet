@@ -1,4 +1,5 @@
 // The plain simulation: one cell, one step at a time. It defines what each cell's label is.
+import parallel
 import ./job { Axis, Job }
 import ./mechanics { Oscillator, Setting, Sweep }
 import ./verdict { Label, Watch }
@@ -89,10 +90,14 @@ fn Simulation.run_window(edit self, sweep: Sweep) -> F64 {
   sweep.ripple(squares)
 }
 
-pub fn label(job: Job, setting: Setting) -> Label {
+fn label(job: Job, setting: Setting) -> Label {
   sweep = Sweep(job, mechanics.pace_for(job, setting.rpm))
   var simulation = Simulation(job, sweep, setting), watch = Watch()
   loop {
     if watch.observe(simulation.run_window(sweep)) is some(found) { return found }
   }
+}
+
+pub fn label_all(job: Job, settings: [Setting]) -> List<Label> {
+  parallel.map(settings, setting => label(job, setting))
 }

@@ -1,7 +1,9 @@
 // Jobs that the tests of several modules use.
 import random
+import ./chart { Chart }
 import ./job { Cut, Cutter, Depths, Job, Material, Millimeters, Milling, Mode, Speeds, Spindle }
 import ./mechanics { Setting }
+import ./verdict { Label }
 
 pub const example_text: Str = embed "../examples/aluminum.json"
 
@@ -46,4 +48,28 @@ pub fn random_job(edit rng: random.Rng) -> Job {
 
 pub fn random_setting(edit rng: random.Rng) -> Setting {
   Setting { rpm: 8000 + rng.below(20_000), depth: job.Thousandths.units(100 + rng.below(8000)) }
+}
+
+// Reads a chart from a picture that has the deepest cuts on top. Its speeds are 1000, 2000 and so
+// on, and its depths are 1 mm, 2 mm and so on.
+pub fn chart_of(picture: [Str]) -> Chart {
+  var labels = List<Label>()
+  for column in 0..picture[0].size {
+    for line in reverse picture {
+      labels.push(match line[column] {
+        '.' => :stable
+        '?' => :unclear
+        else => :unstable
+      })
+    }
+  }
+
+  Chart {
+    speeds: List.filled_by(picture[0].size, i => job.Rpm(1000 * (i + 1))),
+    depths: List.filled_by(
+      picture.size,
+      i => job.Millimeters(job.Thousandths.units(1000 * (i + 1))),
+    ),
+    labels,
+  }
 }

@@ -1,0 +1,24 @@
+// The stability chart: a label for each speed and depth.
+import ./job { Job, Millimeters, Rpm }
+import ./mechanics { Setting }
+import ./verdict { Label }
+
+// Speeds run across the chart and depths run up it. The labels are stored a speed at a time.
+pub data Chart { speeds: List<Rpm>, depths: List<Millimeters>, labels: List<Label> }
+  where speeds.size > 0, depths.size > 0, labels.size == speeds.size * depths.size
+
+// Makes the job's chart. `label_all` returns a label for each of the settings that it's given.
+pub fn Chart.new(job: Job, label_all: fn([Setting]) -> List<Label>) -> Chart {
+  speeds = job.speeds_rpm.list()
+  depths = job.depths_mm.list()
+  settings = speeds.flat_map(rpm => depths.map(depth => Setting { rpm, depth }))
+  Chart { speeds, depths, labels: label_all(settings) }
+}
+
+pub fn Chart.label(self, column: Int, row: Int) -> Label {
+  require 0 <= column < @speeds.size, 0 <= row < @depths.size
+
+  @labels[column * @depths.size + row]
+}
+
+pub fn Chart.count(self, label: Label) -> Int { @labels.count(each => each == label) }

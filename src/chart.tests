@@ -1,0 +1,11 @@
+import ./samples
+
+test "each label lands on its own speed and depth" {
+  chart = Chart(samples.example(), settings => settings.map(setting => {
+    if setting == Setting { rpm: 4300, depth: 0.8 } { Label.unstable } else { :stable }
+  }))
+
+  expect chart.count(:unstable) == 1
+  expect chart.speeds[3] == 4300 and chart.depths[7] == 0.8
+  expect chart.label(3, 7) == :unstable
+}
