@@ -5,10 +5,14 @@ import system
 import ./chart { Chart }
 import ./job { Job }
 import ./plain
+import ./survey
 import ./text_chart
 
 // Charts the speeds and depths at which a milling cutter cuts without chatter.
-data Options { job: cli.File }
+data Options {
+  job: cli.File,
+  plain: Bool,  // simulate one cell at a time, without SIMD
+}
 
 Options is cli.Cli { job as "JOB" }
 
@@ -22,7 +26,10 @@ fn read_job(file: cli.File) -> Job {
 
 fn run(options: Options) {
   job = read_job(options.job)
-  chart = Chart(job, settings => plain.label_all(job, settings))
+  chart = Chart(job, settings => {
+    if options.plain { plain.label_all(job, settings) } else { survey.label_all(job, settings) }
+  })
+
   report = text_chart.draw(chart)
   io.with_stdout(add => add(report)) catch e { fail Failure.write_failed("{e}") }
 }

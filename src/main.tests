@@ -31,6 +31,7 @@ fn with_tool(scene: fn()) {
 test "a job is charted" with scenarios {
   with_tool(() => {
     expect run_command("job.json") == CommandResult { stdout: small_report }
+    expect run_command("job.json --plain") == CommandResult { stdout: small_report }
   })
 }
 

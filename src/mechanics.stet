@@ -77,7 +77,7 @@ fn tooth_pitch(job: Job) -> F64 { tau / F64(job.cutter.teeth) }
 fn passes_per_second(job: Job, rpm: Int) -> F64 { F64(rpm * job.cutter.teeth) / 60.0 }
 
 // The ends of the band that a speed is in. The bands start at 96, 128, 192, 256, 384 and so on.
-fn speed_band(rpm: Rpm) -> (Int, Int) {
+pub fn speed_band(rpm: Rpm) -> (Int, Int) {
   var width = 1
   while rpm >= 4 * width { width *= 2 }
   low = rpm - rpm % width

@@ -8,9 +8,9 @@ data Vibration { axis: Axis, oscillator: Oscillator, position: F32, motion: F32 
 
 // `surface` has, for each contact, how far the metal has been cut back beyond where a rigid cutter
 // would have left it.
-type Simulation { vibrations: List<Vibration>, surface: List<F32> }
+pub type Simulation { vibrations: List<Vibration>, surface: List<F32> }
 
-fn Simulation.new(job: Job, sweep: Sweep, setting: Setting) -> Simulation {
+pub fn Simulation.new(job: Job, sweep: Sweep, setting: Setting) -> Simulation {
   vibrations = job.spindle.modes.map(mode => Vibration {
     axis: mode.axis,
     oscillator: Oscillator(job, sweep, mode, setting),
@@ -84,7 +84,7 @@ fn Simulation.run_pass(edit self, sweep: Sweep) -> F32 {
 }
 
 // Returns the window's ripple.
-fn Simulation.run_window(edit self, sweep: Sweep) -> F64 {
+pub fn Simulation.run_window(edit self, sweep: Sweep) -> F64 {
   var squares = 0.0
   for _ in 0..sweep.pace.passes_per_window { squares += F64(@run_pass(sweep)) }
   sweep.ripple(squares)
