@@ -7,6 +7,8 @@ import ./verdict { Label }
 pub data Chart { speeds: List<Rpm>, depths: List<Millimeters>, labels: List<Label> }
   where speeds.size > 0, depths.size > 0, labels.size == speeds.size * depths.size
 
+pub data Cell { column: Int, row: Int }
+
 // Makes the job's chart. `label_all` returns a label for each of the settings that it's given.
 pub fn Chart.new(job: Job, label_all: fn([Setting]) -> List<Label>) -> Chart {
   speeds = job.speeds_rpm.list()
@@ -19,6 +21,20 @@ pub fn Chart.label(self, column: Int, row: Int) -> Label {
   require 0 <= column < @speeds.size, 0 <= row < @depths.size
 
   @labels[column * @depths.size + row]
+}
+
+pub fn Chart.has(self, cell: Cell) -> Bool {
+  0 <= cell.column < @speeds.size and 0 <= cell.row < @depths.size
+}
+
+pub fn Chart.setting(self, cell: Cell) -> Setting {
+  require @has(cell)
+
+  Setting { rpm: @speeds[cell.column], depth: @depths[cell.row] }
+}
+
+pub fn Chart.is_on_edge(self, cell: Cell) -> Bool {
+  not (0 < cell.column < @speeds.size - 1 and 0 < cell.row < @depths.size - 1)
 }
 
 pub fn Chart.count(self, label: Label) -> Int { @labels.count(each => each == label) }

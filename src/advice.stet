@@ -1,0 +1,121 @@
+// Picks the settings that remove metal fastest, among those that are safe to recommend.
+import ./chart { Cell, Chart }
+import ./job { Job }
+import ./mechanics { Setting }
+
+// The metal that a setting removes, in cubic micrometers a minute.
+fn exact_removal(job: Job, setting: Setting) -> i128 {
+  feed_per_minute = job.cut.feed_per_tooth_mm.units * job.cutter.teeth * setting.rpm
+  i128(setting.depth.units * job.cut.width_mm.units) * feed_per_minute
+}
+
+// A watt is 60,000 newton-millimeters a minute, and a cubic millimeter is 10^9 cubic micrometers.
+const work_per_watt = 60_000 * 1_000_000_000
+
+// The mean cutting power is the tangential stiffness times the rate of removal.
+fn exact_work(job: Job, setting: Setting) -> i128 {
+  exact_removal(job, setting) * job.material.tangential_n_per_mm2
+}
+
+pub fn removal_cm3_per_minute(job: Job, setting: Setting) -> F64 {
+  F64(exact_removal(job, setting)) / 1e12
+}
+
+pub fn power_kw(job: Job, setting: Setting) -> F64 {
+  F64(exact_work(job, setting)) / F64(work_per_watt) / 1000.0
+}
+
+// The rule for power, written out apart from the code that applies it.
+spec fn power_is_allowed(job: Job, setting: Setting) -> Bool {
+  job.material.tangential_n_per_mm2 * setting.depth.units * job.cut.width_mm.units
+      * job.cut.feed_per_tooth_mm.units * job.cutter.teeth * setting.rpm
+    <= job.spindle.power_limit_kw.units * 60_000_000_000_000
+}
+
+pub fn fits_power(job: Job, setting: Setting) -> Bool {
+  claim result == power_is_allowed(job, setting)
+
+  exact_work(job, setting) <= i128(job.spindle.power_limit_kw.units) * work_per_watt
+}
+
+// The cell is on the chart, and all the chart's cells within one step of it are stable.
+spec fn is_surrounded_by_stable(chart: Chart, cell: Cell) -> Bool {
+  chart.has(cell) and every column in 0..chart.speeds.size {
+    every row in 0..chart.depths.size {
+      if -1 <= column - cell.column <= 1 and -1 <= row - cell.row <= 1 {
+        chart.label(column, row) == :stable
+      }
+    }
+  }
+}
+
+fn has_margin(chart: Chart, cell: Cell) -> Bool {
+  require chart.has(cell)
+
+  claim result == is_surrounded_by_stable(chart, cell)
+
+  for column in max(cell.column - 1, 0)..min(cell.column + 2, chart.speeds.size) {
+    for row in max(cell.row - 1, 0)..min(cell.row + 2, chart.depths.size) {
+      if chart.label(column, row) != :stable { return false }
+    }
+  }
+
+  true
+}
+
+spec fn is_safe(job: Job, chart: Chart, cell: Cell) -> Bool {
+  is_surrounded_by_stable(chart, cell) and power_is_allowed(job, chart.setting(cell))
+}
+
+fn safe_cells(job: Job, chart: Chart) -> List<Cell> {
+  claim every cell in result { is_safe(job, chart, cell) }
+  claim every cell: Cell {
+    if is_safe(job, chart, cell) { result.has(cell) }
+  }
+
+  var cells = List<Cell>()
+  for column in 0..chart.speeds.size {
+    invariant every done: Cell {
+      if done.column < column and is_safe(job, chart, done) { cells.has(done) }
+    }
+
+    for row in 0..chart.depths.size {
+      invariant every done: Cell {
+        if (done.column < column or (done.column == column and done.row < row))
+            and is_safe(job, chart, done) {
+          cells.has(done)
+        }
+      }
+
+      cell = Cell { column, row }
+      if has_margin(chart, cell) and fits_power(job, chart.setting(cell)) { cells.push(cell) }
+    }
+  }
+
+  cells
+}
+
+// All else is the same across a chart, so the rate of removal goes with speed times depth.
+spec fn rate(chart: Chart, cell: Cell) -> Int {
+  chart.speeds[cell.column] * chart.depths[cell.row].units
+}
+
+// Returns up to `count` cells, fastest first. Of two that tie, the shallower cut comes first, since
+// it loads the cutter less.
+pub fn recommend(job: Job, chart: Chart, count: Size) -> List<Cell> {
+  claim result.size <= count
+  claim every cell in result { is_safe(job, chart, cell) }
+  claim every i in 1..result.size { rate(chart, result[i - 1]) >= rate(chart, result[i]) }
+
+  // A safe setting is only left out if the list is full of ones that are at least as fast.
+  claim every other: Cell {
+    if is_safe(job, chart, other) and not result.has(other) {
+      result.size == count and every cell in result { rate(chart, cell) >= rate(chart, other) }
+    }
+  }
+
+  var cells = safe_cells(job, chart)
+  cells.sort_by(cell => (-chart.speeds[cell.column] * chart.depths[cell.row].units, cell.row))
+  cells.truncate(count)
+  cells
+}

@@ -1,0 +1,54 @@
+import ./samples
+import ./verdict { Label }
+
+// The example's cut takes 0.048 kW for each millimeter of depth at 1,000 rpm.
+fn limited_to(limit: job.Kilowatts) -> Job {
+  var limited = samples.example()
+  limited.spindle.power_limit_kw = limit
+  limited
+}
+
+// Each pick is written as its speed in thousands, an x, and its depth.
+fn picks(picture: [Str], limit: job.Kilowatts, count: Size) -> Text {
+  cells = recommend(limited_to(limit), samples.chart_of(picture), count)
+  cells.map(cell => "{cell.column + 1}x{cell.row + 1}").join(" ")
+}
+
+test "power and removal are worked out in the right units" {
+  // 5 mm by 10 mm at 3,600 mm a minute is 3,000 cubic mm a second, at 0.8 joules each.
+  setting = Setting { rpm: 10_000, depth: 5 }
+  expect removal_cm3_per_minute(samples.example(), setting) == 180.0
+  expect power_kw(samples.example(), setting) == 2.4
+  expect fits_power(limited_to(2.4), setting)
+  expect not fits_power(limited_to(2.399), setting)
+}
+
+test "the fastest come first, and the shallower of two that tie" {
+  expect picks(["...", "...", "..."], 100, 6) == "3x3 3x2 2x3 2x2 3x1 1x3"
+}
+
+test "the power limit rules out the fastest" {
+  expect picks(["...", "...", "..."], 0.192, 2) == "2x2 3x1"
+  expect picks(["...", "...", "..."], 0.047, 2) == ""
+}
+
+test "a neighbor that's unstable or unclear rules a setting out, even across a corner" {
+  expect picks(["...#", "....", "...."], 100, 3) == "2x3 4x1 2x2"
+  expect picks(["...", ".?.", "..."], 100, 3) == ""
+}
+
+test "the top of one speed isn't next to the bottom of the next" {
+  expect picks(["#.", "..", ".."], 100, 9) == "2x1 1x1"
+}
+
+test "a chart of one cell" {
+  expect picks(["."], 100, 9) == "1x1"
+  expect picks(["#"], 100, 9) == ""
+}
+
+test "no setting is listed twice" (flaws: List<(u8, Label)>, count: u8) {
+  var chart = samples.chart_of(List.filled(6, "......."))
+  for (at, label) in flaws.first_items(4) { chart.labels[Int(at) % 42] = label }
+  cells = recommend(limited_to(1), chart, count)
+  expect Set.of(cells).size == cells.size
+}
