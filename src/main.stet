@@ -1,20 +1,29 @@
-// The command: it reads a job file, simulates each speed and depth, and draws the chart.
+// The command: it reads a job file, simulates each speed and depth, draws the chart and
+// lists the best settings.
 import cli
 import io
 import system
+import ./advice
 import ./chart { Chart }
 import ./job { Job }
 import ./plain
+import ./report
 import ./survey
+import ./svg_chart
 import ./text_chart
 
 // Charts the speeds and depths at which a milling cutter cuts without chatter.
 data Options {
   job: cli.File,
-  plain: Bool,  // simulate one cell at a time, without SIMD
+  top: Top = 10,   // how many settings to list
+  svg: cli.File?,  // save the chart as an SVG picture
+  csv: cli.File?,  // save every cell's label as CSV
+  plain: Bool,     // simulate one cell at a time, without SIMD
 }
 
-Options is cli.Cli { job as "JOB" }
+Options is cli.Cli { job as "JOB", top as "-n --top" }
+
+type Top = Size where it >= 1, "must be at least 1"
 
 // The ways that a run can fail. Each one holds the message for the user.
 type Failure = bad_input(Text) | write_failed(Text)
@@ -24,14 +33,32 @@ fn read_job(file: cli.File) -> Job {
   job.parse(text) catch e { fail Failure.bad_input("{file.text()}: {e}") }
 }
 
+fn refuse_to_overwrite(job_file: cli.File, output: cli.File) {
+  is_same = io.is_same_file(job_file.path(), output.path()) catch e {
+    fail Failure.bad_input("{e}")
+  }
+
+  if is_same { fail Failure.bad_input("{output.text()} is the job file") }
+}
+
+// With no file, this writes to standard output.
+fn write(file: cli.File?, text: Str) {
+  io.save_or_print(file?.path(), add => add(text)) catch e { fail Failure.write_failed("{e}") }
+}
+
 fn run(options: Options) {
   job = read_job(options.job)
+  if options.svg is some(file) { refuse_to_overwrite(options.job, file) }
+  if options.csv is some(file) { refuse_to_overwrite(options.job, file) }
+
   chart = Chart(job, settings => {
     if options.plain { plain.label_all(job, settings) } else { survey.label_all(job, settings) }
   })
 
-  report = text_chart.draw(chart)
-  io.with_stdout(add => add(report)) catch e { fail Failure.write_failed("{e}") }
+  picks = advice.recommend(job, chart, options.top)
+  if options.svg is some(file) { write(file, svg_chart.draw(job, chart, picks)) }
+  if options.csv is some(file) { write(file, report.cells_csv(chart)) }
+  write(none, "{text_chart.draw(chart)}\n{report.recommendations(job, chart, picks)}")
 }
 
 fn report_error(exit_code: u8, message: Str) -> u8 {

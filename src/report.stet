@@ -1,0 +1,46 @@
+// Writes the results as tables: the recommended settings for people, and every cell for programs.
+import unicode
+import ./advice
+import ./chart { Cell, Chart }
+import ./job { Job }
+
+// `picks` are the recommended cells, best first.
+pub fn recommendations(job: Job, chart: Chart, picks: [Cell]) -> Text {
+  limit = job.spindle.power_limit_kw.text().without_trailing_zeros()
+  if picks.is_empty() {
+    return "No setting is stable, has only stable neighbors and needs at most {limit} kW.\n"
+  }
+
+  var rows: List<List<Text>> = [["", "rpm", "depth mm", "feed mm/min", "cm3/min", "kW"]]
+  for i, cell in picks {
+    setting = chart.setting(cell)
+    feed = job.cut.feed_per_tooth_mm * (job.cutter.teeth * setting.rpm)
+    var row: List<Text> = [
+      "{i + 1}",
+      "{setting.rpm}",
+      setting.depth.text(),
+      (F64(feed.units) / 1000.0).to_fixed(1),
+      advice.removal_cm3_per_minute(job, setting).to_fixed(2),
+      advice.power_kw(job, setting).to_fixed(3),
+    ]
+    if chart.is_on_edge(cell) { row.push("edge") }
+    rows.push(row)
+  }
+
+  var text = "The fastest settings that have only stable neighbors and need at most {limit} kW:\n"
+  text.add(unicode.format_table(rows, List.filled(6, unicode.Align.right)))
+  if picks.any(cell => chart.is_on_edge(cell)) {
+    text.add("edge: on the chart's edge, so chatter could start just beyond it\n")
+  }
+
+  text
+}
+
+pub fn cells_csv(chart: Chart) -> Text {
+  var text = "rpm,depth_mm,label\n"
+  for column, rpm in chart.speeds {
+    for row, depth in chart.depths { text.add("{rpm},{depth},{chart.label(column, row).name}\n") }
+  }
+
+  text
+}

@@ -1,0 +1,29 @@
+import ./samples
+
+test "each run of labels is one rectangle, with the deepest cuts on top" {
+  expect cell_runs(samples.chart_of(["#.", "..", ".?"])).map(run => run.text() + "") == [
+    `<rect x="0" y="1" width="1" height="2" fill="#d9f0e3"/>`,
+    `<rect x="0" y="0" width="1" height="1" fill="#b5453c"/>`,
+    `<rect x="1" y="2" width="1" height="1" fill="#f2b84b"/>`,
+    `<rect x="1" y="0" width="1" height="2" fill="#d9f0e3"/>`,
+  ]
+}
+
+test "the power limit is drawn where it's on the chart" {
+  var weak = samples.example()
+  weak.spindle.power_limit_kw = 0.1
+  expect power_limit_points(weak, samples.chart_of(["...", "..."]))
+    == "360.0,280.0 640.0,280.0 640.0,510.0 920.0,510.0"
+}
+
+test "ticks fall on round values" {
+  expect tick_positions([7]) == [0]
+  expect tick_positions(List.filled_by(100, i => 100 * (i + 1)))
+    == List.filled_by(10, i => 10 * i + 9)
+  expect tick_positions(List.filled_by(30, i => 4050 + 100 * i)) == [0, 5, 10, 15, 20, 25]
+}
+
+test "a recommended setting has a dot in the middle of its cell" {
+  picture = draw(samples.example(), samples.chart_of(["..", ".."]), [Cell { column: 1, row: 0 }])
+  expect picture.contains(`<circle cx="710.0" cy="395.0"`)
+}
