@@ -7,10 +7,14 @@
   lies beyond it.
 - **Which power is limited?** We take the mean cutting power at the tool, against one limit for all
   speeds. A spindle that's short of torque at low speeds would need a curve.
+- **How close to the edge of chatter must a label be right?** Within 1% of the limiting depth, and
+  rarely up to 5%, the simulation can call a cut stable that chatters in the linear theory. Its steps
+  are finite, and a scratch from the start of a cut can hold off chatter for a while. We take that to
+  be within the error of measured modes, and to be what the stable neighbors are for.
 
 ## Rules that must always hold
 1. Every cell of the chart has the label that a plain simulation of that cell alone would give it.
-2. A cut that chatters is never called stable.
+2. A cut is only called stable once its vibration has died out with the teeth still cutting.
 3. A tooth that has left the metal exerts no force.
 4. No recommended setting needs more power than the limit.
 5. A recommended setting is stable, and so is every cell next to it on the chart.

@@ -51,7 +51,9 @@ test "a scratch where the chip is thinnest isn't taken for chatter" {
   var simulation = Simulation(wide, sweep, Setting { rpm: 10_000, depth: 0.05 })
   simulation.surface[sweep.contacts.size - 1] = 100.0
   for _ in 0..5 { _ = simulation.run_window(sweep) }
-  expect Watch().observe(simulation.run_window(sweep)) == :stable
+  var watch = Watch()
+  _ = watch.observe(simulation.run_window(sweep))
+  expect watch.observe(simulation.run_window(sweep)) == :stable
 }
 
 // How much the theory says that a small vibration grows in one of the simulation's windows.
@@ -101,4 +103,43 @@ test "a cut that's called stable doesn't chatter in theory, on any machine" (see
   machine = samples.random_job(edit rng)
   setting = samples.random_setting(edit rng)
   expect label(machine, setting) != :stable or growth_per_window(machine, setting) < 1.0
+}
+
+// A search along the edge of chatter found this machine. At 10,818 rpm and 16.741 mm, the start of
+// the cut scratches the wall, which keeps the thinnest chips from being cut and holds off chatter.
+fn scratching_machine(y_stiffness: job.ModalStiffness) -> Job {
+  modes: job.Modes = [
+    job.Mode {
+      axis: :y,
+      frequency_hz: 166.52822492455743,
+      damping_ratio: 0.015752489219333674,
+      stiffness_n_per_um: y_stiffness,
+    },
+    job.Mode {
+      axis: :x,
+      frequency_hz: 2096.8097140456975,
+      damping_ratio: 0.02583882523606729,
+      stiffness_n_per_um: 57.418726645113416,
+    },
+  ]
+
+  Job {
+    ..samples.benchmark(:down, 7.5),
+    spindle: job.Spindle { power_limit_kw: 1, modes },
+    cutter: job.Cutter { teeth: 5, diameter_mm: 10 },
+    material: job.Material { tangential_n_per_mm2: 800, radial_n_per_mm2: 250 },
+  }
+}
+
+test "a cut that goes quiet for one window before it chatters isn't called stable" {
+  machine = scratching_machine(3.943248851708965)
+  expect label(machine, Setting { rpm: 10_818, depth: 16.741 }) == :unstable
+}
+
+// The scratch can outlast the quiet windows, so the simulation's edge may be beyond the theory's.
+test "a scratch that lasts moves the edge of chatter by less than 2%" {
+  set_time_limit(120s)
+  machine = scratching_machine(each(3.94, 3.943249, 3.95))
+  expect growth_per_window(machine, Setting { rpm: 10_818, depth: 16.55 }) < 1.0
+  expect label(machine, Setting { rpm: 10_818, depth: 16.85 }) == :unstable
 }

@@ -17,17 +17,25 @@ const max_stalled_windows = 4
 const max_windows = 48
 
 // What has been seen of one cut so far.
-pub type Watch { windows: Int = 0, stalled_windows: Int = 0, level: F64 = F64.infinity() }
+pub type Watch {
+  windows: Int = 0,
+  stalled_windows: Int = 0,
+  level: F64 = F64.infinity(),
+  last_ripple: F64 = F64.infinity(),
+}
 
 pub fn Watch.new() -> Watch { Watch {} }
 
 // Takes the next window's ripple, and returns the label once there is one.
 pub fn Watch.observe(edit self, ripple: F64) -> Label? {
-  // A cut is only stable once its ripple has died out. One that overflowed never is.
-  claim (result is some(:stable)) == (ripple <= settled_ripple)
+  // A cut is only stable once its ripple has died out and stayed so. One that overflowed never is.
+  claim (result is some(:stable))
+    == (ripple <= settled_ripple and old @last_ripple <= settled_ripple)
+  claim identical(@last_ripple, ripple)
   claim if ripple.is_nan() or ripple > runaway_ripple { result is some(:unstable) }
 
-  if ripple <= settled_ripple { return :stable }
+  before = replace(edit @last_ripple, ripple)
+  if ripple <= settled_ripple and before <= settled_ripple { return :stable }
   if ripple.is_nan() or ripple > runaway_ripple { return :unstable }
 
   @windows += 1

@@ -9,8 +9,8 @@ fn judged(first: F64, factor: F64) -> (Label, Int) {
 }
 
 test judged {
-  0.5, 0.1            => (:stable, 5)
-  0.5, 0.8            => (:stable, 40)
+  0.5, 0.1            => (:stable, 6)
+  0.5, 0.8            => (:stable, 41)
   0.5, 0.9            => (:unclear, 48)
   0.5, 0.99           => (:unclear, 48)
   0.5, 1.0            => (:unstable, 5)
@@ -24,6 +24,14 @@ test judged {
 
 test "a ripple that swells for a while can still die out" {
   var watch = Watch()
-  for ripple in [0.5, 0.7, 0.6, 0.55, 0.2, 0.3, 0.01] { expect watch.observe(ripple) is none }
+  for ripple in [0.5, 0.7, 0.6, 0.55, 0.2, 0.3, 0.01, 0.00002] {
+    expect watch.observe(ripple) is none
+  }
+
   expect watch.observe(0.00001) == :stable
+}
+
+test "one quiet window isn't enough" {
+  var watch = Watch()
+  for ripple in [0.1, 0.00009, 0.0003, 0.00009] { expect watch.observe(ripple) is none }
 }
