@@ -75,10 +75,6 @@ fn safe_cells(job: Job, chart: Chart) -> List<Cell> {
 
   var cells = List<Cell>()
   for column in 0..chart.speeds.size {
-    invariant every done: Cell {
-      if done.column < column and is_safe(job, chart, done) { cells.has(done) }
-    }
-
     for row in 0..chart.depths.size {
       invariant every done: Cell {
         if (done.column < column or (done.column == column and done.row < row))
