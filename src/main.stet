@@ -23,7 +23,7 @@ data Options {
 
 Options is cli.Cli { job as "JOB", top as "-n --top" }
 
-type Top = Size where it >= 1, "must be at least 1"
+type Top = Int where 1 <= it <= job.max_chart_side * job.max_chart_side
 
 // The ways that a run can fail. Each one holds the message for the user.
 type Failure = bad_input(Text) | write_failed(Text)

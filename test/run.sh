@@ -23,3 +23,13 @@ expect_text err 'no such file or folder'
 
 expect_exit 0 "$PROGRAM" --help
 expect_text out usage
+
+example=$(dirname "$0")/../examples/aluminum.json
+expect_exit 0 "$PROGRAM" "$example" --svg chart.svg
+expect_text out ' 1  15600    10.000       5616.0   561.60  7.488  edge'
+expect_text chart.svg '<title>1: 15600 rpm, 10.000 mm</title>'
+
+expect_exit 2 "$PROGRAM" "$example" --top 0
+expect_text err '1 to 4000000'
+
+expect_exit 3 "$PROGRAM" "$example" --csv no/such/folder.csv
