@@ -19,3 +19,17 @@
 4. No recommended setting needs more power than the limit.
 5. A recommended setting is stable, and so is every cell next to it on the chart.
 6. No setting that passes rules 4 and 5 is left off the list in favor of a slower one.
+
+## Other rules
+- A cell's label depends only on the machine, the cut, and its own speed and depth. The feed and the
+  chart's range don't change it.
+- A cut that the start of cutting throws into lasting chatter is unstable, even if it would be smooth
+  after a gentler start.
+- An unclear cell counts as not stable, both as a setting and as a neighbor.
+- Of two settings that remove metal equally fast, the shallower is listed first.
+- A setting that needs exactly the power limit is allowed.
+- If no setting qualifies, the command says so and exits with 0.
+- A range ends at the last step that isn't past `to`.
+- A field that the job file shouldn't have is an error, so that a misspelling is noticed.
+- Where the terminal's chart has several cells to a character, it shows the worst of them.
+- An output file never replaces the job file.

@@ -1,5 +1,86 @@
 # chatter
-Charts the speeds and depths at which a milling cutter cuts without chatter.
+A milling cutter chatters when each tooth meets the wavy surface that the last one left. `chatter`
+simulates a vibrating cutter at thousands of speeds and depths, draws a stability chart, and lists
+the settings that remove metal fastest without chatter.
 
     stet build -o tmp/chatter
-    tmp/chatter examples/aluminum.json
+    tmp/chatter examples/aluminum.json -n 3 --svg tmp/chart.svg --csv tmp/cells.csv
+
+Here's part of what that prints:
+
+       6.000 |#########################.##########################...............###############
+       5.200 |########################..#########################......................#########
+       4.400 |#######################....######################..............................###
+       3.600 |#########.############......##################?...................................
+       2.800 |##.#####...#########?.........?##?..##?.#.........................................
+       2.000 |#...###......#####................................................................
+              +---------+---------+---------+---------+---------+---------+---------+---------+-
+         rpm  4000      6000      8000      10000     12000     14000     16000     18000
+
+    . 8,148 stable   ? 212 unclear   # 11,740 unstable
+
+    The fastest settings that have only stable neighbors and need at most 7.5 kW:
+         rpm  depth mm  feed mm/min  cm3/min     kW
+    1  15600    10.000       5616.0   561.60  7.488  edge
+    2  15700     9.900       5652.0   559.55  7.461
+    3  15500    10.000       5580.0   558.00  7.440  edge
+    edge: on the chart's edge, so chatter could start just beyond it
+
+`-n` is how many settings to list. `--svg` saves a picture that also shows the power limit, and
+`--csv` saves every cell's label. `--plain` simulates without SIMD, which gives the same answers.
+The exit code is 2 for a bad job or option, and 3 if an output can't be written.
+
+## The job file
+Start from [examples/aluminum.json](examples/aluminum.json). Every field is required. Lengths and
+power may have three decimal places.
+
+| Field | What it holds |
+|-|-|
+| `spindle.power_limit_kw` | The most mean cutting power at the tool, up to 10,000 |
+| `spindle.modes` | The modes measured at the tool's tip. Each has an `axis` (`x` along the feed, or `y` across it), `frequency_hz` (10 to 50,000), `damping_ratio` (0.001 to 0.5) and `stiffness_n_per_um` (0.001 to 1,000,000). An axis with no mode is rigid |
+| `cutter` | `teeth` (1 to 100) and `diameter_mm` (up to 1,000) |
+| `material` | The cutting stiffness, as `tangential_n_per_mm2` and `radial_n_per_mm2` (whole numbers up to 100,000) |
+| `cut` | `milling` (`up` or `down`), `width_mm` (up to the diameter) and `feed_per_tooth_mm` (up to 10) |
+| `speeds_rpm` | `from`, `to` and `step`, for up to 2,000 speeds between 100 and 500,000 |
+| `depths_mm` | `from`, `to` and `step`, for up to 2,000 depths of up to 1,000 |
+
+## How it works
+The teeth are straight and evenly spaced, and a tooth's force is in proportion to its chip. There's
+no helix, runout, edge force or process damping. A cut starts with a small tap, and is judged by how
+far its chips' thickness is from nominal. It's **stable** once that ripple has died out,
+**unstable** if it grows or stops shrinking, and **unclear** if it's still undecided when time is up.
+
+The simulation steps by rotation angle, so cells at different speeds all meet the last tooth's
+surface the same number of steps later. That lets 32 of them run side by side in SIMD lanes, and a
+lane takes a new cell as soon as its own is judged. On four cores with AVX-512, the example's 20,100
+cells take 0.05 s, against 0.7 s with `--plain`, and 4 million take 8 s. Time grows with how long
+the slowest mode rings, so a 10 Hz mode with hardly any damping can take minutes for one cell.
+
+| In src/ | What it has |
+|-|-|
+| job | The job file and its ranges |
+| mechanics, verdict | The numbers that a simulation steps through, and the rule for its label |
+| plain | The simulation of one cell, which defines the answers |
+| tooth, batch, survey | The same in SIMD lanes, on all cores |
+| chart, advice | The labels, and the choice of settings |
+| text_chart, svg_chart, report | The output |
+
+## What's proved
+- Given the chart, each recommended setting is stable, has only stable neighbors on the chart, and
+  is within the power limit, with no rounding. They come fastest first, and such a setting is only
+  left out if the list is full of ones that are at least as fast.
+- In the step that each SIMD lane takes, a tooth that has left the metal cuts nothing and adds no
+  force, so long as the forces are finite. Finding the tooth's position is only tested.
+- A cell is called stable just when its ripple is at most 0.01% in two windows in a row, and never
+  when it has overflowed. Measuring the ripple and filing the label are only tested.
+
+## What's only tested
+- Every cell gets the label that the plain simulation gives it. The two are compared bit for bit on
+  random machines, and cell for cell in the built program.
+- The physics is compared with an exact solution, and with a separate solver of the linear theory.
+  In a one-off search on 6,000 random machines, the deepest stable cut was also stable in that
+  theory for 96% of them, within 1% of such a depth for 99.8%, and never more than 5% too deep.
+- That each label is in its own place on the chart, that no setting is listed twice, and all that's
+  printed or saved.
+
+A job's numbers are checked against their ranges as it's read.
