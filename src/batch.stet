@@ -5,7 +5,7 @@
 // Each lane does the same float operations as plain.stet, in the same order, so it gets the same
 // bits. Change the two together.
 import ./job { Job }
-import ./mechanics { Oscillator, Setting, Sweep }
+import ./mechanics { Contact, Oscillator, Setting, Sweep }
 import ./tooth
 
 // Each step waits for the one before it, so it takes several vectors to keep a core busy.
@@ -70,6 +70,46 @@ pub fn Batch.start(edit self, job: Job, sweep: Sweep, lane: Lane, setting: Setti
   for edit row in @surface { row[lane] = 0.0 }
 }
 
+// Moves a mode by a step. Its position is passed apart, since the caller may hold it in registers.
+inline fn ModeRows.step(edit self, edit position: Row, force: Row) {
+  var motion = @motion
+  for k in 0..lanes {
+    resistance = @pull[k].mul_add(position[k], @drag[k] * motion[k])
+    motion[k] = @push[k].mul_add(force[k], motion[k] - resistance)
+    position[k] += motion[k]
+  }
+
+  @motion = motion
+}
+
+inline fn ModeRows.coast(edit self) {
+  for k in 0..lanes {
+    (position, motion) = (@position[k], @motion[k])
+    @position[k] = @position_from_position[k] * position + @position_from_motion[k] * motion
+    @motion[k] = @motion_from_position[k] * position + @motion_from_motion[k] * motion
+  }
+}
+
+// A pass holds the positions of each axis's first n modes in registers. The rest stay in memory.
+//
+// Held rows are only copied a lane at a time, in loops with no guards. Otherwise the compiler gives
+// them a place on the stack too, and every step stores them there.
+inline fn hold<n>(modes: [ModeRows], edit held: [Row; n]) {
+  require modes.size >= n
+
+  for i in 0..n {
+    for k in 0..lanes { held[i][k] = modes[i].position[k] }
+  }
+}
+
+inline fn release<n>(edit modes: [ModeRows], held: [Row; n]) {
+  require modes.size >= n
+
+  for i in 0..n {
+    for k in 0..lanes { modes[i].position[k] = held[i][k] }
+  }
+}
+
 inline fn displacement(modes: [ModeRows]) -> Row {
   var total = zeros
   for mode in modes {
@@ -79,75 +119,93 @@ inline fn displacement(modes: [ModeRows]) -> Row {
   total
 }
 
-// Moves one axis's modes by a step, and returns its new displacement.
-inline fn step_modes(edit modes: [ModeRows], force: Row) -> Row {
-  var total = zeros
-  for edit mode in modes {
-    var position = mode.position, motion = mode.motion
-    for k in 0..lanes {
-      resistance = mode.pull[k].mul_add(position[k], mode.drag[k] * motion[k])
-      motion[k] = mode.push[k].mul_add(force[k], motion[k] - resistance)
-      position[k] += motion[k]
-      total[k] += position[k]
-    }
+// Moves one axis's modes by a step, and returns its new displacement. The plain simulation starts
+// that sum at 0, which could only change the sign of a zero. No chip depends on that.
+inline fn step_modes<n>(edit modes: [ModeRows], edit held: [Row; n], force: Row) -> Row {
+  require modes.size >= n
 
-    mode.position = position
-    mode.motion = motion
+  var total = zeros
+  for i in 0..n {
+    modes[i].step(edit held[i], force)
+    for k in 0..lanes {
+      total[k] = if i == 0 { held[i][k] } else { total[k] + held[i][k] }
+    }
+  }
+
+  for i in n..modes.size {
+    var position = modes[i].position
+    modes[i].step(edit position, force)
+    modes[i].position = position
+    for k in 0..lanes { total[k] += position[k] }
   }
 
   total
 }
 
-inline fn coast_modes(edit modes: [ModeRows]) {
-  for edit mode in modes {
-    for k in 0..lanes {
-      (position, motion) = (mode.position[k], mode.motion[k])
-      mode.position[k] =
-        mode.position_from_position[k] * position + mode.position_from_motion[k] * motion
-      mode.motion[k] = mode.motion_from_position[k] * position + mode.motion_from_motion[k] * motion
-    }
+// The cutter during one step: where vibration has moved it, and the force of its teeth so far.
+data Tip { x: Row, y: Row, force_x: Row = zeros, force_y: Row = zeros }
+
+// Lets one tooth cut, and adds its chip's squared error to `squares`.
+inline fn Tip.cut(edit self, contact: Contact, edit surface: Row, edit squares: Row) {
+  var left = surface
+  for k in 0..lanes {
+    reach = @x[k].mul_add(contact.sine, @y[k] * contact.cosine)
+    bite = tooth.bite(contact, reach, left[k], @force_x[k], @force_y[k])
+    (left[k], @force_x[k], @force_y[k]) = (bite.surface, bite.force_x, bite.force_y)
+    error = (bite.chip - contact.sine) * contact.sine
+    squares[k] = error.mul_add(error, squares[k])
   }
+
+  surface = left
 }
 
-// Returns each lane's sum of squared chip errors.
-inline fn Batch.run_pass(edit self, sweep: Sweep) -> Row {
+// Runs every lane for a pass, and adds each one's squared chip errors to its total.
+simd fn Batch.run_pass_holding<n>(edit self, sweep: Sweep, edit totals: [F64; lanes]) {
   contacts = sweep.contacts[..]
   edit surfaces = @surface[..contacts.size]
-  steps_per_pass = sweep.pace.steps_per_pass
-  var x = displacement(@x_modes), y = displacement(@y_modes), squares = zeros
-  for step in 0..sweep.busy_steps() {
-    var force_x = zeros, force_y = zeros, at = step
-    while at < contacts.size {
-      contact = contacts[at]
-      var surface = surfaces[at]
-      for k in 0..lanes {
-        reach = x[k].mul_add(contact.sine, y[k] * contact.cosine)
-        bite = tooth.bite(contact, reach, surface[k], force_x[k], force_y[k])
-        (surface[k], force_x[k], force_y[k]) = (bite.surface, bite.force_x, bite.force_y)
-        error = (bite.chip - contact.sine) * contact.sine
-        squares[k] = error.mul_add(error, squares[k])
-      }
+  edit x_modes = @x_modes[..]
+  edit y_modes = @y_modes[..]
+  if x_modes.size < n or y_modes.size < n { panic("a pass only holds modes that there are") }
 
-      surfaces[at] = surface
+  steps_per_pass = sweep.pace.steps_per_pass
+  var x_held = [zeros; n], y_held = [zeros; n], squares = zeros
+  hold(x_modes, edit x_held)
+  hold(y_modes, edit y_held)
+  var x = displacement(x_modes), y = displacement(y_modes)
+  for step in 0..sweep.busy_steps() {
+    var tip = Tip { x, y }
+    tip.cut(contacts[step], edit surfaces[step], edit squares)
+    var at = step + steps_per_pass
+    while at < contacts.size {
+      tip.cut(contacts[at], edit surfaces[at], edit squares)
       at += steps_per_pass
     }
 
-    x = step_modes(edit @x_modes, force_x)
-    y = step_modes(edit @y_modes, force_y)
+    x = step_modes(edit x_modes, edit x_held, tip.force_x)
+    y = step_modes(edit y_modes, edit y_held, tip.force_y)
   }
 
-  coast_modes(edit @x_modes)
-  coast_modes(edit @y_modes)
-  squares
+  release(edit x_modes, x_held)
+  release(edit y_modes, y_held)
+  for edit mode in x_modes { mode.coast() }
+  for edit mode in y_modes { mode.coast() }
+  for k in 0..lanes { totals[k] += F64(squares[k]) }
+}
+
+// Four modes on each axis take half of AVX-512's registers, and a step needs the rest.
+fn Batch.run_pass(edit self, sweep: Sweep, edit totals: [F64; lanes]) {
+  match min(@x_modes.size, @y_modes.size) {
+    0 => @run_pass_holding<0>(sweep, edit totals)
+    1 => @run_pass_holding<1>(sweep, edit totals)
+    2 => @run_pass_holding<2>(sweep, edit totals)
+    3 => @run_pass_holding<3>(sweep, edit totals)
+    else => @run_pass_holding<4>(sweep, edit totals)
+  }
 }
 
 // Runs every lane for a window, and returns each one's sum of squared chip errors.
-pub simd fn Batch.run_window(edit self, sweep: Sweep) -> [F64; lanes] {
-  var total = [0.0; lanes]
-  for _ in 0..sweep.pace.passes_per_window {
-    squares = @run_pass(sweep)
-    for k in 0..lanes { total[k] += F64(squares[k]) }
-  }
-
-  total
+pub fn Batch.run_window(edit self, sweep: Sweep) -> [F64; lanes] {
+  var totals = [0.0; lanes]
+  for _ in 0..sweep.pace.passes_per_window { @run_pass(sweep, edit totals) }
+  totals
 }

@@ -1,7 +1,9 @@
 // Jobs that the tests of several modules use.
 import random
 import ./chart { Chart }
-import ./job { Cut, Cutter, Depths, Job, Material, Millimeters, Milling, Mode, Speeds, Spindle }
+import ./job {
+  Axis, Cut, Cutter, Depths, Job, Material, Millimeters, Milling, Mode, Speeds, Spindle,
+}
 import ./mechanics { Setting }
 import ./verdict { Label }
 
@@ -26,16 +28,21 @@ pub fn benchmark(milling: Milling, width_mm: Millimeters) -> Job {
   }
 }
 
+pub fn random_mode(edit rng: random.Rng, axis: Axis) -> Mode {
+  Mode {
+    axis,
+    frequency_hz: 600.0 + 1200.0 * rng.float(),
+    damping_ratio: 0.02 + 0.06 * rng.float(),
+    stiffness_n_per_um: 1.0 + 15.0 * rng.float(),
+  }
+}
+
 // The benchmark's material, with any likely spindle, cutter and cut.
 pub fn random_job(edit rng: random.Rng) -> Job {
   var modes = List<Mode>()
   for _ in 0..=rng.below(4) {
-    modes.push(Mode {
-      axis: if rng.below(2) == 0 { :x } else { :y },
-      frequency_hz: 600.0 + 1200.0 * rng.float(),
-      damping_ratio: 0.02 + 0.06 * rng.float(),
-      stiffness_n_per_um: 1.0 + 15.0 * rng.float(),
-    })
+    axis: Axis = if rng.below(2) == 0 { :x } else { :y }
+    modes.push(random_mode(edit rng, axis))
   }
 
   milling: Milling = if rng.below(2) == 0 { :up } else { :down }

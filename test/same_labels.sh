@@ -3,7 +3,8 @@
 # instructions give every cell its plain label, on variations of the example.
 set -eu
 
-example=$(dirname "$0")/../examples/aluminum.json
+examples=$(dirname "$0")/../examples
+example=$examples/aluminum.json
 
 compare() {
   sed "$2" "$example" > job.json
@@ -22,3 +23,12 @@ compare 'a slot with eight teeth' 's/"teeth": 3/"teeth": 8/; s/"width_mm": 10/"w
 compare 'one rigid axis' 's/"axis": "x"/"axis": "y"/'
 compare 'the slowest speeds' 's/"from": 4000, "to": 24000/"from": 100, "to": 1000/'
 compare 'depths that overflow' 's/"to": 10, "step": 0.1/"to": 1000, "step": 10/'
+
+# Each number of modes that an axis may hold in registers has its own machine code.
+compare 'three modes and one' 's/"x", "frequency_hz": 1450/"y", "frequency_hz": 1450/'
+coarse='s/"step": [12]0 /"step": 500 /; s/"step": 0.02/"step": 0.5/'
+example=$examples/fine_aluminum.json
+compare 'eight modes in aluminum' "$coarse"
+compare 'five modes and three' "$coarse"'; s/"y", "frequency_hz": 870/"x", "frequency_hz": 870/'
+example=$examples/fine_steel.json
+compare 'eight modes in steel' "$coarse"
