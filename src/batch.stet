@@ -4,8 +4,8 @@
 //
 // Each lane does the same float operations as plain.stet, in the same order, so it gets the same
 // bits. Change the two together.
-import ./job { Job }
-import ./mechanics { Contact, Oscillator, Setting, Sweep }
+import ./job { Axis, Job, Rpm }
+import ./mechanics { Contact, Oscillator, Response, Setting, Sweep }
 import ./tooth
 
 // Each step waits for the one before it, so it takes several vectors to keep a core busy.
@@ -29,7 +29,28 @@ data ModeRows {
   motion_from_motion: Row = zeros,
 }
 
-pub type Batch { x_modes: List<ModeRows>, y_modes: List<ModeRows>, surface: List<Row> }
+// How each axis's modes respond at one speed.
+data Responses { rpm: Rpm, x: List<Response>, y: List<Response> }
+
+fn responses_along(axis: Axis, job: Job, sweep: Sweep, rpm: Rpm) -> List<Response> {
+  job.spindle.modes.filter(mode => mode.axis == axis).map(mode => Response(job, sweep, mode, rpm))
+}
+
+fn Responses.new(job: Job, sweep: Sweep, rpm: Rpm) -> Responses {
+  Responses {
+    rpm,
+    x: responses_along(:x, job, sweep, rpm),
+    y: responses_along(:y, job, sweep, rpm),
+  }
+}
+
+pub type Batch {
+  x_modes: List<ModeRows>,
+  y_modes: List<ModeRows>,
+  surface: List<Row>,
+  // For the cut that was started last, since the next one is usually at the same speed.
+  responses: Responses? = none,
+}
 
 // A lane stays at rest until it's started.
 pub fn Batch.new(job: Job, sweep: Sweep) -> Batch {
@@ -55,16 +76,14 @@ fn ModeRows.start(edit self, lane: Lane, oscillator: Oscillator, position: F32) 
 
 // Starts a new cut in one lane, and leaves the others as they are.
 pub fn Batch.start(edit self, job: Job, sweep: Sweep, lane: Lane, setting: Setting) {
-  var x_done = 0, y_done = 0
-  for mode in job.spindle.modes {
-    oscillator = Oscillator(job, sweep, mode, setting)
-    if mode.axis == :x {
-      @x_modes[x_done].start(lane, oscillator, sweep.tap)
-      x_done += 1
-    } else {
-      @y_modes[y_done].start(lane, oscillator, sweep.tap)
-      y_done += 1
-    }
+  if @responses?.rpm != setting.rpm { @responses = Responses(job, sweep, setting.rpm) }
+  responses = @responses else panic("they were just worked out")
+  for i, edit mode in @x_modes {
+    mode.start(lane, responses.x[i].at_depth(setting.depth), sweep.tap)
+  }
+
+  for i, edit mode in @y_modes {
+    mode.start(lane, responses.y[i].at_depth(setting.depth), sweep.tap)
   }
 
   for edit row in @surface { row[lane] = 0.0 }

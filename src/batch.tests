@@ -16,7 +16,8 @@ fn expect_plain_ripples(machine: Job, edit rng: random.Rng, windows: Int) {
     for lane in 0..lanes {
       expect sweep.ripple(squares[lane]).bits() == alone[lane].run_window(sweep).bits()
       if rng.below(4) == 0 {
-        setting = samples.random_setting(edit rng)
+        var setting = samples.random_setting(edit rng)
+        if rng.below(2) == 0 { setting.rpm = 16_000 }  // So that a speed often comes twice running.
         batch.start(machine, sweep, lane, setting)
         alone[lane] = Simulation(machine, sweep, setting)
       }

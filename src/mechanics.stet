@@ -68,6 +68,20 @@ pub data Coast {
   motion_from_motion: F32,
 }
 
+// One mode at one speed: the part of its Oscillator that's slow to work out, and is the same at
+// every depth.
+pub type Response {
+  pull: F32,
+  drag: F32,
+  coast: Coast,
+  // These make up the push.
+  stiffness: F64,
+  natural_angle: F64,
+  angle: F64,
+  sine: F64,
+  shrink: F64,
+}
+
 // The angle through which a tooth cuts.
 fn cutting_arc(job: Job) -> F64 {
   (1.0 - 2.0 * F64(job.cut.width_mm.units) / F64(job.cutter.diameter_mm.units)).acos()
@@ -130,23 +144,22 @@ pub fn Sweep.new(job: Job, pace: Pace) -> Sweep {
   Sweep { pace, contacts, tap: F32(tap_share * thickest_chip), squares_in_air }
 }
 
-pub fn Oscillator.new(job: Job, sweep: Sweep, mode: Mode, setting: Setting) -> Oscillator {
-  steps_per_second = passes_per_second(job, setting.rpm) * F64(sweep.pace.steps_per_pass)
+pub fn Response.new(job: Job, sweep: Sweep, mode: Mode, rpm: Rpm) -> Response {
+  steps_per_second = passes_per_second(job, rpm) * F64(sweep.pace.steps_per_pass)
   natural_angle = tau * mode.frequency_hz / steps_per_second
   decay = mode.damping_ratio * natural_angle
   angle = natural_angle * (1.0 - mode.damping_ratio * mode.damping_ratio).sqrt()
   shrink = (-decay).exp()
-  depth_over_stiffness = F64(setting.depth.units) / (1e6 * mode.stiffness_n_per_um)
+  sine = angle.sin()
 
   // Written this way, `pull` and `drag` keep their digits however short a step is.
   pull = (-decay).expm1().powi(2) + 4.0 * shrink * (angle / 2.0).sin().powi(2)
   drag = -(-2.0 * decay).expm1()
-  push = depth_over_stiffness * natural_angle * natural_angle * shrink * angle.sin() / angle
 
   // This is the closed form of the matrix for one step, raised to the power `idle_steps`.
   idle_steps = F64(sweep.pace.steps_per_pass - sweep.busy_steps())
   fade = (-decay * idle_steps).exp()
-  swing = fade * (angle * idle_steps).sin() / (shrink * angle.sin())
+  swing = fade * (angle * idle_steps).sin() / (shrink * sine)
   even_part = fade * (angle * idle_steps).cos()
   odd_part = swing * (drag - pull) / 2.0
   coast = Coast {
@@ -156,5 +169,24 @@ pub fn Oscillator.new(job: Job, sweep: Sweep, mode: Mode, setting: Setting) -> O
     motion_from_motion: F32(even_part - odd_part),
   }
 
-  Oscillator { push: F32(push), pull: F32(pull), drag: F32(drag), coast }
+  stiffness = 1e6 * mode.stiffness_n_per_um
+  Response {
+    pull: F32(pull),
+    drag: F32(drag),
+    coast,
+    stiffness,
+    natural_angle,
+    angle,
+    sine,
+    shrink,
+  }
+}
+
+pub fn Response.at_depth(self, depth: Millimeters) -> Oscillator {
+  push = F64(depth.units) / @stiffness * @natural_angle * @natural_angle * @shrink * @sine / @angle
+  Oscillator { push: F32(push), pull: @pull, drag: @drag, coast: @coast }
+}
+
+pub fn Oscillator.new(job: Job, sweep: Sweep, mode: Mode, setting: Setting) -> Oscillator {
+  Response(job, sweep, mode, setting.rpm).at_depth(setting.depth)
 }
