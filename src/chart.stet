@@ -9,12 +9,12 @@ pub data Chart { speeds: List<Rpm>, depths: List<Millimeters>, labels: List<Labe
 
 pub data Cell { column: Int, row: Int }
 
-// Makes the job's chart. `label_all` returns a label for each of the settings that it's given.
-pub fn Chart.new(job: Job, label_all: fn([Setting]) -> List<Label>) -> Chart {
+// Makes the job's chart. `label_all` returns a label for each speed and depth, a speed at a time.
+pub fn Chart.new(job: Job, label_all: fn([Rpm], [Millimeters]) -> List<Label>) -> Chart {
   speeds = job.speeds_rpm.list()
   depths = job.depths_mm.list()
-  settings = speeds.flat_map(rpm => depths.map(depth => Setting { rpm, depth }))
-  Chart { speeds, depths, labels: label_all(settings) }
+  labels = label_all(speeds, depths)
+  Chart { speeds, depths, labels }
 }
 
 pub fn Chart.label(self, column: Int, row: Int) -> Label {

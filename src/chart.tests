@@ -1,8 +1,8 @@
 import ./samples
 
 test "each label lands on its own speed and depth" {
-  chart = Chart(samples.example(), settings => settings.map(setting => {
-    if setting == Setting { rpm: 4300, depth: 0.8 } { Label.unstable } else { :stable }
+  chart = Chart(samples.example(), (speeds, depths) => speeds.flat_map(rpm => {
+    depths.map(depth => if rpm == 4300 and depth == 0.8 { Label.unstable } else { :stable })
   }))
 
   expect chart.count(:unstable) == 1

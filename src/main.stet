@@ -51,8 +51,12 @@ fn run(options: Options) {
   if options.svg is some(file) { refuse_to_overwrite(options.job, file) }
   if options.csv is some(file) { refuse_to_overwrite(options.job, file) }
 
-  chart = Chart(job, settings => {
-    if options.plain { plain.label_all(job, settings) } else { survey.label_all(job, settings) }
+  chart = Chart(job, (speeds, depths) => {
+    if options.plain {
+      plain.label_all(job, speeds, depths)
+    } else {
+      survey.label_all(job, speeds, depths)
+    }
   })
 
   picks = advice.recommend(job, chart, options.top)

@@ -1,6 +1,6 @@
 // The plain simulation: one cell, one step at a time. It defines what each cell's label is.
 import parallel
-import ./job { Axis, Job }
+import ./job { Axis, Job, Millimeters, Rpm }
 import ./mechanics { Oscillator, Setting, Sweep }
 import ./verdict { Label, Watch }
 
@@ -98,6 +98,8 @@ fn label(job: Job, setting: Setting) -> Label {
   }
 }
 
-pub fn label_all(job: Job, settings: [Setting]) -> List<Label> {
+// Returns a label for each speed and depth, a speed at a time.
+pub fn label_all(job: Job, speeds: [Rpm], depths: [Millimeters]) -> List<Label> {
+  settings = speeds.flat_map(rpm => depths.map(depth => Setting { rpm, depth }))
   parallel.map(settings, setting => label(job, setting))
 }

@@ -1,27 +1,54 @@
 // Labels a chart's cells on all cores, and keeps each core's SIMD lanes busy.
 import parallel
 import ./batch { Batch, Lane, lanes }
-import ./job { Job }
+import ./job { Job, Millimeters, Rpm }
 import ./mechanics { Setting, Sweep }
 import ./plain
 import ./verdict { Label, Watch }
 
 // Lanes go idle at the end of each task, so a larger one wastes less, but cores share work worse.
-const cells_per_task = 1024
+// So each task is a share of the cells that are left, and the last ones are small.
+const min_cells_per_task = 512
+const max_cells_per_task = 16_384
+const tasks_per_remainder = 16
 
-// A lane's current cut, and its position among the task's settings.
+// The cells are numbered a speed at a time.
+data Grid { speeds: [Rpm], depths: [Millimeters] }
+
+fn Grid.size(self) -> Int { @speeds.size * @depths.size }
+
+fn Grid.setting(self, cell: Int) -> Setting {
+  Setting { rpm: @speeds[cell / @depths.size], depth: @depths[cell % @depths.size] }
+}
+
+// Returns each task's first cell, and then the end of the last. A task stays in one band of speeds.
+fn Grid.task_bounds(self) -> List<Int> {
+  var bounds: List<Int> = [0], at = 0
+  for band in @speeds.chunks_by(rpm => mechanics.speed_band(rpm)) {
+    end = at + band.size * @depths.size
+    while at < end {
+      share = ((@size() - at) / tasks_per_remainder).clamp(min_cells_per_task, max_cells_per_task)
+      at += (end - at).ceil_div((end - at).ceil_div(share))  // This leaves no small remnant.
+      bounds.push(at)
+    }
+  }
+
+  bounds
+}
+
+// A lane's current cut, and its position among the task's cells.
 data Trial { cell: Int, watch: Watch }
 
-// Labels settings that all have one pace. Cuts near the edge of chatter take ten times as long to
-// judge as others, so a lane takes the next setting as soon as it's done with its own.
-fn label_in_lanes(job: Job, settings: [Setting]) -> List<Label> {
-  sweep = Sweep(job, mechanics.pace_for(job, settings[0].rpm))
+// Labels the cells `first..end`, which all have one pace. Cuts near the edge of chatter take ten
+// times as long to judge as others, so a lane takes the next cell once it's done with its own.
+fn label_in_lanes(job: Job, grid: Grid, first: Int, end: Int) -> List<Label> {
+  sweep = Sweep(job, mechanics.pace_for(job, grid.setting(first).rpm))
   var batch = Batch(job, sweep), trials = List<Trial?>.filled(lanes, none)
-  var labels = List<Label?>.filled(settings.size, none), started = 0, finished = 0
-  while finished < settings.size {
+  var labels = List.filled(end - first, Label.unclear), started = 0, finished = 0
+  while finished < labels.size {
     for lane, edit trial in trials {
-      if trial is none and started < settings.size {
-        batch.start(job, sweep, Lane(lane), settings[started])
+      if trial is none and started < labels.size {
+        batch.start(job, sweep, Lane(lane), grid.setting(first + started))
         trial = Trial { cell: started, watch: Watch() }
         started += 1
       }
@@ -37,16 +64,18 @@ fn label_in_lanes(job: Job, settings: [Setting]) -> List<Label> {
     }
   }
 
-  labels.map(label => label else panic("every cell that was started has finished"))
+  labels
 }
 
-pub fn label_all(job: Job, settings: [Setting]) -> List<Label> {
+// Returns a label for each speed and depth, a speed at a time.
+pub fn label_all(job: Job, speeds: [Rpm], depths: [Millimeters]) -> List<Label> {
   tested claim same as plain.label_all
 
-  var tasks = List<[Setting]>()
-  for band in settings.chunks_by(setting => mechanics.speed_band(setting.rpm)) {
-    for task in band.chunks(cells_per_task) { tasks.push(task) }
-  }
+  grid = Grid { speeds, depths }
+  bounds = grid.task_bounds()
 
-  parallel.map(tasks, task => label_in_lanes(job, task)).flat_map(labels => labels)
+  // parallel.parts could label in place, but it left the cores idle for longer.
+  parallel
+    .filled_by(bounds.size - 1, i => label_in_lanes(job, grid, bounds[i], bounds[i + 1]))
+    .flatten()
 }

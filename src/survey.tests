@@ -1,30 +1,42 @@
 import random
 import ./samples
 
-test "any settings get their plain labels, on any machine" (seed: u64, count: u8) {
+test "any settings get their plain labels, on any machine" (seed: u64, columns: u8, rows: u8) {
   set_time_limit(120s)
   var rng = random.new(seed)
   machine = samples.random_job(edit rng)
-  settings = List.filled_by(count, _ => samples.random_setting(edit rng)).sorted_by(it => it.rpm)
-  expect label_all(machine, settings) == plain.label_all(machine, settings)
+  speeds = List.filled_by(columns % 17, _ => samples.random_setting(edit rng).rpm).sorted()
+  depths = List.filled_by(rows % 17, _ => samples.random_setting(edit rng).depth)
+  expect label_all(machine, speeds, depths) == plain.label_all(machine, speeds, depths)
 }
 
 test "more settings than a task holds get their plain labels" {
   set_time_limit(120s)
-  settings = List.filled_by(cells_per_task + 33, i => Setting {
-    rpm: 16_384 + 7 * i,
-    depth: job.Thousandths.units(500 + 1000 * (i % 7)),
-  })
+  speeds = List.filled_by(151, i => Rpm(16_384 + 49 * i))
+  depths = List.filled_by(7, i => Millimeters(job.Thousandths.units(500 + 1000 * i)))
+  expect Grid { speeds, depths }.task_bounds() == [0, 353, 705, 1057]
 
-  labels = label_all(samples.example(), settings)
-  expect labels == plain.label_all(samples.example(), settings)
+  labels = label_all(samples.example(), speeds, depths)
+  expect labels == plain.label_all(samples.example(), speeds, depths)
   expect Label.all.all(label => labels.has(label))
+}
+
+test "tasks cover every cell, and each has one pace" (speeds: List<Rpm>, rows: u16) {
+  depths = List.filled(Int(rows) % 2001, Millimeters(1))
+  grid = Grid { speeds, depths }
+  bounds = grid.task_bounds()
+  expect bounds.first() == 0 and bounds.last() == speeds.size * depths.size
+  for i in 1..bounds.size {
+    expect 0 < bounds[i] - bounds[i - 1] <= max_cells_per_task
+    task_speeds = speeds[bounds[i - 1] / depths.size..=(bounds[i] - 1) / depths.size]
+    expect Set.of(task_speeds.map(rpm => mechanics.speed_band(rpm))).size == 1
+  }
 }
 
 test "a cut that overflows leaves nothing behind in its lane" {
   slot = samples.benchmark(:down, 10)
-  wild = List.filled(lanes, Setting { rpm: 16_000, depth: 1000 })
-  gentle = List.filled(lanes, Setting { rpm: 16_000, depth: 0.1 })
-  expect label_all(slot, wild + gentle)
+  wild = List<Millimeters>.filled(lanes, 1000)
+  gentle = List<Millimeters>.filled(lanes, 0.1)
+  expect label_all(slot, [16_000], wild + gentle)
     == List.filled(lanes, Label.unstable) + List.filled(lanes, Label.stable)
 }
