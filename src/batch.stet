@@ -4,6 +4,7 @@
 //
 // Each lane does the same float operations as plain.stet, in the same order, so it gets the same
 // bits. Change the two together.
+import masks
 import ./job { Axis, Job, Rpm }
 import ./mechanics { Contact, Oscillator, Response, Setting, Sweep }
 import ./tooth
@@ -48,6 +49,11 @@ pub type Batch {
   x_modes: List<ModeRows>,
   y_modes: List<ModeRows>,
   surface: List<Row>,
+  // Each lane has its own window: its squared chip errors so far, the sum at which to report it
+  // early, and the passes that it still has to run.
+  pub readonly squares: [F64; lanes] = [0.0; lanes],
+  alarms: [F64; lanes] = [0.0; lanes],
+  pub readonly passes_left: [Int; lanes] = [0; lanes],
   // For the cut that was started last, since the next one is usually at the same speed.
   responses: Responses? = none,
 }
@@ -87,6 +93,13 @@ pub fn Batch.start(edit self, job: Job, sweep: Sweep, lane: Lane, setting: Setti
   }
 
   for edit row in @surface { row[lane] = 0.0 }
+}
+
+// Starts a lane's next window. `run_pass` reports the lane early if its ripple passes `ceiling`.
+pub fn Batch.open_window(edit self, sweep: Sweep, lane: Lane, ceiling: F64) {
+  @squares[lane] = 0.0
+  @alarms[lane] = sweep.squares_for(ceiling)
+  @passes_left[lane] = sweep.pace.passes_per_window
 }
 
 // Moves a mode by a step. Its position is passed apart, since the caller may hold it in registers.
@@ -178,8 +191,8 @@ inline fn Tip.cut(edit self, contact: Contact, edit surface: Row, edit squares: 
   surface = left
 }
 
-// Runs every lane for a pass, and adds each one's squared chip errors to its total.
-simd fn Batch.run_pass_holding<n>(edit self, sweep: Sweep, edit totals: [F64; lanes]) {
+// This is `run_pass`, for a machine with at least n modes on each axis.
+simd fn Batch.run_pass_holding<n>(edit self, sweep: Sweep) -> u32 {
   contacts = sweep.contacts[..]
   edit surfaces = @surface[..contacts.size]
   edit x_modes = @x_modes[..]
@@ -208,23 +221,20 @@ simd fn Batch.run_pass_holding<n>(edit self, sweep: Sweep, edit totals: [F64; la
   release(edit y_modes, y_held)
   for edit mode in x_modes { mode.coast() }
   for edit mode in y_modes { mode.coast() }
-  for k in 0..lanes { totals[k] += F64(squares[k]) }
+  for k in 0..lanes { @squares[k] += F64(squares[k]) }
+  for k in 0..lanes { @passes_left[k] -= Int(@passes_left[k] > 0) }
+  masks.bitmask_x32(k => @passes_left[k] == 0) | ~masks.bitmask_x32(k => @squares[k] <= @alarms[k])
 }
 
-// Four modes on each axis take half of AVX-512's registers, and a step needs the rest.
-fn Batch.run_pass(edit self, sweep: Sweep, edit totals: [F64; lanes]) {
+// Runs every lane for a pass. Returns a bit for each lane whose window is over, or whose ripple has
+// reached its ceiling or overflowed.
+pub fn Batch.run_pass(edit self, sweep: Sweep) -> u32 {
+  // Four modes on each axis take half of AVX-512's registers, and a step needs the rest.
   match min(@x_modes.size, @y_modes.size) {
-    0 => @run_pass_holding<0>(sweep, edit totals)
-    1 => @run_pass_holding<1>(sweep, edit totals)
-    2 => @run_pass_holding<2>(sweep, edit totals)
-    3 => @run_pass_holding<3>(sweep, edit totals)
-    else => @run_pass_holding<4>(sweep, edit totals)
+    0 => @run_pass_holding<0>(sweep)
+    1 => @run_pass_holding<1>(sweep)
+    2 => @run_pass_holding<2>(sweep)
+    3 => @run_pass_holding<3>(sweep)
+    else => @run_pass_holding<4>(sweep)
   }
-}
-
-// Runs every lane for a window, and returns each one's sum of squared chip errors.
-pub fn Batch.run_window(edit self, sweep: Sweep) -> [F64; lanes] {
-  var totals = [0.0; lanes]
-  for _ in 0..sweep.pace.passes_per_window { @run_pass(sweep, edit totals) }
-  totals
 }

@@ -55,6 +55,11 @@ pub fn Sweep.ripple(self, squares: F64) -> F64 {
   (squares / (@squares_in_air * F64(@pace.passes_per_window))).sqrt()
 }
 
+// The sum of squares that gives a window this ripple, apart from rounding.
+pub fn Sweep.squares_for(self, ripple: F64) -> F64 {
+  ripple * ripple * @squares_in_air * F64(@pace.passes_per_window)
+}
+
 // One mode at one setting. Its state is a position, and a motion, which is how far it moved in the
 // last step. A step adds `push * force - pull * position - drag * motion` to the motion, and then
 // adds that to the position. This is exact for a force that acts as one impulse in each step.

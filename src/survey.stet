@@ -39,32 +39,52 @@ fn Grid.task_bounds(self) -> List<Int> {
 // A lane's current cut, and its position among the task's cells.
 data Trial { cell: Int, watch: Watch }
 
+// Looks at a lane that `run_pass` reported, and returns its label if it now has one.
+fn Trial.judge(edit self, sweep: Sweep, edit batch: Batch, lane: Lane) -> Label? {
+  ripple = sweep.ripple(batch.squares[lane])
+  if batch.passes_left[lane] > 0 {
+    return if ripple <= @watch.ceiling() { none } else { :unstable }
+  }
+
+  label = @watch.observe(ripple)
+  if label is none { batch.open_window(sweep, lane, @watch.ceiling()) }
+  label
+}
+
+// Removes the first lane from a set that has a bit for each.
+fn take_lane(edit set: u32) -> Lane {
+  require set != 0
+
+  lane = Lane(set.trailing_zeros())
+  set &= set - 1
+  lane
+}
+
 // Labels the cells `first..end`, which all have one pace. Cuts near the edge of chatter take ten
 // times as long to judge as others, so a lane takes the next cell once it's done with its own.
 fn label_in_lanes(job: Job, grid: Grid, first: Int, end: Int) -> List<Label> {
   sweep = Sweep(job, mechanics.pace_for(job, grid.setting(first).rpm))
-  var batch = Batch(job, sweep), trials = List<Trial?>.filled(lanes, none)
-  var labels = List.filled(end - first, Label.unclear), started = 0, finished = 0
-  while finished < labels.size {
-    for lane, edit trial in trials {
-      if trial is none and started < labels.size {
-        batch.start(job, sweep, Lane(lane), grid.setting(first + started))
-        trial = Trial { cell: started, watch: Watch() }
-        started += 1
-      }
+  var batch = Batch(job, sweep), trials = [Trial { cell: 0, watch: Watch() }; lanes]
+  var labels = List.filled(end - first, Label.unclear), started = 0
+  var idle = u32.max_value()  // This has a bit for each lane.
+  loop {
+    while idle != 0 and started < labels.size {
+      lane = take_lane(edit idle)
+      trials[lane] = Trial { cell: started, watch: Watch() }
+      batch.start(job, sweep, lane, grid.setting(first + started))
+      batch.open_window(sweep, lane, trials[lane].watch.ceiling())
+      started += 1
     }
 
-    squares = batch.run_window(sweep)
-    for lane, edit slot in trials {
-      edit trial = slot else continue
-      label = trial.watch.observe(sweep.ripple(squares[lane])) else continue
-      labels[trial.cell] = label
-      slot = none
-      finished += 1
+    if idle == u32.max_value() { return labels }
+    var reported = batch.run_pass(sweep) & ~idle
+    while reported != 0 {
+      lane = take_lane(edit reported)
+      label = trials[lane].judge(sweep, edit batch, lane) else continue
+      labels[trials[lane].cell] = label
+      idle |= u32(1) << lane
     }
   }
-
-  labels
 }
 
 // Returns a label for each speed and depth, a speed at a time.

@@ -26,6 +26,14 @@ pub type Watch {
 
 pub fn Watch.new() -> Watch { Watch {} }
 
+// If the next window's ripple is above this, the cut is unstable. A window's ripple only grows as
+// its passes are added up, so the rest of the window needn't be simulated once it's above this.
+pub fn Watch.ceiling(self) -> F64 {
+  if @stalled_windows < max_stalled_windows - 1 { return runaway_ripple }
+  progress = progress_share * @level
+  if progress > faint_ripple { min(progress, runaway_ripple) } else { faint_ripple }
+}
+
 // Takes the next window's ripple, and returns the label once there is one.
 pub fn Watch.observe(edit self, ripple: F64) -> Label? {
   // A cut is only stable once its ripple has died out and stayed so. One that overflowed never is.
@@ -33,6 +41,7 @@ pub fn Watch.observe(edit self, ripple: F64) -> Label? {
     == (ripple <= settled_ripple and old @last_ripple <= settled_ripple)
   claim identical(@last_ripple, ripple)
   claim if ripple.is_nan() or ripple > runaway_ripple { result is some(:unstable) }
+  claim if ripple > (old self).ceiling() { result is some(:unstable) }
 
   before = replace(edit @last_ripple, ripple)
   if ripple <= settled_ripple and before <= settled_ripple { return :stable }

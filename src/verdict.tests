@@ -35,3 +35,19 @@ test "one quiet window isn't enough" {
   var watch = Watch()
   for ripple in [0.1, 0.00009, 0.0003, 0.00009] { expect watch.observe(ripple) is none }
 }
+
+test "the ceiling comes down to the last level in the last window that a cut may stall" {
+  var watch = Watch()
+  for ripple in [0.5, 0.6, 0.6, 0.6] {
+    expect watch.ceiling() == 100.0
+    expect watch.observe(ripple) is none
+  }
+
+  expect watch.ceiling() == 0.49
+}
+
+test "the ceiling stays above a ripple that may be noise" {
+  var watch = Watch()
+  for _ in 0..9 { expect watch.observe(0.0005) is none }
+  expect watch.ceiling() == 0.001
+}
