@@ -42,8 +42,8 @@ fn refuse_to_overwrite(job_file: cli.File, output: cli.File) {
 }
 
 // With no file, this writes to standard output.
-fn write(file: cli.File?, text: Str) {
-  io.save_or_print(file?.path(), add => add(text)) catch e { fail Failure.write_failed("{e}") }
+fn write(file: cli.File?, fill: fn(fn([u8]) fails io.Error) fails io.Error) {
+  io.save_or_print(file?.path(), fill) catch e { fail Failure.write_failed("{e}") }
 }
 
 fn run(options: Options) {
@@ -60,9 +60,9 @@ fn run(options: Options) {
   })
 
   picks = advice.recommend(job, chart, options.top)
-  if options.svg is some(file) { write(file, svg_chart.draw(job, chart, picks)) }
-  if options.csv is some(file) { write(file, report.cells_csv(chart)) }
-  write(none, "{text_chart.draw(chart)}\n{report.recommendations(job, chart, picks)}")
+  if options.svg is some(file) { write(file, add => add(svg_chart.draw(job, chart, picks))) }
+  if options.csv is some(file) { write(file, add => report.write_cells_csv(chart, add)) }
+  write(none, add => add("{text_chart.draw(chart)}\n{report.recommendations(job, chart, picks)}"))
 }
 
 fn report_error(exit_code: u8, message: Str) -> u8 {

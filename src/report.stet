@@ -3,6 +3,7 @@ import unicode
 import ./advice
 import ./chart { Cell, Chart }
 import ./job { Job }
+import ./verdict { Label }
 
 // `picks` are the recommended cells, best first.
 pub fn recommendations(job: Job, chart: Chart, picks: [Cell]) -> Text {
@@ -36,11 +37,21 @@ pub fn recommendations(job: Job, chart: Chart, picks: [Cell]) -> Text {
   text
 }
 
-pub fn cells_csv(chart: Chart) -> Text {
-  var text = "rpm,depth_mm,label\n"
+// Passes the CSV to `add` a speed at a time, since the whole of it may be 100 MB.
+pub fn write_cells_csv<E>(chart: Chart, add: fn([u8]) fails E) {
+  depths = chart.depths.map(depth => ",{depth},")
+  endings = Label.all.map(label => "{label.name}\n")
+  add("rpm,depth_mm,label\n")
+  var lines = ""
   for column, rpm in chart.speeds {
-    for row, depth in chart.depths { text.add("{rpm},{depth},{chart.label(column, row).name}\n") }
-  }
+    speed = "{rpm}"
+    lines.clear()
+    for row, depth in depths {
+      lines.add(speed)
+      lines.add(depth)
+      lines.add(endings[Int(chart.label(column, row))])
+    }
 
-  text
+    add(lines)
+  }
 }

@@ -16,6 +16,12 @@ test "a setting on the chart's edge is marked" {
 expect recommendations(samples.example(), samples.chart_of(["#"]), [])
   == "No setting is stable, has only stable neighbors and needs at most 7.5 kW.\n"
 
+fn cells_csv(chart: Chart) -> Text {
+  var text = ""
+  write_cells_csv(chart, piece => text.add(piece.utf8_lossy()))
+  text
+}
+
 expect cells_csv(samples.chart_of(["?#", ".."])) == """
   rpm,depth_mm,label
   1000,1.000,stable
