@@ -67,51 +67,52 @@ spec fn is_safe(job: Job, chart: Chart, cell: Cell) -> Bool {
   is_surrounded_by_stable(chart, cell) and power_is_allowed(job, chart.setting(cell))
 }
 
-fn safe_cells(job: Job, chart: Chart) -> List<Cell> {
-  claim every cell in result { is_safe(job, chart, cell) }
-  claim every cell: Cell {
-    if is_safe(job, chart, cell) { result.has(cell) }
-  }
-
-  var cells = List<Cell>()
-  for column in 0..chart.speeds.size {
-    for row in 0..chart.depths.size {
-      invariant every done: Cell {
-        if (done.column < column or (done.column == column and done.row < row))
-            and is_safe(job, chart, done) {
-          cells.has(done)
-        }
-      }
-
-      cell = Cell { column, row }
-      if has_margin(chart, cell) and fits_power(job, chart.setting(cell)) { cells.push(cell) }
-    }
-  }
-
-  cells
-}
-
 // All else is the same across a chart, so the rate of removal goes with speed times depth.
 spec fn rate(chart: Chart, cell: Cell) -> Int {
   chart.speeds[cell.column] * chart.depths[cell.row].units
 }
 
+fn exact_rate(chart: Chart, cell: Cell) -> Int {
+  chart.speeds[cell.column] * chart.depths[cell.row].units
+}
+
+fn keep_fastest(chart: Chart, edit cells: List<Cell>, count: Size) {
+  cells.sort_by(cell => (-exact_rate(chart, cell), cell.row))
+  cells.truncate(count)
+}
+
 // Returns up to `count` cells, fastest first. Of two that tie, the shallower cut comes first, since
 // it loads the cutter less.
 pub fn recommend(job: Job, chart: Chart, count: Size) -> List<Cell> {
-  claim result.size <= count
-  claim every cell in result { is_safe(job, chart, cell) }
-  claim every i in 1..result.size { rate(chart, result[i - 1]) >= rate(chart, result[i]) }
+  tested claim result.size <= count
+  tested claim every cell in result { is_safe(job, chart, cell) }
+  tested claim every i in 1..result.size { rate(chart, result[i - 1]) >= rate(chart, result[i]) }
 
   // A safe setting is only left out if the list is full of ones that are at least as fast.
-  claim every other: Cell {
+  tested claim every other: Cell {
     if is_safe(job, chart, other) and not result.has(other) {
       result.size == count and every cell in result { rate(chart, cell) >= rate(chart, other) }
     }
   }
 
-  var cells = safe_cells(job, chart)
-  cells.sort_by(cell => (-chart.speeds[cell.column] * chart.depths[cell.row].units, cell.row))
-  cells.truncate(count)
+  if count == 0 { return [] }
+
+  // Once the list is full, a cell that's slower than `floor` can't get on it. Starting from the top
+  // speed raises that soonest.
+  var cells = List<Cell>(), floor = 0
+  for column in reverse 0..chart.speeds.size {
+    for row in 0..chart.depths.size {
+      cell = Cell { column, row }
+      if exact_rate(chart, cell) < floor { continue }
+      if has_margin(chart, cell) and fits_power(job, chart.setting(cell)) { cells.push(cell) }
+    }
+
+    if cells.size >= 2 * count {
+      keep_fastest(chart, edit cells, count)
+      floor = exact_rate(chart, cells[count - 1])
+    }
+  }
+
+  keep_fastest(chart, edit cells, count)
   cells
 }

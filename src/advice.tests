@@ -52,3 +52,29 @@ test "no setting is listed twice" (flaws: List<(u8, Label)>, count: u8) {
   cells = recommend(limited_to(1), chart, count)
   expect Set.of(cells).size == cells.size
 }
+
+// Lists every safe cell, and sorts them all.
+fn plain_recommend(job: Job, chart: Chart, count: Size) -> List<Cell> {
+  var cells = List<Cell>()
+  for column in 0..chart.speeds.size {
+    for row in 0..chart.depths.size {
+      cell = Cell { column, row }
+      if has_margin(chart, cell) and fits_power(job, chart.setting(cell)) { cells.push(cell) }
+    }
+  }
+
+  cells.sort_by(cell => (-chart.speeds[cell.column] * chart.depths[cell.row].units, cell.row))
+  cells.truncate(count)
+  cells
+}
+
+test "the picks are those that sorting every safe cell gives" (
+  flaws: List<u8>,
+  count: u8,
+  watts: u16,
+) {
+  var chart = samples.chart_of(List.filled(9, "............"))
+  for at in flaws.first_items(4) { chart.labels[Int(at) % 108] = :unstable }
+  limited = limited_to(job.Thousandths.units(1 + Int(watts) % 6000))
+  expect recommend(limited, chart, count % 40) == plain_recommend(limited, chart, count % 40)
+}
