@@ -60,7 +60,7 @@ fn run(options: Options) {
   })
 
   picks = advice.recommend(job, chart, options.top)
-  if options.svg is some(file) { write(file, add => add(svg_chart.draw(job, chart, picks))) }
+  if options.svg is some(file) { write(file, add => svg_chart.draw(job, chart, picks, add)) }
   if options.csv is some(file) { write(file, add => report.write_cells_csv(chart, add)) }
   write(none, add => add("{text_chart.draw(chart)}\n{report.recommendations(job, chart, picks)}"))
 }

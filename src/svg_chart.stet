@@ -32,19 +32,16 @@ fn y_at(chart: Chart, cells: F64) -> Text {
 }
 
 // One rectangle for each run of equal labels at a speed. They're measured in cells.
-fn cell_runs(chart: Chart) -> List<Html> {
-  var runs = List<Html>()
-  for column in 0..chart.speeds.size {
-    var start = 0
-    for end in 1..=chart.depths.size {
-      label = chart.label(column, start)
-      if end < chart.depths.size and chart.label(column, end) == label { continue }
-      y = chart.depths.size - end
-      runs.push("""
-        <rect x="{column}" y="{y}" width="1" height="{end - start}" fill="{color(label)}"/>
-        """)
-      start = end
-    }
+fn column_runs(chart: Chart, column: Int) -> List<Html> {
+  var runs = List<Html>(), start = 0
+  for end in 1..=chart.depths.size {
+    label = chart.label(column, start)
+    if end < chart.depths.size and chart.label(column, end) == label { continue }
+    y = chart.depths.size - end
+    runs.push("""
+      <rect x="{column}" y="{y}" width="1" height="{end - start}" fill="{color(label)}"/>
+      """)
+    start = end
   }
 
   runs
@@ -55,7 +52,7 @@ fn cell_runs(chart: Chart) -> List<Html> {
 fn power_limit_points(job: Job, chart: Chart) -> Text {
   var points = List<Text>()
   for column, rpm in chart.speeds {
-    rows = chart.depths.count(depth => advice.fits_power(job, Setting { rpm, depth }))
+    rows = chart.depths.partition_point(depth => advice.fits_power(job, Setting { rpm, depth }))
     if rows == chart.depths.size { continue }
     y = y_at(chart, F64(rows))
     points.push("{x_at(chart, F64(column))},{y} {x_at(chart, F64(column + 1))},{y}")
@@ -125,8 +122,8 @@ fn legend(job: Job) -> List<Html> {
   keys
 }
 
-// `picks` are the recommended cells, best first.
-pub fn draw(job: Job, chart: Chart, picks: [Cell]) -> Text {
+// All of the picture but its cells, which go in the inner <svg>.
+fn frame(job: Job, chart: Chart, picks: [Cell]) -> Text {
   var dots = List<Html>()
   for i, cell in reverse picks {
     setting = chart.setting(cell)
@@ -141,7 +138,7 @@ pub fn draw(job: Job, chart: Chart, picks: [Cell]) -> Text {
     <rect width="960" height="570" fill="#fff"/>
     <svg x="{left}" y="{top}" width="{width}" height="{height}"
       viewBox="0 0 {chart.speeds.size} {chart.depths.size}" preserveAspectRatio="none"
-      shape-rendering="crispEdges">{cell_runs(chart)}</svg>
+      shape-rendering="crispEdges"></svg>
     <rect x="{left}" y="{top}" width="{width}" height="{height}" fill="none" stroke="#333"/>
     <polyline points="{power_limit_points(job, chart)}" fill="none" stroke="#111" stroke-width="2"/>
     {dots}{ticks(chart)}{legend(job)}
@@ -150,4 +147,16 @@ pub fn draw(job: Job, chart: Chart, picks: [Cell]) -> Text {
     </svg>
     """
   picture.xml()
+}
+
+// Passes the picture to `add` in pieces. `picks` are the recommended cells, best first.
+pub fn draw<E>(job: Job, chart: Chart, picks: [Cell], add: fn([u8]) fails E) {
+  around = frame(job, chart, picks)
+  inside = around.find_bytes("</svg>") else panic("the frame has an inner <svg>")
+  add(around.bytes[..inside])
+  for column in 0..chart.speeds.size {
+    for run in column_runs(chart, column) { add(run.text()) }
+  }
+
+  add(around.bytes[inside..])
 }

@@ -1,12 +1,20 @@
 import ./samples
 
+fn drawn(chart: Chart, picks: [Cell]) -> Text {
+  var picture = ""
+  draw(samples.example(), chart, picks, piece => picture.add(piece.utf8_lossy()))
+  picture
+}
+
 test "each run of labels is one rectangle, with the deepest cuts on top" {
-  expect cell_runs(samples.chart_of(["#.", "..", ".?"])).map(run => run.text() + "") == [
+  runs = [
     `<rect x="0" y="1" width="1" height="2" fill="#d9f0e3"/>`,
     `<rect x="0" y="0" width="1" height="1" fill="#b5453c"/>`,
     `<rect x="1" y="2" width="1" height="1" fill="#f2b84b"/>`,
     `<rect x="1" y="0" width="1" height="2" fill="#d9f0e3"/>`,
   ]
+  picture = drawn(samples.chart_of(["#.", "..", ".?"]), [])
+  expect picture.contains("\"crispEdges\">{runs.join("")}</svg>\n<rect ")
 }
 
 test "the power limit is drawn where it's on the chart" {
@@ -24,6 +32,6 @@ test "ticks fall on round values" {
 }
 
 test "a recommended setting has a dot in the middle of its cell" {
-  picture = draw(samples.example(), samples.chart_of(["..", ".."]), [Cell { column: 1, row: 0 }])
+  picture = drawn(samples.chart_of(["..", ".."]), [Cell { column: 1, row: 0 }])
   expect picture.contains(`<circle cx="710.0" cy="395.0"`)
 }
