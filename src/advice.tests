@@ -48,7 +48,7 @@ test "a chart of one cell" {
 
 test "no setting is listed twice" (flaws: List<(u8, Label)>, count: u8) {
   var chart = samples.chart_of(List.filled(6, "......."))
-  for (at, label) in flaws.first_items(4) { chart.labels[Int(at) % 42] = label }
+  for (at, label) in flaws.first_items(4) { chart.labels.set(Int(at) % 42, label) }
   cells = recommend(limited_to(1), chart, count)
   expect Set.of(cells).size == cells.size
 }
@@ -74,7 +74,7 @@ test "the picks are those that sorting every safe cell gives" (
   watts: u16,
 ) {
   var chart = samples.chart_of(List.filled(9, "............"))
-  for at in flaws.first_items(4) { chart.labels[Int(at) % 108] = :unstable }
+  for at in flaws.first_items(4) { chart.labels.set(Int(at) % 108, :unstable) }
   limited = limited_to(job.Thousandths.units(1 + Int(watts) % 6000))
   expect recommend(limited, chart, count % 40) == plain_recommend(limited, chart, count % 40)
 }

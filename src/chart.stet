@@ -1,16 +1,17 @@
 // The stability chart: a label for each speed and depth.
 import ./job { Job, Millimeters, Rpm }
+import ./labels { Labels }
 import ./mechanics { Setting }
 import ./verdict { Label }
 
 // Speeds run across the chart and depths run up it. The labels are stored a speed at a time.
-pub data Chart { speeds: List<Rpm>, depths: List<Millimeters>, labels: List<Label> }
+pub data Chart { speeds: List<Rpm>, depths: List<Millimeters>, labels: Labels }
   where speeds.size > 0, depths.size > 0, labels.size == speeds.size * depths.size
 
 pub data Cell { column: Int, row: Int }
 
 // Makes the job's chart. `label_all` returns a label for each speed and depth, a speed at a time.
-pub fn Chart.new(job: Job, label_all: fn([Rpm], [Millimeters]) -> List<Label>) -> Chart {
+pub fn Chart.new(job: Job, label_all: fn([Rpm], [Millimeters]) -> Labels) -> Chart {
   speeds = job.speeds_rpm.list()
   depths = job.depths_mm.list()
   labels = label_all(speeds, depths)
@@ -20,7 +21,7 @@ pub fn Chart.new(job: Job, label_all: fn([Rpm], [Millimeters]) -> List<Label>) -
 pub fn Chart.label(self, column: Int, row: Int) -> Label {
   require 0 <= column < @speeds.size, 0 <= row < @depths.size
 
-  @labels[column * @depths.size + row]
+  @labels.get(column * @depths.size + row)
 }
 
 pub fn Chart.has(self, cell: Cell) -> Bool {
@@ -37,4 +38,4 @@ pub fn Chart.is_on_edge(self, cell: Cell) -> Bool {
   not (0 < cell.column < @speeds.size - 1 and 0 < cell.row < @depths.size - 1)
 }
 
-pub fn Chart.count(self, label: Label) -> Int { @labels.count(each => each == label) }
+pub fn Chart.count(self, label: Label) -> Int { @labels.count(label) }

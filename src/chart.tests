@@ -1,9 +1,9 @@
 import ./samples
 
 test "each label lands on its own speed and depth" {
-  chart = Chart(samples.example(), (speeds, depths) => speeds.flat_map(rpm => {
+  chart = Chart(samples.example(), (speeds, depths) => Labels.of(speeds.flat_map(rpm => {
     depths.map(depth => if rpm == 4300 and depth == 0.8 { Label.unstable } else { :stable })
-  }))
+  })))
 
   expect chart.count(:unstable) == 1
   expect chart.speeds[3] == 4300 and chart.depths[7] == 0.8

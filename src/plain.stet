@@ -1,6 +1,7 @@
 // The plain simulation: one cell, one step at a time. It defines what each cell's label is.
 import parallel
 import ./job { Axis, Job, Millimeters, Rpm }
+import ./labels { Labels }
 import ./mechanics { Oscillator, Setting, Sweep }
 import ./verdict { Label, Watch }
 
@@ -99,7 +100,7 @@ fn label(job: Job, setting: Setting) -> Label {
 }
 
 // Returns a label for each speed and depth, a speed at a time.
-pub fn label_all(job: Job, speeds: [Rpm], depths: [Millimeters]) -> List<Label> {
+pub fn label_all(job: Job, speeds: [Rpm], depths: [Millimeters]) -> Labels {
   settings = speeds.flat_map(rpm => depths.map(depth => Setting { rpm, depth }))
-  parallel.map(settings, setting => label(job, setting))
+  Labels.of(parallel.map(settings, setting => label(job, setting)))
 }

@@ -4,6 +4,7 @@ import ./chart { Chart }
 import ./job {
   Axis, Cut, Cutter, Depths, Job, Material, Millimeters, Milling, Mode, Speeds, Spindle,
 }
+import ./labels { Labels }
 import ./mechanics { Setting }
 import ./verdict { Label }
 
@@ -77,6 +78,6 @@ pub fn chart_of(picture: [Str]) -> Chart {
       picture.size,
       i => job.Millimeters(job.Thousandths.units(1000 * (i + 1))),
     ),
-    labels,
+    labels: Labels.of(labels),
   }
 }

@@ -2,6 +2,7 @@
 import parallel
 import ./batch { Batch, Lane, lanes }
 import ./job { Job, Millimeters, Rpm }
+import ./labels { Labels }
 import ./mechanics { Setting, Sweep }
 import ./plain
 import ./verdict { Label, Watch }
@@ -62,10 +63,10 @@ fn take_lane(edit set: u32) -> Lane {
 
 // Labels the cells `first..end`, which all have one pace. Cuts near the edge of chatter take ten
 // times as long to judge as others, so a lane takes the next cell once it's done with its own.
-fn label_in_lanes(job: Job, grid: Grid, first: Int, end: Int) -> List<Label> {
+fn label_in_lanes(job: Job, grid: Grid, first: Int, end: Int) -> Labels {
   sweep = Sweep(job, mechanics.pace_for(job, grid.setting(first).rpm))
   var batch = Batch(job, sweep), trials = [Trial { cell: 0, watch: Watch() }; lanes]
-  var labels = List.filled(end - first, Label.unclear), started = 0
+  var labels = Labels(end - first), started = 0
   var idle = u32.max_value()  // This has a bit for each lane.
   loop {
     while idle != 0 and started < labels.size {
@@ -81,21 +82,26 @@ fn label_in_lanes(job: Job, grid: Grid, first: Int, end: Int) -> List<Label> {
     while reported != 0 {
       lane = take_lane(edit reported)
       label = trials[lane].judge(sweep, edit batch, lane) else continue
-      labels[trials[lane].cell] = label
+      labels.set(trials[lane].cell, label)
       idle |= u32(1) << lane
     }
   }
 }
 
 // Returns a label for each speed and depth, a speed at a time.
-pub fn label_all(job: Job, speeds: [Rpm], depths: [Millimeters]) -> List<Label> {
+pub fn label_all(job: Job, speeds: [Rpm], depths: [Millimeters]) -> Labels {
   tested claim same as plain.label_all
 
   grid = Grid { speeds, depths }
   bounds = grid.task_bounds()
+  parts = parallel.filled_by(bounds.size - 1, i => {
+    label_in_lanes(job, grid, bounds[i], bounds[i + 1])
+  })
 
-  // parallel.parts could label in place, but it left the cores idle for longer.
-  parallel
-    .filled_by(bounds.size - 1, i => label_in_lanes(job, grid, bounds[i], bounds[i + 1]))
-    .flatten()
+  var labels = Labels(grid.size())
+  for i, part in parts {
+    for at in 0..part.size { labels.set(bounds[i] + at, part.get(at)) }
+  }
+
+  labels
 }

@@ -18,7 +18,7 @@ test "more settings than a task holds get their plain labels" {
 
   labels = label_all(samples.example(), speeds, depths)
   expect labels == plain.label_all(samples.example(), speeds, depths)
-  expect Label.all.all(label => labels.has(label))
+  expect Label.all.all(label => labels.count(label) > 0)
 }
 
 test "tasks cover every cell, and each has one pace" (speeds: List<Rpm>, rows: u16) {
@@ -38,5 +38,5 @@ test "a cut that overflows leaves nothing behind in its lane" {
   wild = List<Millimeters>.filled(lanes, 1000)
   gentle = List<Millimeters>.filled(lanes, 0.1)
   expect label_all(slot, [16_000], wild + gentle)
-    == List.filled(lanes, Label.unstable) + List.filled(lanes, Label.stable)
+    == Labels.of(List.filled(lanes, Label.unstable) + List.filled(lanes, Label.stable))
 }

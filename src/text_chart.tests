@@ -17,7 +17,7 @@ test "a large chart hides no cell that isn't stable" (column: u8, row: u8, label
   smooth = ".".repeat(205)
   var chart = samples.chart_of(List.filled(53, smooth[..]))
   (across, up) = (Int(column) % 205, Int(row) % 53)
-  chart.labels[across * 53 + up] = label
+  chart.labels.set(across * 53 + up, label)
 
   text = draw(chart)
   expect text.lines()[18 - up / 3][10 + across / 3] == symbol(label)[0]
