@@ -9,16 +9,20 @@ import ./job { Axis, Job, Rpm }
 import ./mechanics { Contact, Oscillator, Response, Setting, Sweep }
 import ./tooth
 
-// Each step waits for the one before it, so it takes several vectors to keep a core busy.
-pub const lanes = 32
+// A row of lanes fills one AVX-512 vector. Each step waits for the one before it, so it takes two
+// rows to keep a core busy: one row's modes move while the other's teeth are still cutting.
+const row_lanes = 16
+const rows = 2
+pub const lanes = rows * row_lanes
 
 pub type Lane = Int where 0 <= it < lanes
-type Row = [F32; lanes]
+type RowIndex = Int where 0 <= it < rows
+type Row = [F32; row_lanes]
 
-const zeros: Row = [F32(0); lanes]
+const zeros: Row = [F32(0); row_lanes]
 
-// One vibration mode, in every lane. See mechanics.Oscillator.
-data ModeRows {
+// One vibration mode, in a row of lanes. See mechanics.Oscillator.
+data ModeRow {
   position: Row = zeros,
   motion: Row = zeros,
   push: Row = zeros,
@@ -29,6 +33,8 @@ data ModeRows {
   motion_from_position: Row = zeros,
   motion_from_motion: Row = zeros,
 }
+
+type ModeRows = [ModeRow; rows]
 
 // How each axis's modes respond at one speed.
 data Responses { rpm: Rpm, x: List<Response>, y: List<Response> }
@@ -48,7 +54,7 @@ fn Responses.new(job: Job, sweep: Sweep, rpm: Rpm) -> Responses {
 pub type Batch {
   x_modes: List<ModeRows>,
   y_modes: List<ModeRows>,
-  surface: List<Row>,
+  surface: List<[Row; rows]>,
   // Each lane has its own window: its squared chip errors so far, the sum at which to report it
   // early, and the passes that it still has to run.
   pub readonly squares: [F64; lanes] = [0.0; lanes],
@@ -62,37 +68,40 @@ pub type Batch {
 pub fn Batch.new(job: Job, sweep: Sweep) -> Batch {
   modes = job.spindle.modes
   Batch {
-    x_modes: List.filled(modes.count(mode => mode.axis == :x), ModeRows {}),
-    y_modes: List.filled(modes.count(mode => mode.axis == :y), ModeRows {}),
-    surface: List.filled(sweep.contacts.size, zeros),
+    x_modes: List.filled(modes.count(mode => mode.axis == :x), [ModeRow {}; rows]),
+    y_modes: List.filled(modes.count(mode => mode.axis == :y), [ModeRow {}; rows]),
+    surface: List.filled(sweep.contacts.size, [zeros; rows]),
   }
 }
 
-fn ModeRows.start(edit self, lane: Lane, oscillator: Oscillator, position: F32) {
-  @position[lane] = position
-  @motion[lane] = 0.0
-  @push[lane] = oscillator.push
-  @pull[lane] = oscillator.pull
-  @drag[lane] = oscillator.drag
-  @position_from_position[lane] = oscillator.coast.position_from_position
-  @position_from_motion[lane] = oscillator.coast.position_from_motion
-  @motion_from_position[lane] = oscillator.coast.motion_from_position
-  @motion_from_motion[lane] = oscillator.coast.motion_from_motion
+fn ModeRow.start(edit self, k: Int, oscillator: Oscillator, position: F32) {
+  require 0 <= k < row_lanes
+
+  @position[k] = position
+  @motion[k] = 0.0
+  @push[k] = oscillator.push
+  @pull[k] = oscillator.pull
+  @drag[k] = oscillator.drag
+  @position_from_position[k] = oscillator.coast.position_from_position
+  @position_from_motion[k] = oscillator.coast.position_from_motion
+  @motion_from_position[k] = oscillator.coast.motion_from_position
+  @motion_from_motion[k] = oscillator.coast.motion_from_motion
 }
 
 // Starts a new cut in one lane, and leaves the others as they are.
 pub fn Batch.start(edit self, job: Job, sweep: Sweep, lane: Lane, setting: Setting) {
   if @responses?.rpm != setting.rpm { @responses = Responses(job, sweep, setting.rpm) }
   responses = @responses else panic("they were just worked out")
+  (row, k) = (lane / row_lanes, lane % row_lanes)
   for i, edit mode in @x_modes {
-    mode.start(lane, responses.x[i].at_depth(setting.depth), sweep.tap)
+    mode[row].start(k, responses.x[i].at_depth(setting.depth), sweep.tap)
   }
 
   for i, edit mode in @y_modes {
-    mode.start(lane, responses.y[i].at_depth(setting.depth), sweep.tap)
+    mode[row].start(k, responses.y[i].at_depth(setting.depth), sweep.tap)
   }
 
-  for edit row in @surface { row[lane] = 0.0 }
+  for edit surface in @surface { surface[row][k] = 0.0 }
 }
 
 // Starts a lane's next window. `run_pass` reports the lane early if its ripple passes `ceiling`.
@@ -103,9 +112,9 @@ pub fn Batch.open_window(edit self, sweep: Sweep, lane: Lane, ceiling: F64) {
 }
 
 // Moves a mode by a step. Its position is passed apart, since the caller may hold it in registers.
-inline fn ModeRows.step(edit self, edit position: Row, force: Row) {
+inline fn ModeRow.step(edit self, edit position: Row, force: Row) {
   var motion = @motion
-  for k in 0..lanes {
+  for k in 0..row_lanes {
     resistance = @pull[k].mul_add(position[k], @drag[k] * motion[k])
     motion[k] = @push[k].mul_add(force[k], motion[k] - resistance)
     position[k] += motion[k]
@@ -114,8 +123,8 @@ inline fn ModeRows.step(edit self, edit position: Row, force: Row) {
   @motion = motion
 }
 
-inline fn ModeRows.coast(edit self) {
-  for k in 0..lanes {
+inline fn ModeRow.coast(edit self) {
+  for k in 0..row_lanes {
     (position, motion) = (@position[k], @motion[k])
     @position[k] = @position_from_position[k] * position + @position_from_motion[k] * motion
     @motion[k] = @motion_from_position[k] * position + @motion_from_motion[k] * motion
@@ -126,69 +135,87 @@ inline fn ModeRows.coast(edit self) {
 //
 // Held rows are only copied a lane at a time, in loops with no guards. Otherwise the compiler gives
 // them a place on the stack too, and every step stores them there.
-inline fn hold<n>(modes: [ModeRows], edit held: [Row; n]) {
+inline fn hold<n>(modes: [ModeRows], row: RowIndex, edit held: [Row; n]) {
   require modes.size >= n
 
   for i in 0..n {
-    for k in 0..lanes { held[i][k] = modes[i].position[k] }
+    for k in 0..row_lanes { held[i][k] = modes[i][row].position[k] }
   }
 }
 
-inline fn release<n>(edit modes: [ModeRows], held: [Row; n]) {
+inline fn release<n>(edit modes: [ModeRows], row: RowIndex, held: [Row; n]) {
   require modes.size >= n
 
   for i in 0..n {
-    for k in 0..lanes { modes[i].position[k] = held[i][k] }
+    for k in 0..row_lanes { modes[i][row].position[k] = held[i][k] }
   }
 }
 
-inline fn displacement(modes: [ModeRows]) -> Row {
+inline fn displacement(modes: [ModeRows], row: RowIndex) -> Row {
   var total = zeros
   for mode in modes {
-    for k in 0..lanes { total[k] += mode.position[k] }
+    for k in 0..row_lanes { total[k] += mode[row].position[k] }
   }
 
   total
 }
 
-// Moves one axis's modes by a step, and returns its new displacement. The plain simulation starts
-// that sum at 0, which could only change the sign of a zero. No chip depends on that.
-inline fn step_modes<n>(edit modes: [ModeRows], edit held: [Row; n], force: Row) -> Row {
+// Moves an axis's first n modes by a step, and returns the sum of their positions. The plain
+// simulation starts that sum at 0, which could only change the sign of a zero. No chip depends on
+// it.
+inline fn step_held<n>(
+  edit modes: [ModeRows],
+  row: RowIndex,
+  edit held: [Row; n],
+  force: Row,
+) -> Row {
   require modes.size >= n
 
   var total = zeros
   for i in 0..n {
-    modes[i].step(edit held[i], force)
-    for k in 0..lanes {
+    modes[i][row].step(edit held[i], force)
+    for k in 0..row_lanes {
       total[k] = if i == 0 { held[i][k] } else { total[k] + held[i][k] }
     }
   }
 
-  for i in n..modes.size {
-    var position = modes[i].position
-    modes[i].step(edit position, force)
-    modes[i].position = position
-    for k in 0..lanes { total[k] += position[k] }
-  }
-
   total
 }
 
-// The cutter during one step: where vibration has moved it, and the force of its teeth so far.
-data Tip { x: Row, y: Row, force_x: Row = zeros, force_y: Row = zeros }
-
-// Lets one tooth cut, and adds its chip's squared error to `squares`.
-inline fn Tip.cut(edit self, contact: Contact, edit surface: Row, edit squares: Row) {
-  var left = surface
-  for k in 0..lanes {
-    reach = @x[k].mul_add(contact.sine, @y[k] * contact.cosine)
-    bite = tooth.bite(contact, reach, left[k], @force_x[k], @force_y[k])
-    (left[k], @force_x[k], @force_y[k]) = (bite.surface, bite.force_x, bite.force_y)
-    error = (bite.chip - contact.sine) * contact.sine
-    squares[k] = error.mul_add(error, squares[k])
+// Moves the modes that aren't held, and adds their positions to `totals`.
+inline fn step_rest(edit modes: [ModeRows], forces: [Row; rows], edit totals: [Row; rows]) {
+  for edit mode in modes {
+    for row in 0..rows {
+      var position = mode[row].position
+      mode[row].step(edit position, forces[row])
+      mode[row].position = position
+      for k in 0..row_lanes { totals[row][k] += position[k] }
+    }
   }
+}
 
-  surface = left
+// Lets one tooth cut, and adds its force and its chip's squared error to the totals.
+inline fn cut(
+  contact: Contact,
+  x: [Row; rows],
+  y: [Row; rows],
+  edit surface: [Row; rows],
+  edit force_x: [Row; rows],
+  edit force_y: [Row; rows],
+  edit squares: [Row; rows],
+) {
+  for row in 0..rows {
+    var left = surface[row]
+    for k in 0..row_lanes {
+      reach = x[row][k].mul_add(contact.sine, y[row][k] * contact.cosine)
+      bite = tooth.bite(contact, reach, left[k], force_x[row][k], force_y[row][k])
+      (left[k], force_x[row][k], force_y[row][k]) = (bite.surface, bite.force_x, bite.force_y)
+      error = (bite.chip - contact.sine) * contact.sine
+      squares[row][k] = error.mul_add(error, squares[row][k])
+    }
+
+    surface[row] = left
+  }
 }
 
 // This is `run_pass`, for a machine with at least n modes on each axis.
@@ -200,28 +227,45 @@ simd fn Batch.run_pass_holding<n>(edit self, sweep: Sweep) -> u32 {
   if x_modes.size < n or y_modes.size < n { panic("a pass only holds modes that there are") }
 
   steps_per_pass = sweep.pace.steps_per_pass
-  var x_held = [zeros; n], y_held = [zeros; n], squares = zeros
-  hold(x_modes, edit x_held)
-  hold(y_modes, edit y_held)
-  var x = displacement(x_modes), y = displacement(y_modes)
+  var x_held = [[zeros; n]; rows], y_held = [[zeros; n]; rows]
+  var x = [zeros; rows], y = [zeros; rows], squares = [zeros; rows]
+  for row in 0..rows {
+    hold(x_modes, row, edit x_held[row])
+    hold(y_modes, row, edit y_held[row])
+    x[row] = displacement(x_modes, row)
+    y[row] = displacement(y_modes, row)
+  }
+
   for step in 0..sweep.busy_steps() {
-    var tip = Tip { x, y }
-    tip.cut(contacts[step], edit surfaces[step], edit squares)
+    var force_x = [zeros; rows], force_y = [zeros; rows]
+    cut(contacts[step], x, y, edit surfaces[step], edit force_x, edit force_y, edit squares)
     var at = step + steps_per_pass
     while at < contacts.size {
-      tip.cut(contacts[at], edit surfaces[at], edit squares)
+      cut(contacts[at], x, y, edit surfaces[at], edit force_x, edit force_y, edit squares)
       at += steps_per_pass
     }
 
-    x = step_modes(edit x_modes, edit x_held, tip.force_x)
-    y = step_modes(edit y_modes, edit y_held, tip.force_y)
+    // The next cut needs them in this order: a row at a time, and y before x.
+    for row in 0..rows {
+      y[row] = step_held(edit y_modes, row, edit y_held[row], force_y[row])
+      x[row] = step_held(edit x_modes, row, edit x_held[row], force_x[row])
+    }
+
+    step_rest(edit y_modes[n..], force_y, edit y)
+    step_rest(edit x_modes[n..], force_x, edit x)
   }
 
-  release(edit x_modes, x_held)
-  release(edit y_modes, y_held)
-  for edit mode in x_modes { mode.coast() }
-  for edit mode in y_modes { mode.coast() }
-  for k in 0..lanes { @squares[k] += F64(squares[k]) }
+  for row in 0..rows {
+    release(edit x_modes, row, x_held[row])
+    release(edit y_modes, row, y_held[row])
+  }
+
+  for row in 0..rows {
+    for edit mode in x_modes { mode[row].coast() }
+    for edit mode in y_modes { mode[row].coast() }
+    for k in 0..row_lanes { @squares[row * row_lanes + k] += F64(squares[row][k]) }
+  }
+
   for k in 0..lanes { @passes_left[k] -= Int(@passes_left[k] > 0) }
   masks.bitmask_x32(k => @passes_left[k] == 0) | ~masks.bitmask_x32(k => @squares[k] <= @alarms[k])
 }
