@@ -76,20 +76,59 @@ fn exact_rate(chart: Chart, cell: Cell) -> Int {
   chart.speeds[cell.column] * chart.depths[cell.row].units
 }
 
+// Sorts the cells, and drops all but the first `count`.
 fn keep_fastest(chart: Chart, edit cells: List<Cell>, count: Size) {
+  proved require every cell in cells { chart.has(cell) }
+
+  claim cells.size == min((old cells).size, count)
+  claim every cell in cells { (old cells).has(cell) }
+  claim every i in 1..cells.size { rate(chart, cells[i - 1]) >= rate(chart, cells[i]) }
+  claim every cell in cells { rate(chart, cell) >= rate(chart, cells[cells.size - 1]) }
+  claim every other in old cells {
+    cells.has(other)
+      or (cells.size == count and every cell in cells { rate(chart, cell) >= rate(chart, other) })
+  }
+
   cells.sort_by(cell => (-exact_rate(chart, cell), cell.row))
   cells.truncate(count)
+}
+
+// Adds a column's safe cells, apart from those that are slower than `floor`.
+fn add_safe_cells(job: Job, chart: Chart, column: Int, floor: Int, edit cells: List<Cell>) {
+  require 0 <= column < chart.speeds.size
+
+  claim cells.size >= (old cells).size
+  claim every cell: Cell {
+    cells.has(cell)
+      == ((old cells).has(cell)
+        or (cell.column == column and is_safe(job, chart, cell) and rate(chart, cell) >= floor))
+  }
+
+  for row in 0..chart.depths.size {
+    invariant every done: Cell {
+      cells.has(done)
+        == ((old cells).has(done)
+          or (done.column == column
+            and done.row < row
+            and is_safe(job, chart, done)
+            and rate(chart, done) >= floor))
+    }
+
+    cell = Cell { column, row }
+    if exact_rate(chart, cell) < floor { continue }
+    if has_margin(chart, cell) and fits_power(job, chart.setting(cell)) { cells.push(cell) }
+  }
 }
 
 // Returns up to `count` cells, fastest first. Of two that tie, the shallower cut comes first, since
 // it loads the cutter less.
 pub fn recommend(job: Job, chart: Chart, count: Size) -> List<Cell> {
-  tested claim result.size <= count
-  tested claim every cell in result { is_safe(job, chart, cell) }
-  tested claim every i in 1..result.size { rate(chart, result[i - 1]) >= rate(chart, result[i]) }
+  claim result.size <= count
+  claim every cell in result { is_safe(job, chart, cell) }
+  claim every i in 1..result.size { rate(chart, result[i - 1]) >= rate(chart, result[i]) }
 
   // A safe setting is only left out if the list is full of ones that are at least as fast.
-  tested claim every other: Cell {
+  claim every other: Cell {
     if is_safe(job, chart, other) and not result.has(other) {
       result.size == count and every cell in result { rate(chart, cell) >= rate(chart, other) }
     }
@@ -101,12 +140,15 @@ pub fn recommend(job: Job, chart: Chart, count: Size) -> List<Cell> {
   // speed raises that soonest.
   var cells = List<Cell>(), floor = 0
   for column in reverse 0..chart.speeds.size {
-    for row in 0..chart.depths.size {
-      cell = Cell { column, row }
-      if exact_rate(chart, cell) < floor { continue }
-      if has_margin(chart, cell) and fits_power(job, chart.setting(cell)) { cells.push(cell) }
+    invariant every cell in cells { is_safe(job, chart, cell) and rate(chart, cell) >= floor }
+    invariant floor == 0 or cells.size >= count
+    invariant every done: Cell {
+      if done.column >= column and is_safe(job, chart, done) {
+        cells.has(done) or 0 < rate(chart, done) <= floor
+      }
     }
 
+    add_safe_cells(job, chart, column, floor, edit cells)
     if cells.size >= 2 * count {
       keep_fastest(chart, edit cells, count)
       floor = exact_rate(chart, cells[count - 1])

@@ -22,7 +22,7 @@ fn read_slot(byte: u8, slot: Slot) -> Label {
 }
 
 fn write_slot(byte: u8, slot: Slot, label: Label) -> u8 {
-  tested claim every other in 0..4 {
+  claim every other in 0..4 {
     read_slot(result, other) == if other == slot { label } else { read_slot(byte, other) }
   }
 
@@ -35,8 +35,17 @@ pub fn Labels.new(size: Size) -> Labels {
 }
 
 pub fn Labels.of(list: [Label]) -> Labels {
+  claim result.size == list.size
+  claim every at in 0..list.size { result.get(at) == list[at] }
+
   var labels = Labels(list.size)
-  for at, label in list { labels.set(at, label) }
+  for at, label in list {
+    invariant labels.size == list.size
+    invariant every done in 0..at { labels.get(done) == list[done] }
+
+    labels.set(at, label)
+  }
+
   labels
 }
 
@@ -49,8 +58,8 @@ pub fn Labels.get(self, at: Int) -> Label {
 pub fn Labels.set(edit self, at: Int, label: Label) {
   require 0 <= at < @size
 
-  tested claim @size == old @size
-  tested claim every other in 0..@size {
+  claim @size == old @size
+  claim every other in 0..@size {
     @get(other) == if other == at { label } else { (old self).get(other) }
   }
 
@@ -60,10 +69,10 @@ pub fn Labels.set(edit self, at: Int, label: Label) {
 pub simd fn Labels.count(self, label: Label) -> Int {
   wanted = code(label)
   var total = 0
-  for byte in @bytes[..@size / 4] {
+  for byte in @bytes {
     for slot in 0..4 { total += Int((byte >> (2 * slot)) & 3 == wanted) }
   }
 
-  for at in @size - @size % 4..@size { total += Int(@get(at) == label) }
-  total
+  // The last byte's spare slots are never set.
+  if label == :unclear { total - (4 * @bytes.size - @size) } else { total }
 }

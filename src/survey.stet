@@ -42,6 +42,9 @@ data Trial { cell: Int, watch: Watch }
 
 // Looks at a lane that `run_pass` reported, and returns its label if it now has one.
 fn Trial.judge(edit self, sweep: Sweep, edit batch: Batch, lane: Lane) -> Label? {
+  // A lane that's stopped early is never called stable.
+  claim if (old batch).passes_left[lane] > 0 { result is none or result is some(:unstable) }
+
   ripple = sweep.ripple(batch.squares[lane])
   if batch.passes_left[lane] > 0 {
     return if ripple <= @watch.ceiling() { none } else { :unstable }
