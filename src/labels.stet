@@ -39,12 +39,7 @@ pub fn Labels.of(list: [Label]) -> Labels {
   claim every at in 0..list.size { result.get(at) == list[at] }
 
   var labels = Labels(list.size)
-  for at, label in list {
-    invariant labels.size == list.size
-    invariant every done in 0..at { labels.get(done) == list[done] }
-
-    labels.set(at, label)
-  }
+  for at, label in list { labels.set(at, label) }
 
   labels
 }
