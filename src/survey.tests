@@ -40,3 +40,18 @@ test "a cut that overflows leaves nothing behind in its lane" {
   expect label_all(slot, [16_000], wild + gentle)
     == Labels.of(List.filled(lanes, Label.unstable) + List.filled(lanes, Label.stable))
 }
+
+test "a machine with any number of modes gets its plain labels, with several teeth cutting" {
+  set_time_limit(120s)
+  per_axis = each(1, 3, 4, 5)
+  var rng = random.new(u64(per_axis))
+  var slot = samples.benchmark(:up, 10)
+  slot.cutter.teeth = 4
+  slot.spindle.modes = List.filled_by(2 * per_axis, i => {
+    samples.random_mode(edit rng, if i % 2 == 0 { :x } else { :y })
+  })
+
+  labels = label_all(slot, [16_000], [0.05, 3, 1000])
+  expect labels == plain.label_all(slot, [16_000], [0.05, 3, 1000])
+  expect labels.get(0) == :stable and labels.get(2) == :unstable
+}
