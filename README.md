@@ -52,9 +52,21 @@ far its chips' thickness is from nominal. It's **stable** once that ripple has d
 
 The simulation steps by rotation angle, so cells at different speeds all meet the last tooth's
 surface the same number of steps later. That lets 32 of them run side by side in SIMD lanes, and a
-lane takes a new cell as soon as its own is judged. On four cores with AVX-512, the example's 20,100
-cells take 0.05 s, against 0.7 s with `--plain`, and 4 million take 8 s. Time grows with how long
-the slowest mode rings, so a 10 Hz mode with hardly any damping can take minutes for one cell.
+lane takes a new cell as soon as its own is judged. That can be partway through a window, if the
+ripple is already high enough to make the cut unstable. No cell is skipped or guessed.
+
+These runs saved both CSV and SVG, on four cores with AVX-512. With AVX2 alone, the fine charts take
+about 1.7 times as long. `--plain` takes 0.4 s on the first.
+
+| Job | Cells | Time | Memory |
+|-|-|-|-|
+| [examples/aluminum.json](examples/aluminum.json), four modes | 20,100 | 0.03 s | 3.2 MB |
+| [examples/fine_aluminum.json](examples/fine_aluminum.json), eight modes | 550,500 | 2.7 s | 3.7 MB |
+| [examples/fine_steel.json](examples/fine_steel.json), eight modes | 350,500 | 0.8 s | 3.2 MB |
+| The one in test/largest.sh, with one well-damped mode | 4,000,000 | 0.9 s | 5.3 MB |
+
+Time grows with how long the slowest mode rings, so a 10 Hz mode with hardly any damping can take
+minutes for one cell.
 
 | In src/ | What it has |
 |-|-|
@@ -62,7 +74,7 @@ the slowest mode rings, so a 10 Hz mode with hardly any damping can take minutes
 | mechanics, verdict | The numbers that a simulation steps through, and the rule for its label |
 | plain | The simulation of one cell, which defines the answers |
 | tooth, batch, survey | The same in SIMD lanes, on all cores |
-| chart, advice | The labels, and the choice of settings |
+| labels, chart, advice | The labels, four to a byte, and the choice of settings |
 | text_chart, svg_chart, report | The output |
 
 ## What's proved
@@ -73,6 +85,10 @@ the slowest mode rings, so a 10 Hz mode with hardly any damping can take minutes
   force, so long as the forces are finite. Finding the tooth's position is only tested.
 - A cell is called stable just when its ripple is at most 0.01% in two windows in a row, and never
   when it has overflowed. Measuring the ripple and filing the label are only tested.
+- A lane that's stopped partway through a window is never called stable. If a whole window's ripple
+  is above the level at which lanes are stopped, the cut is unstable. That the rest of a window
+  can't lower its ripple is only tested.
+- A label that's packed into a chart's list reads back as it was set, and changes no other.
 
 ## What's only tested
 - Every cell gets the label that the plain simulation gives it. The two are compared bit for bit on
