@@ -4,3 +4,7 @@ stet 55 sha384:26ddffcae810c9e652173bd82c143449b901fbec22662ef3d37be99e9c436ea6b
 limits src/main.stet
   may read $1
   may edit $--svg, $--csv
+  // The plain simulation is the judge of the SIMD one, so it mustn't borrow that one's code.
+  only src/main may use src/survey.label_all
+  only src/survey may use src/batch.Batch.run_pass
+  only src/batch may use src/tooth.bite

@@ -47,6 +47,11 @@ fn write(file: cli.File?, fill: fn(fn([u8]) fails io.Error) fails io.Error) {
 }
 
 fn run(options: Options) {
+  // Both simulations give the same output, so no test can tell which one ran. test/same_labels.sh
+  // relies on these.
+  claim if succeeds { (plain.label_all called) == options.plain }
+  claim if succeeds { (survey.label_all called) == not options.plain }
+
   job = read_job(options.job)
   if options.svg is some(file) { refuse_to_overwrite(options.job, file) }
   if options.csv is some(file) { refuse_to_overwrite(options.job, file) }
