@@ -10,8 +10,24 @@ pub data Chart { speeds: List<Rpm>, depths: List<Millimeters>, labels: Labels }
 
 pub data Cell { column: Int, row: Int }
 
+pub spec fn Chart.has_ranges_of(self, job: Job) -> Bool {
+  job.speeds_rpm.is_listed_by(@speeds) and job.depths_mm.is_listed_by(@depths)
+}
+
+// So no two cells have the same setting, and a cell's neighbors are the nearest settings to it.
+pub spec fn Chart.is_in_order(self) -> Bool {
+  (every j in 0..@speeds.size {
+    every i in 0..j { @speeds[i] < @speeds[j] }
+  })
+    and every j in 0..@depths.size {
+      every i in 0..j { @depths[i] < @depths[j] }
+    }
+}
+
 // Makes the job's chart. `label_all` returns a label for each speed and depth, a speed at a time.
 pub fn Chart.new(job: Job, label_all: fn([Rpm], [Millimeters]) -> Labels) -> Chart {
+  claim result.has_ranges_of(job) and result.is_in_order()
+
   speeds = job.speeds_rpm.list()
   depths = job.depths_mm.list()
   labels = label_all(speeds, depths)

@@ -62,11 +62,29 @@ pub Job is Json
 
 pub fn parse(text: [u8]) -> Job { json.decode_strict<Job>(text, accepts_non_finite: false) }
 
+// The list starts at `from`, goes up a step at a time, and ends at the last that isn't past `to`.
+pub spec fn Speeds.is_listed_by(self, list: [Rpm]) -> Bool {
+  (every i, rpm in list { rpm == @from + i * @step })
+    and @from + (list.size - 1) * @step <= @to < @from + list.size * @step
+}
+
+pub spec fn Depths.is_listed_by(self, list: [Millimeters]) -> Bool {
+  spec (from, to, step) = (@from.units, @to.units, @step.units)
+  (every i, depth in list { depth.units == from + i * step })
+    and from + (list.size - 1) * step <= to < from + list.size * step
+}
+
 pub fn Speeds.list(self) -> List<Rpm> {
+  claim never panics
+  claim @is_listed_by(result)
+
   List.filled_by((@to - @from) / @step + 1, i => Rpm(@from + i * @step))
 }
 
 pub fn Depths.list(self) -> List<Millimeters> {
+  claim never panics
+  claim @is_listed_by(result)
+
   count = (@to.units - @from.units) / @step.units + 1
   List.filled_by(count, i => Millimeters(@from + @step * i))
 }

@@ -52,6 +52,14 @@ fn run(options: Options) {
   claim if succeeds { (plain.label_all called) == options.plain }
   claim if succeeds { (survey.label_all called) == not options.plain }
 
+  // The settings are chosen for the job that was read, from a chart of its speeds and depths.
+  claim before advice.recommend(for_job, chart, count) {
+    last read_job returned job
+      and identical(for_job, job)
+      and chart.has_ranges_of(job)
+      and count == options.top
+  }
+
   job = read_job(options.job)
   if options.svg is some(file) { refuse_to_overwrite(options.job, file) }
   if options.csv is some(file) { refuse_to_overwrite(options.job, file) }
