@@ -72,6 +72,51 @@ spec fn rate(chart: Chart, cell: Cell) -> Int {
   chart.speeds[cell.column] * chart.depths[cell.row].units
 }
 
+pub proof fn rate_ranks_by_removal(job: Job, chart: Chart, cell: Cell, other: Cell) {
+  require chart.has(cell), chart.has(other)
+  claim (rate(chart, cell) > rate(chart, other))
+    == (exact_removal(job, chart.setting(cell)) > exact_removal(job, chart.setting(other)))
+}
+
+// Of two cells that remove metal equally fast, the shallower cut is better, since it loads the
+// cutter less.
+spec fn is_better(chart: Chart, cell: Cell, other: Cell) -> Bool {
+  rate(chart, cell) > rate(chart, other)
+    or (rate(chart, cell) == rate(chart, other)
+      and chart.depths[cell.row] < chart.depths[other.row])
+}
+
+spec fn is_best_first(chart: Chart, cells: [Cell]) -> Bool {
+  every j in 0..cells.size {
+    every i in 0..j { is_better(chart, cells[i], cells[j]) }
+  }
+}
+
+spec fn has_no_repeats(cells: [Cell]) -> Bool {
+  every j in 0..cells.size {
+    every i in 0..j { cells[i] != cells[j] }
+  }
+}
+
+spec fn count_better(chart: Chart, cells: [Cell], other: Cell) -> Int {
+  cells.count(cell => is_better(chart, cell, other))
+}
+
+// In a list that's best first, the cells that beat `other` are at the front.
+proof fn better_cells_lead(chart: Chart, cells: [Cell], other: Cell, count: Size) {
+  require chart.has(other), every cell in cells { chart.has(cell) }
+  require is_best_first(chart, cells), count_better(chart, cells, other) >= count
+  claim every i in 0..count { is_better(chart, cells[i], other) }
+
+  if count > 0 and not is_better(chart, cells[count - 1], other) {
+    prove every cell in cells[count - 1..] { not is_better(chart, cell, other) }
+    prove count_better(chart, cells[count - 1..], other) == 0
+    prove count_better(chart, cells[..count - 1], other) < count
+    prove cells == cells[..count - 1] + cells[count - 1..]
+    prove false
+  }
+}
+
 fn exact_rate(chart: Chart, cell: Cell) -> Int {
   chart.speeds[cell.column] * chart.depths[cell.row].units
 }
@@ -79,6 +124,7 @@ fn exact_rate(chart: Chart, cell: Cell) -> Int {
 // Sorts the cells, and drops all but the first `count`.
 fn keep_fastest(chart: Chart, edit cells: List<Cell>, count: Size) {
   proved require every cell in cells { chart.has(cell) }
+  proved require chart.is_in_order(), has_no_repeats(cells)
 
   claim cells.size == min((old cells).size, count)
   claim every cell in cells { (old cells).has(cell) }
@@ -89,7 +135,26 @@ fn keep_fastest(chart: Chart, edit cells: List<Cell>, count: Size) {
       or (cells.size == count and every cell in cells { rate(chart, cell) >= rate(chart, other) })
   }
 
+  claim is_best_first(chart, cells)
+  claim every other: Cell {
+    if chart.has(other)
+        and (count_better(chart, old cells, other) >= count
+          or ((old cells).has(other) and not cells.has(other))) {
+      cells.size == count and every cell in cells { is_better(chart, cell, other) }
+    }
+  }
+
   cells.sort_by(cell => (-exact_rate(chart, cell), cell.row))
+  prove is_best_first(chart, cells)
+  prove every other: Cell {
+    if chart.has(other) and count_better(chart, old cells, other) >= count {
+      count <= cells.size and every i in 0..count { is_better(chart, cells[i], other) }
+    }
+  } by {
+    prove count_better(chart, cells, other) == count_better(chart, old cells, other)
+    better_cells_lead(chart, cells, other, count)
+  }
+
   cells.truncate(count)
 }
 
@@ -98,6 +163,11 @@ fn add_safe_cells(job: Job, chart: Chart, column: Int, floor: Int, edit cells: L
   require 0 <= column < chart.speeds.size
 
   claim cells.size >= (old cells).size
+  claim (old cells).is_prefix_of(cells)
+  claim if has_no_repeats(old cells) and every cell in old cells { cell.column != column } {
+    has_no_repeats(cells)
+  }
+
   claim every cell: Cell {
     cells.has(cell)
       == ((old cells).has(cell)
@@ -120,9 +190,10 @@ fn add_safe_cells(job: Job, chart: Chart, column: Int, floor: Int, edit cells: L
   }
 }
 
-// Returns up to `count` cells, fastest first. Of two that tie, the shallower cut comes first, since
-// it loads the cutter less.
+// Returns up to `count` cells, best first.
 pub fn recommend(job: Job, chart: Chart, count: Size) -> List<Cell> {
+  proved require chart.is_in_order()
+
   claim result.size <= count
   claim every cell in result { is_safe(job, chart, cell) }
   claim every i in 1..result.size { rate(chart, result[i - 1]) >= rate(chart, result[i]) }
@@ -134,6 +205,19 @@ pub fn recommend(job: Job, chart: Chart, count: Size) -> List<Cell> {
     }
   }
 
+  // Ties go to the shallower cut, both within the list and for its last place.
+  claim is_best_first(chart, result)
+  claim every other: Cell {
+    if is_safe(job, chart, other) and not result.has(other) {
+      every cell in result { is_better(chart, cell, other) }
+    }
+  }
+
+  // No setting is listed twice.
+  claim every j in 0..result.size {
+    every i in 0..j { chart.setting(result[i]) != chart.setting(result[j]) }
+  }
+
   if count == 0 { return [] }
 
   // Once the list is full, a cell that's slower than `floor` can't get on it. Starting from the top
@@ -142,15 +226,38 @@ pub fn recommend(job: Job, chart: Chart, count: Size) -> List<Cell> {
   for column in reverse 0..chart.speeds.size {
     invariant every cell in cells { is_safe(job, chart, cell) and rate(chart, cell) >= floor }
     invariant floor == 0 or cells.size >= count
+    invariant has_no_repeats(cells) and every cell in cells { cell.column >= column }
     invariant every done: Cell {
       if done.column >= column and is_safe(job, chart, done) {
-        cells.has(done) or 0 < rate(chart, done) <= floor
+        cells.has(done) or count_better(chart, cells, done) >= count
       }
     }
 
+    spec earlier = cells
     add_safe_cells(job, chart, column, floor, edit cells)
+    prove every done: Cell {
+      if done.column >= column and is_safe(job, chart, done) and not cells.has(done) {
+        count_better(chart, cells, done) >= count
+      }
+    } by {
+      prove cells == earlier + cells[earlier.size..]
+      prove count_better(chart, cells, done) >= count_better(chart, earlier, done)
+      if done.column == column {
+        prove every cell in earlier { is_better(chart, cell, done) }
+        prove count_better(chart, earlier, done) == earlier.size
+      }
+    }
+
     if cells.size >= 2 * count {
       keep_fastest(chart, edit cells, count)
+      prove every done: Cell {
+        if done.column >= column and is_safe(job, chart, done) and not cells.has(done) {
+          count_better(chart, cells, done) >= count
+        }
+      } by {
+        prove cells.size == count and every cell in cells { is_better(chart, cell, done) }
+      }
+
       floor = exact_rate(chart, cells[count - 1])
     }
   }

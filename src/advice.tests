@@ -27,6 +27,11 @@ test "the fastest come first, and the shallower of two that tie" {
   expect picks(["...", "...", "..."], 100, 6) == "3x3 3x2 2x3 2x2 3x1 1x3"
 }
 
+test "the shallower of two that tie gets the last place" {
+  expect picks(["...", "...", "..."], 100, 2) == "3x3 3x2"
+  expect picks(["....", "....", "....", "...."], 0.192, 1) == "4x1"
+}
+
 test "the power limit rules out the fastest" {
   expect picks(["...", "...", "..."], 0.192, 2) == "2x2 3x1"
   expect picks(["...", "...", "..."], 0.047, 2) == ""
