@@ -34,7 +34,7 @@ pub data Contact {
   // The force on the cutter for each unit of the chip's thickness and depth.
   force_x: F32,
   force_y: F32,
-}
+} where force_x.is_finite(), force_y.is_finite()
 
 // The contacts are one step apart, from where a tooth enters the metal to where it leaves. So at
 // step s of a pass, there are teeth at s, s + steps_per_pass, s + 2 * steps_per_pass and so on.
@@ -43,6 +43,10 @@ pub data Sweep {
   contacts: List<Contact>,
   tap: F32,             // where each mode starts
   squares_in_air: F64,  // the squared errors of a pass that misses the metal altogether
+}
+
+pub spec fn Sweep.has_tooth_at(self, step: Int, at: Int) -> Bool {
+  (at - step) % @pace.steps_per_pass == 0
 }
 
 // The steps of a pass that have a tooth at a contact. They come first, and then the cutter coasts.

@@ -2,7 +2,7 @@
 import parallel
 import ./job { Axis, Job, Millimeters, Rpm }
 import ./labels { Labels }
-import ./mechanics { Oscillator, Setting, Sweep }
+import ./mechanics { Contact, Oscillator, Setting, Sweep }
 import ./verdict { Label, Watch }
 
 data Vibration { axis: Axis, oscillator: Oscillator, position: F32, motion: F32 }
@@ -31,24 +31,65 @@ fn Simulation.displacement(self, axis: Axis) -> F32 {
   total
 }
 
+// Lets one tooth cut, adds its force to the other teeth's, and returns its chip's thickness.
+fn bite(
+  contact: Contact,
+  reach: F32,
+  edit surface: F32,
+  edit force_x: F32,
+  edit force_y: F32,
+) -> F32 {
+  spec overlap = contact.sine + (reach - old surface)
+  spec is_finite = (old force_x).is_finite() and (old force_y).is_finite()
+
+  // A tooth that has left the metal cuts nothing, exerts no force, and leaves its chip for the
+  // next.
+  claim if overlap <= 0.0 {
+    result == 0.0 and identical(surface, old surface - contact.sine)
+  }
+
+  claim if overlap <= 0.0 and is_finite { force_x == old force_x and force_y == old force_y }
+
+  // One that's in the metal cuts all that's in its way.
+  claim if overlap > 0.0 { result == overlap and identical(surface, reach) }
+
+  var chip = contact.sine + (reach - surface)
+  if chip > 0.0 {
+    surface = reach
+  } else {
+    chip = 0.0
+    surface -= contact.sine
+  }
+
+  force_x = chip.mul_add(contact.force_x, force_x)
+  force_y = chip.mul_add(contact.force_y, force_y)
+  chip
+}
+
+// Whether a tooth at this contact would be clear of the metal.
+spec fn Simulation.misses(self, contact: Contact, at: Int) -> Bool {
+  reach = @displacement(:x).mul_add(contact.sine, @displacement(:y) * contact.cosine)
+  @surface.get(at) is some(surface) and contact.sine + (reach - surface) <= 0.0
+}
+
 // Lets the teeth cut for one step, adds their chips' squared errors to `squares`, and returns the
 // force along x and y.
 fn Simulation.cut(edit self, sweep: Sweep, step: Int, edit squares: F32) -> (F32, F32) {
+  // A cutter whose teeth have all left the metal feels no force at all.
+  claim if every at, contact in sweep.contacts {
+    if sweep.has_tooth_at(step, at) { (old self).misses(contact, at) }
+  } {
+    result == (0.0, 0.0)
+  }
+
   (x, y) = (@displacement(:x), @displacement(:y))
   var force_x = F32(0), force_y = F32(0), at = step
   while at < sweep.contacts.size {
+    invariant sweep.has_tooth_at(step, at)
+
     contact = sweep.contacts[at]
     reach = x.mul_add(contact.sine, y * contact.cosine)
-    var chip = contact.sine + (reach - @surface[at])
-    if chip > 0.0 {
-      force_x = chip.mul_add(contact.force_x, force_x)
-      force_y = chip.mul_add(contact.force_y, force_y)
-      @surface[at] = reach
-    } else {
-      chip = 0.0
-      @surface[at] -= contact.sine  // The metal that this tooth missed is left for the next.
-    }
-
+    chip = bite(contact, reach, edit @surface[at], edit force_x, edit force_y)
     error = (chip - contact.sine) * contact.sine
     squares = error.mul_add(error, squares)
     at += sweep.pace.steps_per_pass
