@@ -21,6 +21,10 @@ type Row = [F32; row_lanes]
 
 const zeros: Row = [F32(0); row_lanes]
 
+// A sum of positions starts here, since adding -0 to a float changes nothing, not even a zero's
+// sign.
+const empty_sum: Row = [F32(-0.0); row_lanes]
+
 // One vibration mode, in a row of lanes. See mechanics.Oscillator.
 data ModeRow {
   position: Row = zeros,
@@ -152,7 +156,7 @@ inline fn release<n>(edit modes: [ModeRows], row: RowIndex, held: [Row; n]) {
 }
 
 inline fn displacement(modes: [ModeRows], row: RowIndex) -> Row {
-  var total = zeros
+  var total = empty_sum
   for mode in modes {
     for k in 0..row_lanes { total[k] += mode[row].position[k] }
   }
@@ -160,9 +164,7 @@ inline fn displacement(modes: [ModeRows], row: RowIndex) -> Row {
   total
 }
 
-// Moves an axis's first n modes by a step, and returns the sum of their positions. The plain
-// simulation starts that sum at 0, which could only change the sign of a zero. No chip depends on
-// it.
+// Moves an axis's first n modes by a step, and returns the sum of their positions.
 inline fn step_held<n>(
   edit modes: [ModeRows],
   row: RowIndex,
@@ -171,7 +173,7 @@ inline fn step_held<n>(
 ) -> Row {
   require modes.size >= n
 
-  var total = zeros
+  var total = empty_sum
   for i in 0..n {
     modes[i][row].step(edit held[i], force)
     for k in 0..row_lanes {
@@ -263,7 +265,7 @@ simd fn Batch.run_pass_holding<n>(edit self, sweep: Sweep) -> u32 {
   for row in 0..rows {
     for edit mode in x_modes { mode[row].coast() }
     for edit mode in y_modes { mode[row].coast() }
-    for k in 0..row_lanes { @squares[row * row_lanes + k] += F64(squares[row][k]) }
+    for k in 0..row_lanes { @squares[row * row_lanes + k] += F64(squares[row][k].abs()) }
   }
 
   for k in 0..lanes { @passes_left[k] -= Int(@passes_left[k] > 0) }

@@ -1,8 +1,11 @@
 // The plain simulation: one cell, one step at a time. It defines what each cell's label is.
+part proofs/plain
+
 import parallel
-import ./job { Axis, Job, Millimeters, Rpm }
+import ./job { Axis, Job, Millimeters, Mode, Rpm }
 import ./labels { Labels }
 import ./mechanics { Contact, Oscillator, Setting, Sweep }
+import ./model
 import ./verdict { Label, Watch }
 
 data Vibration { axis: Axis, oscillator: Oscillator, position: F32, motion: F32 }
@@ -11,7 +14,21 @@ data Vibration { axis: Axis, oscillator: Oscillator, position: F32, motion: F32 
 // would have left it.
 pub type Simulation { vibrations: List<Vibration>, surface: List<F32> }
 
+spec fn Vibration.as_model(self) -> model.Vibration {
+  model.Vibration { oscillator: @oscillator, position: @position, motion: @motion }
+}
+
+spec fn along(axis: Axis, vibrations: [Vibration]) -> List<model.Vibration> {
+  vibrations.filter(vibration => vibration.axis == axis).map(vibration => vibration.as_model())
+}
+
+spec fn Simulation.as_model(self) -> model.Cut {
+  model.Cut { x: along(:x, @vibrations), y: along(:y, @vibrations), surface: @surface }
+}
+
 pub fn Simulation.new(job: Job, sweep: Sweep, setting: Setting) -> Simulation {
+  claim identical(result.as_model(), model.start(job, sweep, setting))
+
   vibrations = job.spindle.modes.map(mode => Vibration {
     axis: mode.axis,
     oscillator: Oscillator(job, sweep, mode, setting),
@@ -19,12 +36,25 @@ pub fn Simulation.new(job: Job, sweep: Sweep, setting: Setting) -> Simulation {
     motion: 0.0,
   })
 
+  proof along_tapped(job, sweep, setting, :x, job.spindle.modes, vibrations)
+  proof along_tapped(job, sweep, setting, :y, job.spindle.modes, vibrations)
   Simulation { vibrations, surface: List.filled(sweep.contacts.size, F32(0)) }
 }
 
 fn Simulation.displacement(self, axis: Axis) -> F32 {
-  var total = F32(0)
-  for vibration in @vibrations {
+  claim identical(result, model.displacement(along(axis, @vibrations)))
+
+  var total = F32(-0.0)  // Adding this to a float changes nothing, so the lanes can leave it out.
+  for i, vibration in @vibrations {
+    invariant identical(total, model.displacement(along(axis, @vibrations[..i])))
+
+    proof {
+      spec (done, next) = (along(axis, @vibrations[..i]), along(axis, @vibrations[..i + 1]))
+      along_splits_last(axis, @vibrations[..i + 1])
+      prove identical(@vibrations[..i + 1][..i], @vibrations[..i])
+      model.add_positions_reads_prefix(-0.0, done, next, done.size)
+    }
+
     if vibration.axis == axis { total += vibration.position }
   }
 
@@ -82,10 +112,32 @@ fn Simulation.cut(edit self, sweep: Sweep, step: Int, edit squares: F32) -> (F32
     result == (0.0, 0.0)
   }
 
+  spec before = (old self).as_model()
+  spec no_force = model.Load { force_x: 0.0, force_y: 0.0, squares: old squares }
+  spec teeth = model.bites(
+    sweep,
+    model.displacement(before.x),
+    model.displacement(before.y),
+    step,
+    before.surface,
+    no_force,
+  )
+  claim identical(teeth, model.Bites {
+    surface: @surface,
+    load: model.Load { force_x: result.0, force_y: result.1, squares },
+  })
+
+  claim identical(@vibrations, old @vibrations)
+
   (x, y) = (@displacement(:x), @displacement(:y))
   var force_x = F32(0), force_y = F32(0), at = step
   while at < sweep.contacts.size {
     invariant sweep.has_tooth_at(step, at)
+    invariant identical(teeth, model.bites(sweep, x, y, at, @surface, model.Load {
+      force_x,
+      force_y,
+      squares,
+    }))
 
     contact = sweep.contacts[at]
     reach = x.mul_add(contact.sine, y * contact.cosine)
@@ -111,37 +163,93 @@ fn Vibration.coast(edit self) {
   @motion = coast.motion_from_position * position + coast.motion_from_motion * motion
 }
 
-// Returns the sum of the pass's squared chip errors.
-fn Simulation.run_pass(edit self, sweep: Sweep) -> F32 {
-  var squares = F32(0)
-  for step in 0..sweep.busy_steps() {
-    (force_x, force_y) = @cut(sweep, step, edit squares)
-    for edit vibration in @vibrations {
-      vibration.step(if vibration.axis == :x { force_x } else { force_y })
-    }
+fn Simulation.step(edit self, force_x: F32, force_y: F32) {
+  claim identical(along(:x, @vibrations), model.stepped(along(:x, old @vibrations), force_x))
+  claim identical(along(:y, @vibrations), model.stepped(along(:y, old @vibrations), force_y))
+
+  for edit vibration in @vibrations {
+    vibration.step(if vibration.axis == :x { force_x } else { force_y })
   }
 
+  proof along_stepped(:x, old @vibrations, @vibrations, force_x)
+  proof along_stepped(:y, old @vibrations, @vibrations, force_y)
+}
+
+fn Simulation.coast(edit self) {
+  claim identical(along(:x, @vibrations), model.coasted(along(:x, old @vibrations)))
+  claim identical(along(:y, @vibrations), model.coasted(along(:y, old @vibrations)))
+
   for edit vibration in @vibrations { vibration.coast() }
+
+  proof along_coasted(:x, old @vibrations, @vibrations)
+  proof along_coasted(:y, old @vibrations, @vibrations)
+}
+
+// Returns the sum of the pass's squared chip errors.
+fn Simulation.run_pass(edit self, sweep: Sweep) -> F32 {
+  claim identical(
+    model.Pass { cut: @as_model(), squares: result },
+    model.after_pass(sweep, (old self).as_model()),
+  )
+
+  var squares = F32(0)
+  for step in 0..sweep.busy_steps() {
+    invariant identical(
+      model.Pass { cut: @as_model(), squares },
+      model.after_steps(sweep, (old self).as_model(), step),
+    )
+
+    (force_x, force_y) = @cut(sweep, step, edit squares)
+    @step(force_x, force_y)
+  }
+
+  @coast()
   squares
 }
 
 // Returns the window's ripple.
 pub fn Simulation.run_window(edit self, sweep: Sweep) -> F64 {
+  spec passes = sweep.pace.passes_per_window
+  spec end = model.Window { cut: (old self).as_model(), squares: 0.0 }.after_passes(sweep, passes)
+  claim identical(@as_model(), end.cut) and identical(result, sweep.ripple(end.squares))
+
   var squares = 0.0
-  for _ in 0..sweep.pace.passes_per_window { squares += F64(@run_pass(sweep)) }
+  for done in 0..sweep.pace.passes_per_window {
+    invariant identical(
+      model.Window { cut: @as_model(), squares }.after_passes(sweep, passes - done),
+      end,
+    )
+
+    // No pass's sum is negative, but the prover can't see that through `mul_add`.
+    squares += F64(@run_pass(sweep).abs())
+  }
+
   sweep.ripple(squares)
 }
 
 fn label(job: Job, setting: Setting) -> Label {
+  claim result == model.label(job, setting)
+
   sweep = Sweep(job, mechanics.pace_for(job, setting.rpm))
   var simulation = Simulation(job, sweep, setting), watch = Watch()
   loop {
+    invariant watch.windows_left() > 0
+    invariant model.label(job, setting) == model.label_from(
+      sweep,
+      model.Window { cut: simulation.as_model(), squares: 0.0 },
+      sweep.pace.passes_per_window,
+      watch,
+    )
+
     if watch.observe(simulation.run_window(sweep)) is some(found) { return found }
   }
 }
 
 // Returns a label for each speed and depth, a speed at a time.
 pub fn label_all(job: Job, speeds: [Rpm], depths: [Millimeters]) -> Labels {
+  claim model.are_labels_of(result, job, speeds, depths)
+
   settings = speeds.flat_map(rpm => depths.map(depth => Setting { rpm, depth }))
+  proof settings_are_in_cell_order(speeds, depths)
   Labels.of(parallel.map(settings, setting => label(job, setting)))
 }

@@ -23,8 +23,16 @@ pub type Watch {
   level: F64 = F64.infinity(),
   last_ripple: F64 = F64.infinity(),
 }
+  claim 0 <= @stalled_windows <= @windows
 
-pub fn Watch.new() -> Watch { Watch {} }
+// The most windows that it can still take to reach a label.
+pub spec fn Watch.windows_left(self) -> Int { max(max_windows - @windows, 0) }
+
+pub fn Watch.new() -> Watch {
+  claim result.windows_left() > 0
+
+  Watch {}
+}
 
 // If the next window's ripple is above this, the cut is unstable. A window's ripple only grows as
 // its passes are added up, so the rest of the window needn't be simulated once it's above this.
@@ -42,6 +50,7 @@ pub fn Watch.observe(edit self, ripple: F64) -> Label? {
   claim identical(@last_ripple, ripple)
   claim if ripple.is_nan() or ripple > runaway_ripple { result is some(:unstable) }
   claim if ripple > (old self).ceiling() { result is some(:unstable) }
+  claim if result is none { 0 < @windows_left() < (old self).windows_left() }
 
   before = replace(edit @last_ripple, ripple)
   if ripple <= settled_ripple and before <= settled_ripple { return :stable }
