@@ -5,8 +5,9 @@
 // Each lane does the same float operations as plain.stet, in the same order, so it gets the same
 // bits. Change the two together.
 import masks
-import ./job { Axis, Job, Rpm }
-import ./mechanics { Contact, Oscillator, Response, Setting, Sweep }
+import ./job { Axis, Job, Millimeters, Rpm }
+import ./mechanics { Coast, Contact, Oscillator, Response, Setting, Sweep }
+import ./model { Vibration }
 import ./tooth
 
 // A row of lanes fills one AVX-512 vector. Each step waits for the one before it, so it takes two
@@ -17,6 +18,7 @@ pub const lanes = rows * row_lanes
 
 pub type Lane = Int where 0 <= it < lanes
 type RowIndex = Int where 0 <= it < rows
+type RowLane = Int where 0 <= it < row_lanes
 type Row = [F32; row_lanes]
 
 const zeros: Row = [F32(0); row_lanes]
@@ -40,10 +42,45 @@ data ModeRow {
 
 type ModeRows = [ModeRow; rows]
 
+spec fn ModeRow.lane(self, k: RowLane) -> Vibration {
+  coast = Coast {
+    position_from_position: @position_from_position[k],
+    position_from_motion: @position_from_motion[k],
+    motion_from_position: @motion_from_position[k],
+    motion_from_motion: @motion_from_motion[k],
+  }
+
+  Vibration {
+    oscillator: Oscillator { push: @push[k], pull: @pull[k], drag: @drag[k], coast },
+    position: @position[k],
+    motion: @motion[k],
+  }
+}
+
+spec fn lane_modes(modes: [ModeRows], row: RowIndex, k: RowLane) -> List<Vibration> {
+  modes.map(mode => mode[row].lane(k))
+}
+
+spec fn lane_surface(surface: [[Row; rows]], row: RowIndex, k: RowLane) -> List<F32> {
+  surface.map(at => at[row][k])
+}
+
 // How each axis's modes respond at one speed.
 data Responses { rpm: Rpm, x: List<Response>, y: List<Response> }
 
+spec fn are_responses(responses: [Response], axis: Axis, job: Job, sweep: Sweep, rpm: Rpm) -> Bool {
+  modes = job.spindle.modes.filter(mode => mode.axis == axis)
+  responses.size == modes.size
+    and every i, mode in modes { identical(responses[i], Response(job, sweep, mode, rpm)) }
+}
+
+spec fn Responses.are_for(self, job: Job, sweep: Sweep) -> Bool {
+  are_responses(@x, :x, job, sweep, @rpm) and are_responses(@y, :y, job, sweep, @rpm)
+}
+
 fn responses_along(axis: Axis, job: Job, sweep: Sweep, rpm: Rpm) -> List<Response> {
+  claim are_responses(result, axis, job, sweep, rpm)
+
   job.spindle.modes.filter(mode => mode.axis == axis).map(mode => Response(job, sweep, mode, rpm))
 }
 
@@ -68,8 +105,30 @@ pub type Batch {
   responses: Responses? = none,
 }
 
+spec fn Batch.cut_at(self, row: RowIndex, k: RowLane) -> model.Cut {
+  model.Cut {
+    x: lane_modes(@x_modes, row, k),
+    y: lane_modes(@y_modes, row, k),
+    surface: lane_surface(@surface, row, k),
+  }
+}
+
+// The cut that a lane holds.
+pub spec fn Batch.cut(self, lane: Lane) -> model.Cut { @cut_at(lane / row_lanes, lane % row_lanes) }
+
+// The batch has room for this job's modes and this sweep's contacts, and its saved responses are
+// theirs.
+pub spec fn Batch.is_for(self, job: Job, sweep: Sweep) -> Bool {
+  @x_modes.size == job.spindle.modes.count(mode => mode.axis == :x)
+    and @y_modes.size == job.spindle.modes.count(mode => mode.axis == :y)
+    and @surface.size == sweep.contacts.size
+    and if @responses is some(responses) { responses.are_for(job, sweep) }
+}
+
 // A lane stays at rest until it's started.
 pub fn Batch.new(job: Job, sweep: Sweep) -> Batch {
+  claim result.is_for(job, sweep)
+
   modes = job.spindle.modes
   Batch {
     x_modes: List.filled(modes.count(mode => mode.axis == :x), [ModeRow {}; rows]),
@@ -80,6 +139,11 @@ pub fn Batch.new(job: Job, sweep: Sweep) -> Batch {
 
 fn ModeRow.start(edit self, k: Int, oscillator: Oscillator, position: F32) {
   require 0 <= k < row_lanes
+
+  claim identical(@lane(k), Vibration { oscillator, position, motion: 0.0 })
+  claim every other in 0..row_lanes {
+    if other != k { identical(@lane(other), (old self).lane(other)) }
+  }
 
   @position[k] = position
   @motion[k] = 0.0
@@ -92,19 +156,52 @@ fn ModeRow.start(edit self, k: Int, oscillator: Oscillator, position: F32) {
   @motion_from_motion[k] = oscillator.coast.motion_from_motion
 }
 
+fn start_modes(
+  edit modes: [ModeRows],
+  row: RowIndex,
+  k: RowLane,
+  responses: [Response],
+  depth: Millimeters,
+  tap: F32,
+) {
+  proved require responses.size == modes.size
+
+  claim identical(
+    lane_modes(modes, row, k),
+    responses.map(response => Vibration {
+      oscillator: response.at_depth(depth),
+      position: tap,
+      motion: 0.0,
+    }),
+  )
+  claim every r in 0..rows {
+    every other in 0..row_lanes {
+      if r != row or other != k {
+        identical(lane_modes(modes, r, other), lane_modes(old modes, r, other))
+      }
+    }
+  }
+
+  for i, edit mode in modes { mode[row].start(k, responses[i].at_depth(depth), tap) }
+}
+
 // Starts a new cut in one lane, and leaves the others as they are.
 pub fn Batch.start(edit self, job: Job, sweep: Sweep, lane: Lane, setting: Setting) {
+  proved require @is_for(job, sweep)
+
+  // The lane keeps nothing of its last cut.
+  claim identical(@cut(lane), model.start(job, sweep, setting))
+  claim every other in 0..lanes {
+    if other != lane { identical(@cut(other), (old self).cut(other)) }
+  }
+
+  claim @is_for(job, sweep)
+
   if @responses?.rpm != setting.rpm { @responses = Responses(job, sweep, setting.rpm) }
   responses = @responses else panic("they were just worked out")
   (row, k) = (lane / row_lanes, lane % row_lanes)
-  for i, edit mode in @x_modes {
-    mode[row].start(k, responses.x[i].at_depth(setting.depth), sweep.tap)
-  }
-
-  for i, edit mode in @y_modes {
-    mode[row].start(k, responses.y[i].at_depth(setting.depth), sweep.tap)
-  }
-
+  start_modes(edit @x_modes, row, k, responses.x, setting.depth, sweep.tap)
+  start_modes(edit @y_modes, row, k, responses.y, setting.depth, sweep.tap)
   for edit surface in @surface { surface[row][k] = 0.0 }
 }
 
