@@ -4,6 +4,8 @@
 //
 // Each lane does the same float operations as plain.stet, in the same order, so it gets the same
 // bits. Change the two together.
+part proofs/batch
+
 import masks
 import ./job { Axis, Job, Millimeters, Rpm }
 import ./mechanics { Coast, Contact, Oscillator, Response, Setting, Sweep }
@@ -41,29 +43,6 @@ data ModeRow {
 }
 
 type ModeRows = [ModeRow; rows]
-
-spec fn ModeRow.lane(self, k: RowLane) -> Vibration {
-  coast = Coast {
-    position_from_position: @position_from_position[k],
-    position_from_motion: @position_from_motion[k],
-    motion_from_position: @motion_from_position[k],
-    motion_from_motion: @motion_from_motion[k],
-  }
-
-  Vibration {
-    oscillator: Oscillator { push: @push[k], pull: @pull[k], drag: @drag[k], coast },
-    position: @position[k],
-    motion: @motion[k],
-  }
-}
-
-spec fn lane_modes(modes: [ModeRows], row: RowIndex, k: RowLane) -> List<Vibration> {
-  modes.map(mode => mode[row].lane(k))
-}
-
-spec fn lane_surface(surface: [[Row; rows]], row: RowIndex, k: RowLane) -> List<F32> {
-  surface.map(at => at[row][k])
-}
 
 // How each axis's modes respond at one speed.
 data Responses { rpm: Rpm, x: List<Response>, y: List<Response> }
@@ -214,6 +193,10 @@ pub fn Batch.open_window(edit self, sweep: Sweep, lane: Lane, ceiling: F64) {
 
 // Moves a mode by a step. Its position is passed apart, since the caller may hold it in registers.
 inline fn ModeRow.step(edit self, edit position: Row, force: Row) {
+  claim every k in 0..row_lanes {
+    identical(@held_lane(k, position), (old self).held_lane(k, old position).stepped(force[k]))
+  }
+
   var motion = @motion
   for k in 0..row_lanes {
     resistance = @pull[k].mul_add(position[k], @drag[k] * motion[k])
@@ -225,6 +208,8 @@ inline fn ModeRow.step(edit self, edit position: Row, force: Row) {
 }
 
 inline fn ModeRow.coast(edit self) {
+  claim every k in 0..row_lanes { identical(@lane(k), (old self).lane(k).coasted()) }
+
   for k in 0..row_lanes {
     (position, motion) = (@position[k], @motion[k])
     @position[k] = @position_from_position[k] * position + @position_from_motion[k] * motion
@@ -239,6 +224,10 @@ inline fn ModeRow.coast(edit self) {
 inline fn hold<n>(modes: [ModeRows], row: RowIndex, edit held: [Row; n]) {
   require modes.size >= n
 
+  claim every k in 0..row_lanes {
+    identical(held_modes(modes, row, k, held), lane_modes(modes, row, k))
+  }
+
   for i in 0..n {
     for k in 0..row_lanes { held[i][k] = modes[i][row].position[k] }
   }
@@ -247,14 +236,28 @@ inline fn hold<n>(modes: [ModeRows], row: RowIndex, edit held: [Row; n]) {
 inline fn release<n>(edit modes: [ModeRows], row: RowIndex, held: [Row; n]) {
   require modes.size >= n
 
+  claim every k in 0..row_lanes {
+    identical(lane_modes(modes, row, k), held_modes(old modes, row, k, held))
+  }
+
+  claim keeps_other_row(old modes, modes, row)
+
   for i in 0..n {
     for k in 0..row_lanes { modes[i][row].position[k] = held[i][k] }
   }
 }
 
 inline fn displacement(modes: [ModeRows], row: RowIndex) -> Row {
+  claim every k in 0..row_lanes {
+    identical(result[k], model.displacement(lane_modes(modes, row, k)))
+  }
+
   var total = empty_sum
-  for mode in modes {
+  for i, mode in modes {
+    invariant every k in 0..row_lanes {
+      identical(total[k], model.add_positions(-0.0, lane_modes(modes, row, k), i))
+    }
+
     for k in 0..row_lanes { total[k] += mode[row].position[k] }
   }
 
@@ -270,11 +273,26 @@ inline fn step_held<n>(
 ) -> Row {
   require modes.size >= n
 
+  claim has_stepped_held(old modes, modes, row, old held, held, force, n)
+  claim is_held_sum(result, old modes, row, old held, force, n)
+
   var total = empty_sum
   for i in 0..n {
+    invariant has_stepped_held(old modes, modes, row, old held, held, force, i)
+    invariant is_held_sum(total, old modes, row, old held, force, i)
+
     modes[i][row].step(edit held[i], force)
+    spec before = total
     for k in 0..row_lanes {
       total[k] = if i == 0 { held[i][k] } else { total[k] + held[i][k] }
+    }
+
+    prove every k in 0..row_lanes { identical(total[k], before[k] + held[i][k]) }
+    prove every k in 0..row_lanes {
+      identical(
+        held[i][k],
+        model.stepped(held_modes(old modes, row, k, old held), force[k])[i].position,
+      )
     }
   }
 
@@ -283,13 +301,30 @@ inline fn step_held<n>(
 
 // Moves the modes that aren't held, and adds their positions to `totals`.
 inline fn step_rest(edit modes: [ModeRows], forces: [Row; rows], edit totals: [Row; rows]) {
-  for edit mode in modes {
-    for row in 0..rows {
-      var position = mode[row].position
-      mode[row].step(edit position, forces[row])
-      mode[row].position = position
-      for k in 0..row_lanes { totals[row][k] += position[k] }
+  claim every i, mode in modes { has_stepped((old modes)[i], mode, forces) }
+  claim is_rest_sum(totals, old totals, old modes, forces, modes.size)
+
+  for i, edit mode in modes {
+    invariant every done in 0..i { has_stepped((old modes)[done], modes[done], forces) }
+    invariant is_rest_sum(totals, old totals, old modes, forces, i)
+
+    step_stored(edit mode, forces, edit totals)
+  }
+}
+
+inline fn step_stored(edit mode: ModeRows, forces: [Row; rows], edit totals: [Row; rows]) {
+  claim has_stepped(old mode, mode, forces)
+  claim every row in 0..rows {
+    every k in 0..row_lanes {
+      identical(totals[row][k], (old totals)[row][k] + mode[row].position[k])
     }
+  }
+
+  for row in 0..rows {
+    var position = mode[row].position
+    mode[row].step(edit position, forces[row])
+    mode[row].position = position
+    for k in 0..row_lanes { totals[row][k] += position[k] }
   }
 }
 
@@ -303,9 +338,43 @@ inline fn cut(
   edit force_y: [Row; rows],
   edit squares: [Row; rows],
 ) {
+  spec before = Teeth {
+    surface: old surface,
+    force_x: old force_x,
+    force_y: old force_y,
+    squares: old squares,
+  }
+
+  claim has_bitten(contact, x, y, before, Teeth { surface, force_x, force_y, squares }, rows, 0)
+
   for row in 0..rows {
+    invariant has_bitten(
+      contact,
+      x,
+      y,
+      before,
+      Teeth { surface, force_x, force_y, squares },
+      row,
+      0,
+    )
+
     var left = surface[row]
     for k in 0..row_lanes {
+      invariant has_bitten(
+        contact,
+        x,
+        y,
+        before,
+        Teeth {
+          surface: if row == 0 { [left, surface[1]] } else { [surface[0], left] },
+          force_x,
+          force_y,
+          squares,
+        },
+        row,
+        k,
+      )
+
       reach = x[row][k].mul_add(contact.sine, y[row][k] * contact.cosine)
       bite = tooth.bite(contact, reach, left[k], force_x[row][k], force_y[row][k])
       (left[k], force_x[row][k], force_y[row][k]) = (bite.surface, bite.force_x, bite.force_y)
