@@ -8,7 +8,7 @@ part proofs/batch
 
 import masks
 import ./job { Axis, Job, Millimeters, Rpm }
-import ./mechanics { Coast, Contact, Oscillator, Response, Setting, Sweep }
+import ./mechanics { Coast, Contact, Count, Oscillator, Response, Setting, Sweep }
 import ./model { Vibration }
 import ./tooth
 
@@ -95,6 +95,28 @@ spec fn Batch.cut_at(self, row: RowIndex, k: RowLane) -> model.Cut {
 // The cut that a lane holds.
 pub spec fn Batch.cut(self, lane: Lane) -> model.Cut { @cut_at(lane / row_lanes, lane % row_lanes) }
 
+pub spec fn Batch.window(self, lane: Lane) -> model.Window {
+  model.Window { cut: @cut(lane), squares: @squares[lane] }
+}
+
+// Every lane has run the model's pass, and has one less to go if its window was open.
+pub spec fn Batch.is_pass_after(self, before: Batch, sweep: Sweep) -> Bool {
+  every lane in 0..lanes {
+    identical(@window(lane), before.window(lane).passed(sweep))
+      and @passes_left[lane] == before.passes_left[lane] - Int(before.passes_left[lane] > 0)
+  }
+}
+
+// Whether a set of lanes, with a bit for each, has this one.
+pub spec fn has_lane(set: u32, lane: Lane) -> Bool { (set >> lane) & 1 == 1 }
+
+// The set has every lane whose window is over.
+pub spec fn Batch.has_ended_lanes(self, set: u32) -> Bool {
+  every lane in 0..lanes {
+    if @passes_left[lane] == 0 { has_lane(set, lane) }
+  }
+}
+
 // The batch has room for this job's modes and this sweep's contacts, and its saved responses are
 // theirs.
 pub spec fn Batch.is_for(self, job: Job, sweep: Sweep) -> Bool {
@@ -153,11 +175,9 @@ fn start_modes(
       motion: 0.0,
     }),
   )
-  claim every r in 0..rows {
-    every other in 0..row_lanes {
-      if r != row or other != k {
-        identical(lane_modes(modes, r, other), lane_modes(old modes, r, other))
-      }
+  claim every r in 0..rows, other in 0..row_lanes {
+    if r != row or other != k {
+      identical(lane_modes(modes, r, other), lane_modes(old modes, r, other))
     }
   }
 
@@ -314,10 +334,8 @@ inline fn step_rest(edit modes: [ModeRows], forces: [Row; rows], edit totals: [R
 
 inline fn step_stored(edit mode: ModeRows, forces: [Row; rows], edit totals: [Row; rows]) {
   claim has_stepped(old mode, mode, forces)
-  claim every row in 0..rows {
-    every k in 0..row_lanes {
-      identical(totals[row][k], (old totals)[row][k] + mode[row].position[k])
-    }
+  claim every row in 0..rows, k in 0..row_lanes {
+    identical(totals[row][k], (old totals)[row][k] + mode[row].position[k])
   }
 
   for row in 0..rows {
@@ -386,18 +404,120 @@ inline fn cut(
   }
 }
 
-// This is `run_pass`, for a machine with at least n modes on each axis.
-simd fn Batch.run_pass_holding<n>(edit self, sweep: Sweep) -> u32 {
-  contacts = sweep.contacts[..]
-  edit surfaces = @surface[..contacts.size]
-  edit x_modes = @x_modes[..]
-  edit y_modes = @y_modes[..]
-  if x_modes.size < n or y_modes.size < n { panic("a pass only holds modes that there are") }
+// Lets every tooth that's in the metal at this step cut.
+inline fn cut_all(
+  contacts: [Contact],
+  spacing: Count,
+  step: Int,
+  x: [Row; rows],
+  y: [Row; rows],
+  edit surfaces: [[Row; rows]],
+  edit force_x: [Row; rows],
+  edit force_y: [Row; rows],
+  edit squares: [Row; rows],
+) {
+  proved require 0 <= step < contacts.size, surfaces.size == contacts.size
 
+  spec before = Work {
+    surfaces: old surfaces,
+    force_x: old force_x,
+    force_y: old force_y,
+    squares: old squares,
+  }
+
+  claim every row in 0..rows, k in 0..row_lanes {
+    identical(
+      Work { surfaces, force_x, force_y, squares }.lane(row, k),
+      before.finished(contacts, spacing, step, x, y, row, k),
+    )
+  }
+
+  cut(contacts[step], x, y, edit surfaces[step], edit force_x, edit force_y, edit squares)
+  proof tooth_cuts_on(contacts, spacing, step, x, y, before, Work {
+    surfaces,
+    force_x,
+    force_y,
+    squares,
+  })
+
+  var at = step + spacing
+  while at < contacts.size {
+    invariant every row in 0..rows, k in 0..row_lanes {
+      identical(
+        Work { surfaces, force_x, force_y, squares }.finished(contacts, spacing, at, x, y, row, k),
+        before.finished(contacts, spacing, step, x, y, row, k),
+      )
+    }
+
+    spec so_far = Work { surfaces, force_x, force_y, squares }
+    cut(contacts[at], x, y, edit surfaces[at], edit force_x, edit force_y, edit squares)
+    proof tooth_cuts_on(contacts, spacing, at, x, y, so_far, Work {
+      surfaces,
+      force_x,
+      force_y,
+      squares,
+    })
+
+    at += spacing
+  }
+}
+
+// Moves every mode by a step, and leaves the cutter's new displacement in `x` and `y`.
+inline fn step_all<n>(
+  edit x_modes: [ModeRows],
+  edit y_modes: [ModeRows],
+  edit x_held: [[Row; n]; rows],
+  edit y_held: [[Row; n]; rows],
+  force_x: [Row; rows],
+  force_y: [Row; rows],
+  edit x: [Row; rows],
+  edit y: [Row; rows],
+) {
+  require x_modes.size >= n, y_modes.size >= n
+
+  claim has_axis_stepped(old x_modes, x_modes, old x_held, x_held, force_x, x)
+  claim has_axis_stepped(old y_modes, y_modes, old y_held, y_held, force_y, y)
+
+  // The next cut needs them in this order: a row at a time, and y before x.
+  for row in 0..rows {
+    invariant has_stepped_rows(old x_modes, x_modes, old x_held, x_held, force_x, x, row)
+    invariant has_stepped_rows(old y_modes, y_modes, old y_held, y_held, force_y, y, row)
+
+    y[row] = step_held(edit y_modes, row, edit y_held[row], force_y[row])
+    x[row] = step_held(edit x_modes, row, edit x_held[row], force_x[row])
+  }
+
+  spec (x_midway, y_midway, x_part, y_part) = (x_modes, y_modes, x, y)
+  step_rest(edit y_modes[n..], force_y, edit y)
+  step_rest(edit x_modes[n..], force_x, edit x)
+  proof rest_completes_step(old x_modes, x_midway, x_modes, old x_held, x_held, force_x, x_part, x)
+  proof rest_completes_step(old y_modes, y_midway, y_modes, old y_held, y_held, force_y, y_part, y)
+}
+
+// Runs the steps of a pass that have a tooth in the metal, and returns their squared chip errors.
+inline fn run_busy_steps<n>(
+  sweep: Sweep,
+  edit x_modes: [ModeRows],
+  edit y_modes: [ModeRows],
+  edit surfaces: [[Row; rows]],
+) -> [Row; rows] {
+  require x_modes.size >= n, y_modes.size >= n, surfaces.size == sweep.contacts.size
+
+  spec start = Rows { x_modes: old x_modes, y_modes: old y_modes, surfaces: old surfaces }
+  claim every row in 0..rows, k in 0..row_lanes {
+    identical(
+      model.Pass { cut: Rows { x_modes, y_modes, surfaces }.lane(row, k), squares: result[row][k] },
+      model.after_steps(sweep, start.lane(row, k), sweep.busy_steps()),
+    )
+  }
+
+  contacts = sweep.contacts[..]
   steps_per_pass = sweep.pace.steps_per_pass
   var x_held = [[zeros; n]; rows], y_held = [[zeros; n]; rows]
   var x = [zeros; rows], y = [zeros; rows], squares = [zeros; rows]
   for row in 0..rows {
+    invariant is_holding(x_modes, x_held, x, row) and is_holding(y_modes, y_held, y, row)
+
     hold(x_modes, row, edit x_held[row])
     hold(y_modes, row, edit y_held[row])
     x[row] = displacement(x_modes, row)
@@ -405,34 +525,87 @@ simd fn Batch.run_pass_holding<n>(edit self, sweep: Sweep) -> u32 {
   }
 
   for step in 0..sweep.busy_steps() {
+    invariant every row in 0..rows, k in 0..row_lanes {
+      cut = Rows { x_modes, y_modes, surfaces }.held_lane(row, k, x_held[row], y_held[row])
+      identical(
+        model.Pass { cut, squares: squares[row][k] },
+        model.after_steps(sweep, start.lane(row, k), step),
+      )
+        and identical(x[row][k], model.displacement(cut.x))
+        and identical(y[row][k], model.displacement(cut.y))
+    }
+
     var force_x = [zeros; rows], force_y = [zeros; rows]
-    cut(contacts[step], x, y, edit surfaces[step], edit force_x, edit force_y, edit squares)
-    var at = step + steps_per_pass
-    while at < contacts.size {
-      cut(contacts[at], x, y, edit surfaces[at], edit force_x, edit force_y, edit squares)
-      at += steps_per_pass
-    }
-
-    // The next cut needs them in this order: a row at a time, and y before x.
-    for row in 0..rows {
-      y[row] = step_held(edit y_modes, row, edit y_held[row], force_y[row])
-      x[row] = step_held(edit x_modes, row, edit x_held[row], force_x[row])
-    }
-
-    step_rest(edit y_modes[n..], force_y, edit y)
-    step_rest(edit x_modes[n..], force_x, edit x)
+    cut_all(
+      contacts,
+      steps_per_pass,
+      step,
+      x,
+      y,
+      edit surfaces,
+      edit force_x,
+      edit force_y,
+      edit squares,
+    )
+    step_all(edit x_modes, edit y_modes, edit x_held, edit y_held, force_x, force_y, edit x, edit y)
   }
 
+  spec (x_last, y_last) = (x_modes, y_modes)
   for row in 0..rows {
+    invariant has_released(x_last, x_modes, x_held, row)
+      and has_released(y_last, y_modes, y_held, row)
+
     release(edit x_modes, row, x_held[row])
     release(edit y_modes, row, y_held[row])
   }
 
-  for row in 0..rows {
-    for edit mode in x_modes { mode[row].coast() }
-    for edit mode in y_modes { mode[row].coast() }
-    for k in 0..row_lanes { @squares[row * row_lanes + k] += F64(squares[row][k].abs()) }
+  squares
+}
+
+// Moves an axis's modes through all of a pass's idle steps.
+inline fn coast(edit modes: [ModeRows]) {
+  claim every row in 0..rows, k in 0..row_lanes {
+    identical(lane_modes(modes, row, k), model.coasted(lane_modes(old modes, row, k)))
   }
+
+  for i, edit mode in modes {
+    invariant every done in 0..i, row in 0..rows, k in 0..row_lanes {
+      identical(modes[done][row].lane(k), (old modes)[done][row].lane(k).coasted())
+    }
+
+    for row in 0..rows { mode[row].coast() }
+  }
+}
+
+// Adds a pass's squared chip errors to each lane's window.
+inline fn add_squares(edit totals: [F64; lanes], squares: [Row; rows]) {
+  claim every lane in 0..lanes {
+    identical(
+      totals[lane],
+      (old totals)[lane] + F64(squares[lane / row_lanes][lane % row_lanes].abs()),
+    )
+  }
+
+  for row in 0..rows {
+    for k in 0..row_lanes { totals[row * row_lanes + k] += F64(squares[row][k].abs()) }
+  }
+}
+
+// This is `run_pass`, for a machine with at least n modes on each axis.
+simd fn Batch.run_pass_holding<n>(edit self, sweep: Sweep) -> u32 {
+  proved require @surface.size == sweep.contacts.size
+
+  claim @is_pass_after(old self, sweep) and @has_ended_lanes(result)
+
+  edit surfaces = @surface[..sweep.contacts.size]
+  edit x_modes = @x_modes[..]
+  edit y_modes = @y_modes[..]
+  if x_modes.size < n or y_modes.size < n { panic("a pass only holds modes that there are") }
+
+  squares = run_busy_steps<n>(sweep, edit x_modes, edit y_modes, edit surfaces)
+  coast(edit x_modes)
+  coast(edit y_modes)
+  add_squares(edit @squares, squares)
 
   for k in 0..lanes { @passes_left[k] -= Int(@passes_left[k] > 0) }
   masks.bitmask_x32(k => @passes_left[k] == 0) | ~masks.bitmask_x32(k => @squares[k] <= @alarms[k])
@@ -441,6 +614,10 @@ simd fn Batch.run_pass_holding<n>(edit self, sweep: Sweep) -> u32 {
 // Runs every lane for a pass. Returns a bit for each lane whose window is over, or whose ripple has
 // reached its ceiling or overflowed.
 pub fn Batch.run_pass(edit self, sweep: Sweep) -> u32 {
+  proved require @surface.size == sweep.contacts.size
+
+  claim @is_pass_after(old self, sweep) and @has_ended_lanes(result)
+
   // Four modes on each axis take half of AVX-512's registers, and a step needs the rest.
   match min(@x_modes.size, @y_modes.size) {
     0 => @run_pass_holding<0>(sweep)

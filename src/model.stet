@@ -2,7 +2,7 @@
 // proved to follow it to the bit, so they give every cell the same label.
 import ./job { Axis, Job, Millimeters, Mode, Rpm }
 import ./labels { Labels }
-import ./mechanics { Contact, Oscillator, Setting, Sweep }
+import ./mechanics { Contact, Count, Oscillator, Setting, Sweep }
 import ./verdict { Label, Watch }
 
 pub spec data Vibration { oscillator: Oscillator, position: F32, motion: F32 }
@@ -46,6 +46,23 @@ pub proof fn add_positions_reads_prefix(total: F32, a: [Vibration], b: [Vibratio
   claim identical(add_positions(total, a, count), add_positions(total, b, count))
 
   if count > 0 { add_positions_reads_prefix(total, a, b, count - 1) }
+}
+
+pub proof fn add_positions_splits(
+  total: F32,
+  all: [Vibration],
+  rest: [Vibration],
+  first: Int,
+  count: Int,
+) {
+  require 0 <= first, 0 <= count <= rest.size, first + count <= all.size
+  require every i in 0..count { identical(rest[i], all[first + i]) }
+  claim identical(
+    add_positions(add_positions(total, all, first), rest, count),
+    add_positions(total, all, first + count),
+  )
+
+  if count > 0 { add_positions_splits(total, all, rest, first, count - 1) }
 }
 
 pub spec fn displacement(modes: [Vibration]) -> F32 { add_positions(-0.0, modes, modes.size) }
@@ -95,19 +112,20 @@ pub spec fn bite(contact: Contact, x: F32, y: F32, surface: F32, load: Load) -> 
 pub spec data Bites { surface: List<F32>, load: Load }
 
 // The work of the tooth at contact `at`, and then of each tooth that's ahead of it in the metal.
-pub spec fn bites(sweep: Sweep, x: F32, y: F32, at: Int, surface: [F32], load: Load) -> Bites {
+pub spec fn bites(
+  contacts: [Contact],
+  spacing: Count,
+  x: F32,
+  y: F32,
+  at: Int,
+  surface: [F32],
+  load: Load,
+) -> Bites {
   decreases surface.size - at
 
-  if not (0 <= at < surface.size and at < sweep.contacts.size) { return Bites { surface, load } }
-  one = bite(sweep.contacts[at], x, y, surface[at], load)
-  bites(
-    sweep,
-    x,
-    y,
-    at + sweep.pace.steps_per_pass,
-    surface.with_item_at(at, one.surface),
-    one.load,
-  )
+  if not (0 <= at < surface.size and at < contacts.size) { return Bites { surface, load } }
+  one = bite(contacts[at], x, y, surface[at], load)
+  bites(contacts, spacing, x, y, at + spacing, surface.with_item_at(at, one.surface), one.load)
 }
 
 // A cut partway through a pass, and that pass's squared chip errors so far.
@@ -115,7 +133,15 @@ pub spec data Pass { cut: Cut, squares: F32 }
 
 pub spec fn Pass.stepped(self, sweep: Sweep, step: Int) -> Pass {
   load = Load { force_x: 0.0, force_y: 0.0, squares: @squares }
-  teeth = bites(sweep, displacement(@cut.x), displacement(@cut.y), step, @cut.surface, load)
+  teeth = bites(
+    sweep.contacts,
+    sweep.pace.steps_per_pass,
+    displacement(@cut.x),
+    displacement(@cut.y),
+    step,
+    @cut.surface,
+    load,
+  )
   Pass {
     cut: Cut {
       x: stepped(@cut.x, teeth.load.force_x),

@@ -115,7 +115,8 @@ fn Simulation.cut(edit self, sweep: Sweep, step: Int, edit squares: F32) -> (F32
   spec before = (old self).as_model()
   spec no_force = model.Load { force_x: 0.0, force_y: 0.0, squares: old squares }
   spec teeth = model.bites(
-    sweep,
+    sweep.contacts,
+    sweep.pace.steps_per_pass,
     model.displacement(before.x),
     model.displacement(before.y),
     step,
@@ -133,11 +134,14 @@ fn Simulation.cut(edit self, sweep: Sweep, step: Int, edit squares: F32) -> (F32
   var force_x = F32(0), force_y = F32(0), at = step
   while at < sweep.contacts.size {
     invariant sweep.has_tooth_at(step, at)
-    invariant identical(teeth, model.bites(sweep, x, y, at, @surface, model.Load {
-      force_x,
-      force_y,
-      squares,
-    }))
+    invariant identical(
+      teeth,
+      model.bites(sweep.contacts, sweep.pace.steps_per_pass, x, y, at, @surface, model.Load {
+        force_x,
+        force_y,
+        squares,
+      }),
+    )
 
     contact = sweep.contacts[at]
     reach = x.mul_add(contact.sine, y * contact.cosine)
