@@ -99,6 +99,16 @@ pub spec fn Batch.window(self, lane: Lane) -> model.Window {
   model.Window { cut: @cut(lane), squares: @squares[lane] }
 }
 
+// Every lane but this one is as it was.
+pub spec fn Batch.keeps_others(self, before: Batch, lane: Lane) -> Bool {
+  every other in 0..lanes {
+    if other != lane {
+      identical(@window(other), before.window(other))
+        and @passes_left[other] == before.passes_left[other]
+    }
+  }
+}
+
 // Every lane has run the model's pass, and has one less to go if its window was open.
 pub spec fn Batch.is_pass_after(self, before: Batch, sweep: Sweep) -> Bool {
   every lane in 0..lanes {
@@ -190,9 +200,7 @@ pub fn Batch.start(edit self, job: Job, sweep: Sweep, lane: Lane, setting: Setti
 
   // The lane keeps nothing of its last cut.
   claim identical(@cut(lane), model.start(job, sweep, setting))
-  claim every other in 0..lanes {
-    if other != lane { identical(@cut(other), (old self).cut(other)) }
-  }
+  claim @keeps_others(old self, lane)
 
   claim @is_for(job, sweep)
 
@@ -206,6 +214,10 @@ pub fn Batch.start(edit self, job: Job, sweep: Sweep, lane: Lane, setting: Setti
 
 // Starts a lane's next window. `run_pass` reports the lane early if its ripple passes `ceiling`.
 pub fn Batch.open_window(edit self, sweep: Sweep, lane: Lane, ceiling: F64) {
+  claim identical(@window(lane), model.Window { cut: (old self).cut(lane), squares: 0.0 })
+  claim @passes_left[lane] == sweep.pace.passes_per_window
+  claim @keeps_others(old self, lane)
+
   @squares[lane] = 0.0
   @alarms[lane] = sweep.squares_for(ceiling)
   @passes_left[lane] = sweep.pace.passes_per_window

@@ -1,5 +1,7 @@
 // What a cell's label is, as a formula. Nothing here runs. plain.stet and the SIMD lanes are each
 // proved to follow it to the bit, so they give every cell the same label.
+part proofs/model
+
 import ./job { Axis, Job, Millimeters, Mode, Rpm }
 import ./labels { Labels }
 import ./mechanics { Contact, Count, Oscillator, Setting, Sweep }
@@ -39,30 +41,6 @@ pub spec fn add_positions(total: F32, modes: [Vibration], count: Int) -> F32 {
 
   if not (0 < count <= modes.size) { return total }
   add_positions(total, modes, count - 1) + modes[count - 1].position
-}
-
-pub proof fn add_positions_reads_prefix(total: F32, a: [Vibration], b: [Vibration], count: Int) {
-  require 0 <= count <= min(a.size, b.size), every i in 0..count { identical(a[i], b[i]) }
-  claim identical(add_positions(total, a, count), add_positions(total, b, count))
-
-  if count > 0 { add_positions_reads_prefix(total, a, b, count - 1) }
-}
-
-pub proof fn add_positions_splits(
-  total: F32,
-  all: [Vibration],
-  rest: [Vibration],
-  first: Int,
-  count: Int,
-) {
-  require 0 <= first, 0 <= count <= rest.size, first + count <= all.size
-  require every i in 0..count { identical(rest[i], all[first + i]) }
-  claim identical(
-    add_positions(add_positions(total, all, first), rest, count),
-    add_positions(total, all, first + count),
-  )
-
-  if count > 0 { add_positions_splits(total, all, rest, first, count - 1) }
 }
 
 pub spec fn displacement(modes: [Vibration]) -> F32 { add_positions(-0.0, modes, modes.size) }

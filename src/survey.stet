@@ -1,9 +1,10 @@
 // Labels a chart's cells on all cores, and keeps each core's SIMD lanes busy.
 import parallel
-import ./batch { Batch, Lane, lanes }
+import ./batch { Batch, Lane, has_lane, lanes }
 import ./job { Job, Millimeters, Rpm }
 import ./labels { Labels }
 import ./mechanics { Setting, Sweep }
+import ./model
 import ./plain
 import ./verdict { Label, Watch }
 
@@ -22,16 +23,65 @@ fn Grid.setting(self, cell: Int) -> Setting {
   Setting { rpm: @speeds[cell / @depths.size], depth: @depths[cell % @depths.size] }
 }
 
+spec fn Grid.is_one_band(self, first: Int, end: Int) -> Bool {
+  0 <= first < end <= @speeds.size * @depths.size and every cell in first..end {
+    mechanics.speed_band(model.setting_at(@speeds, @depths, cell).rpm)
+      == mechanics.speed_band(model.setting_at(@speeds, @depths, first).rpm)
+  }
+}
+
+// These divide the cells `0..end` into runs that are each in one band.
+spec fn Grid.are_bounds(self, bounds: [Int], end: Int) -> Bool {
+  bounds.first() == 0
+    and bounds.last() == end
+    and every i in 1..bounds.size { @is_one_band(bounds[i - 1], bounds[i]) }
+}
+
+spec fn Grid.has_sweep(self, job: Job, cell: Int, sweep: Sweep) -> Bool {
+  0 <= cell < @speeds.size * @depths.size
+    and identical(
+      sweep,
+      Sweep(job, mechanics.pace_for(job, model.setting_at(@speeds, @depths, cell).rpm)),
+    )
+}
+
+// The label that a cell should get.
+spec fn Grid.label(self, job: Job, cell: Int) -> Label? {
+  if not (0 <= cell < @speeds.size * @depths.size) { return none }
+  model.label(job, model.setting_at(@speeds, @depths, cell))
+}
+
 // Returns each task's first cell, and then the end of the last. A task stays in one band of speeds.
 fn Grid.task_bounds(self) -> List<Int> {
+  claim @are_bounds(result, @speeds.size * @depths.size)
+
   var bounds: List<Int> = [0], at = 0
-  for band in @speeds.chunks_by(rpm => mechanics.speed_band(rpm)) {
+  spec var column = 0
+  bands = @speeds.chunks_by(rpm => mechanics.speed_band(rpm))
+  for done, band in bands {
+    invariant 0 <= column <= @speeds.size and at == column * @depths.size
+    invariant identical(
+      bands[done..],
+      @speeds[column..].chunks_by(rpm => mechanics.speed_band(rpm)),
+    )
+    invariant @are_bounds(bounds, at)
+
     end = at + band.size * @depths.size
+    prove identical(band, @speeds[column..column + band.size])
+    prove every i in column..column + band.size {
+      mechanics.speed_band(@speeds[i]) == mechanics.speed_band(band[0])
+    }
+
+    prove every cell in at..end { column <= cell / @depths.size < column + band.size }
     while at < end {
+      invariant column * @depths.size <= at <= end and @are_bounds(bounds, at)
+
       share = ((@size() - at) / tasks_per_remainder).clamp(min_cells_per_task, max_cells_per_task)
       at += (end - at).ceil_div((end - at).ceil_div(share))  // This leaves no small remnant.
       bounds.push(at)
     }
+
+    spec column += band.size
   }
 
   bounds
@@ -40,14 +90,37 @@ fn Grid.task_bounds(self) -> List<Int> {
 // A lane's current cut, and its position among the task's cells.
 data Trial { cell: Int, watch: Watch }
 
+// The label that the lane's cut would get if it ran to the end of every window.
+spec fn Trial.outcome(self, sweep: Sweep, batch: Batch, lane: Lane) -> Label {
+  model.label_from(sweep, batch.window(lane), batch.passes_left[lane], @watch)
+}
+
+spec fn Trial.is_undecided(self, batch: Batch, lane: Lane) -> Bool {
+  @watch.windows_left() > 0 and batch.passes_left[lane] >= 0 and not (batch.squares[lane] < 0.0)
+}
+
 // Looks at a lane that `run_pass` reported, and returns its label if it now has one.
 fn Trial.judge(edit self, sweep: Sweep, edit batch: Batch, lane: Lane) -> Label? {
+  proved require @is_undecided(batch, lane)
+
   // A lane that's stopped early is never called stable.
   claim if (old batch).passes_left[lane] > 0 { result is none or result is some(:unstable) }
 
+  // Early or not, it gets the label that it was heading for, or else it's still heading for that.
+  spec outcome = (old self).outcome(sweep, old batch, lane)
+  claim (result else @outcome(sweep, batch, lane)) == outcome
+  claim if result is none { @is_undecided(batch, lane) and batch.passes_left[lane] > 0 }
+  claim every job: Job {
+    if (old batch).is_for(job, sweep) { batch.is_for(job, sweep) }
+  }
+
+  claim batch.keeps_others(old batch, lane) and @cell == old @cell
+
   ripple = sweep.ripple(batch.squares[lane])
   if batch.passes_left[lane] > 0 {
-    return if ripple <= @watch.ceiling() { none } else { :unstable }
+    if ripple <= @watch.ceiling() { return none }  // Rounding set off the alarm too soon.
+    proof model.early_stop_is_right(sweep, batch.window(lane), batch.passes_left[lane], @watch)
+    return :unstable
   }
 
   label = @watch.observe(ripple)
@@ -59,40 +132,105 @@ fn Trial.judge(edit self, sweep: Sweep, edit batch: Batch, lane: Lane) -> Label?
 fn take_lane(edit set: u32) -> Lane {
   require set != 0
 
+  claim has_lane(old set, result)
+  claim every lane in 0..lanes {
+    has_lane(set, lane) == (has_lane(old set, lane) and lane != result)
+  }
+
   lane = Lane(set.trailing_zeros())
   set &= set - 1
   lane
 }
 
+// A run of cells that all have one pace, and how far the lanes have got with them.
+type Task {
+  job: read Job,
+  grid: Grid,
+  first: Int,
+  sweep: Sweep,
+  batch: Batch,
+  trials: [Trial; lanes] = [Trial { cell: 0, watch: Watch() }; lanes],
+  started: Int = 0,
+  labels: Labels,
+  // These have a bit for each lane. A busy lane is reported until it has been judged.
+  idle: u32 = u32.max_value(),
+  reported: u32 = 0,
+}
+  claim @batch.is_for(@job, @sweep) and 0 <= @started <= @labels.size and @reported & @idle == 0
+  claim every cell in 0..@labels.size { @grid.has_sweep(@job, @first + cell, @sweep) }
+
+  // Each busy lane is heading for the right label for its cell, and can't run past its window.
+  claim every lane in 0..lanes {
+    if not has_lane(@idle, lane) {
+      0 <= @trials[lane].cell < @started
+        and @trials[lane].is_undecided(@batch, lane)
+        and (@batch.passes_left[lane] > 0 or has_lane(@reported, lane))
+        and @grid.label(@job, @first + @trials[lane].cell)
+          == @trials[lane].outcome(@sweep, @batch, lane)
+    }
+  }
+
+  // Each cell that was started has its own label, or is still in a lane.
+  claim every cell in 0..@started {
+    @grid.label(@job, @first + cell) == @labels.get(cell)
+      or any lane in 0..lanes { not has_lane(@idle, lane) and @trials[lane].cell == cell }
+  }
+
+// Starts the next cell in an idle lane.
+fn Task.start_next(edit self) {
+  proved require @idle != 0, @started < @labels.size
+
+  lane = take_lane(edit @idle)
+  @trials[lane] = Trial { cell: @started, watch: Watch() }
+  @batch.start(@job, @sweep, lane, @grid.setting(@first + @started))
+  @batch.open_window(@sweep, lane, @trials[lane].watch.ceiling())
+  @started += 1
+}
+
+fn Task.run_pass(edit self) {
+  proved require @reported == 0
+
+  spec before = @batch
+  @reported = @batch.run_pass(@sweep) & ~@idle
+  prove every lane in 0..lanes {
+    if not has_lane(@idle, lane) { not (@batch.squares[lane] < 0.0) }
+  } by {
+    model.squares_stay_positive(@sweep, before.window(lane))
+  }
+}
+
+// Judges the first lane that's reported, and files its label if it has one.
+fn Task.judge_next(edit self) {
+  proved require @reported != 0
+
+  lane = take_lane(edit @reported)
+  label = @trials[lane].judge(@sweep, edit @batch, lane) else return
+  @labels.set(@trials[lane].cell, label)
+  @idle |= u32(1) << lane
+}
+
 // Labels the cells `first..end`, which all have one pace. Cuts near the edge of chatter take ten
 // times as long to judge as others, so a lane takes the next cell once it's done with its own.
 fn label_in_lanes(job: Job, grid: Grid, first: Int, end: Int) -> Labels {
-  sweep = Sweep(job, mechanics.pace_for(job, grid.setting(first).rpm))
-  var batch = Batch(job, sweep), trials = [Trial { cell: 0, watch: Watch() }; lanes]
-  var labels = Labels(end - first), started = 0
-  var idle = u32.max_value()  // This has a bit for each lane.
-  loop {
-    while idle != 0 and started < labels.size {
-      lane = take_lane(edit idle)
-      trials[lane] = Trial { cell: started, watch: Watch() }
-      batch.start(job, sweep, lane, grid.setting(first + started))
-      batch.open_window(sweep, lane, trials[lane].watch.ceiling())
-      started += 1
-    }
+  proved require grid.is_one_band(first, end)
 
-    if idle == u32.max_value() { return labels }
-    var reported = batch.run_pass(sweep) & ~idle
-    while reported != 0 {
-      lane = take_lane(edit reported)
-      label = trials[lane].judge(sweep, edit batch, lane) else continue
-      labels.set(trials[lane].cell, label)
-      idle |= u32(1) << lane
-    }
+  claim result.size == end - first
+  claim every cell in 0..result.size { grid.label(job, first + cell) == result.get(cell) }
+
+  sweep = Sweep(job, mechanics.pace_for(job, grid.setting(first).rpm))
+  batch = Batch(job, sweep)
+  var task = Task { job, grid, first, sweep, batch, labels: Labels(end - first) }
+  loop {
+    while task.idle != 0 and task.started < task.labels.size { task.start_next() }
+    if task.idle == u32.max_value() { return task.labels }
+    task.run_pass()
+    while task.reported != 0 { task.judge_next() }
   }
 }
 
 // Returns a label for each speed and depth, a speed at a time.
 pub fn label_all(job: Job, speeds: [Rpm], depths: [Millimeters]) -> Labels {
+  claim model.are_labels_of(result, job, speeds, depths)
   tested claim same as plain.label_all
 
   grid = Grid { speeds, depths }
@@ -103,7 +241,13 @@ pub fn label_all(job: Job, speeds: [Rpm], depths: [Millimeters]) -> Labels {
 
   var labels = Labels(grid.size())
   for i, part in parts {
-    for at in 0..part.size { labels.set(bounds[i] + at, part.get(at)) }
+    invariant every cell in 0..bounds[i] { grid.label(job, cell) == labels.get(cell) }
+
+    for at in 0..part.size {
+      invariant every cell in 0..bounds[i] + at { grid.label(job, cell) == labels.get(cell) }
+
+      labels.set(bounds[i] + at, part.get(at))
+    }
   }
 
   labels

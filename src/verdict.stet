@@ -37,6 +37,8 @@ pub fn Watch.new() -> Watch {
 // If the next window's ripple is above this, the cut is unstable. A window's ripple only grows as
 // its passes are added up, so the rest of the window needn't be simulated once it's above this.
 pub fn Watch.ceiling(self) -> F64 {
+  claim faint_ripple <= result <= runaway_ripple
+
   if @stalled_windows < max_stalled_windows - 1 { return runaway_ripple }
   progress = progress_share * @level
   if progress > faint_ripple { min(progress, runaway_ripple) } else { faint_ripple }
