@@ -115,7 +115,7 @@ fn round_up(amount: F64) -> Count {
 // fixed, so a cell's label doesn't depend on what else is on the chart.
 pub fn pace_for(job: Job, rpm: Rpm) -> Pace { pace_for_band(job, speed_band(rpm)) }
 
-fn pace_for_band(job: Job, band: (Int, Int)) -> Pace {
+pub fn pace_for_band(job: Job, band: (Int, Int)) -> Pace {
   (slowest, fastest) = band
   var steps = min_steps_in_metal * max(1.0, tooth_pitch(job) / cutting_arc(job))
   var passes = min_passes_per_window

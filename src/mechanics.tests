@@ -71,3 +71,23 @@ test "coasting goes where the idle steps would have gone" {
   expect thrown.is_near(F64(coast.position_from_motion), 1e-4)
   expect speed.is_near(F64(coast.motion_from_motion), 1e-4)
 }
+
+// The proofs stop here, since the prover can't follow acos or sin.
+test "a job at the ends of its ranges has a sweep, with metal to cut" {
+  set_time_limit(120s)
+  mode = Mode {
+    axis: :x,
+    frequency_hz: each(10.0, 50_000.0),
+    damping_ratio: 0.001,
+    stiffness_n_per_um: 0.001,
+  }
+
+  var extreme = samples.benchmark(each(:up, :down), 10)
+  extreme.spindle.modes = [mode]
+  extreme.material = job.Material { tangential_n_per_mm2: 100_000, radial_n_per_mm2: 100_000 }
+  extreme.cutter = job.Cutter { teeth: each(1, 100), diameter_mm: 1000 }
+  extreme.cut.width_mm = each(0.001, 1000)
+  sweep = Sweep(extreme, pace_for(extreme, each(100, 500_000)))
+  expect sweep.contacts.size >= 16 and sweep.contacts.all(contact => contact.sine > 0.0)
+  expect sweep.squares_in_air > 0.0 and sweep.tap > 0.0
+}

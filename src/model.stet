@@ -169,9 +169,13 @@ pub spec fn label_from(sweep: Sweep, window: Window, passes_left: Int, watch: Wa
   label_from(sweep, Window { cut: end.cut, squares: 0.0 }, sweep.pace.passes_per_window, next)
 }
 
+pub spec fn sweep_at(job: Job, rpm: Rpm) -> Sweep {
+  Sweep(job, mechanics.pace_for_band(job, mechanics.speed_band(rpm)))
+}
+
 pub spec fn label(job: Job, setting: Setting) -> Label {
   opaque
-  sweep = Sweep(job, mechanics.pace_for(job, setting.rpm))
+  sweep = sweep_at(job, setting.rpm)
   window = Window { cut: start(job, sweep, setting), squares: 0.0 }
   label_from(sweep, window, sweep.pace.passes_per_window, Watch())
 }

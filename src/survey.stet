@@ -1,7 +1,9 @@
 // Labels a chart's cells on all cores, and keeps each core's SIMD lanes busy.
+part proofs/survey
+
 import parallel
 import ./batch { Batch, Lane, has_lane, lanes }
-import ./job { Job, Millimeters, Rpm }
+import ./job { Job, Millimeters, Rpm, max_chart_side }
 import ./labels { Labels }
 import ./mechanics { Setting, Sweep }
 import ./model
@@ -14,6 +16,8 @@ const min_cells_per_task = 512
 const max_cells_per_task = 16_384
 const tasks_per_remainder = 16
 
+const max_cells = max_chart_side * max_chart_side
+
 // The cells are numbered a speed at a time.
 data Grid { speeds: [Rpm], depths: [Millimeters] }
 
@@ -23,36 +27,12 @@ fn Grid.setting(self, cell: Int) -> Setting {
   Setting { rpm: @speeds[cell / @depths.size], depth: @depths[cell % @depths.size] }
 }
 
-spec fn Grid.is_one_band(self, first: Int, end: Int) -> Bool {
-  0 <= first < end <= @speeds.size * @depths.size and every cell in first..end {
-    mechanics.speed_band(model.setting_at(@speeds, @depths, cell).rpm)
-      == mechanics.speed_band(model.setting_at(@speeds, @depths, first).rpm)
-  }
-}
-
-// These divide the cells `0..end` into runs that are each in one band.
-spec fn Grid.are_bounds(self, bounds: [Int], end: Int) -> Bool {
-  bounds.first() == 0
-    and bounds.last() == end
-    and every i in 1..bounds.size { @is_one_band(bounds[i - 1], bounds[i]) }
-}
-
-spec fn Grid.has_sweep(self, job: Job, cell: Int, sweep: Sweep) -> Bool {
-  0 <= cell < @speeds.size * @depths.size
-    and identical(
-      sweep,
-      Sweep(job, mechanics.pace_for(job, model.setting_at(@speeds, @depths, cell).rpm)),
-    )
-}
-
-// The label that a cell should get.
-spec fn Grid.label(self, job: Job, cell: Int) -> Label? {
-  if not (0 <= cell < @speeds.size * @depths.size) { return none }
-  model.label(job, model.setting_at(@speeds, @depths, cell))
-}
-
 // Returns each task's first cell, and then the end of the last. A task stays in one band of speeds.
 fn Grid.task_bounds(self) -> List<Int> {
+  proved require @speeds.size <= max_chart_side, @depths.size <= max_chart_side
+
+  claim never panics
+  claim terminates
   claim @are_bounds(result, @speeds.size * @depths.size)
 
   var bounds: List<Int> = [0], at = 0
@@ -114,6 +94,10 @@ fn Trial.judge(edit self, sweep: Sweep, edit batch: Batch, lane: Lane) -> Label?
     if (old batch).is_for(job, sweep) { batch.is_for(job, sweep) }
   }
 
+  claim if result is none {
+    @passes_to_go(sweep, batch, lane) <= (old self).passes_to_go(sweep, old batch, lane)
+  }
+
   claim batch.keeps_others(old batch, lane) and @cell == old @cell
 
   ripple = sweep.ripple(batch.squares[lane])
@@ -156,6 +140,7 @@ type Task {
   idle: u32 = u32.max_value(),
   reported: u32 = 0,
 }
+  claim 0 <= @first <= max_cells - @labels.size
   claim @batch.is_for(@job, @sweep) and 0 <= @started <= @labels.size and @reported & @idle == 0
   claim every cell in 0..@labels.size { @grid.has_sweep(@job, @first + cell, @sweep) }
 
@@ -180,6 +165,8 @@ type Task {
 fn Task.start_next(edit self) {
   proved require @idle != 0, @started < @labels.size
 
+  claim @started == old @started + 1
+
   lane = take_lane(edit @idle)
   @trials[lane] = Trial { cell: @started, watch: Watch() }
   @batch.start(@job, @sweep, lane, @grid.setting(@first + @started))
@@ -188,7 +175,9 @@ fn Task.start_next(edit self) {
 }
 
 fn Task.run_pass(edit self) {
-  proved require @reported == 0
+  proved require @reported == 0, @idle != u32.max_value()
+
+  claim @passes_to_go() < (old self).passes_to_go()
 
   spec before = @batch
   @reported = @batch.run_pass(@sweep) & ~@idle
@@ -203,35 +192,95 @@ fn Task.run_pass(edit self) {
 fn Task.judge_next(edit self) {
   proved require @reported != 0
 
+  claim @reported < old @reported
+  claim @idle > old @idle or (@idle == old @idle and @passes_to_go() <= (old self).passes_to_go())
+
   lane = take_lane(edit @reported)
   label = @trials[lane].judge(@sweep, edit @batch, lane) else return
   @labels.set(@trials[lane].cell, label)
   @idle |= u32(1) << lane
 }
 
+fn Task.finish(edit self) {
+  proved require @reported == 0
+
+  claim @started == @labels.size and @idle == u32.max_value()
+  claim never panics
+  claim terminates
+
+  loop {
+    invariant @reported == 0
+    decreases (@labels.size - @started, u32.max_value() - @idle, @passes_to_go())
+
+    spec (started, idle, passes) = (@started, @idle, @passes_to_go())
+    while @idle != 0 and @started < @labels.size {
+      invariant @started > started
+        or (@started == started and @idle == idle and @passes_to_go() == passes)
+
+      @start_next()
+    }
+
+    if @idle == u32.max_value() { return }
+    @run_pass()
+    while @reported != 0 {
+      invariant @started > started
+        or (@started == started and (@idle > idle or (@idle == idle and @passes_to_go() < passes)))
+      decreases @reported
+
+      @judge_next()
+    }
+  }
+}
+
 // Labels the cells `first..end`, which all have one pace. Cuts near the edge of chatter take ten
 // times as long to judge as others, so a lane takes the next cell once it's done with its own.
 fn label_in_lanes(job: Job, grid: Grid, first: Int, end: Int) -> Labels {
-  proved require grid.is_one_band(first, end)
+  proved require grid.is_one_band(first, end), end <= max_cells
 
   claim result.size == end - first
   claim every cell in 0..result.size { grid.label(job, first + cell) == result.get(cell) }
 
   sweep = Sweep(job, mechanics.pace_for(job, grid.setting(first).rpm))
+  prove grid.has_sweep(job, first, sweep)
   batch = Batch(job, sweep)
   var task = Task { job, grid, first, sweep, batch, labels: Labels(end - first) }
-  loop {
-    while task.idle != 0 and task.started < task.labels.size { task.start_next() }
-    if task.idle == u32.max_value() { return task.labels }
-    task.run_pass()
-    while task.reported != 0 { task.judge_next() }
+  task.finish()
+  task.labels
+}
+
+// Puts each task's labels in their place on the chart.
+fn Grid.join(self, bounds: [Int], parts: [Labels]) -> Labels {
+  proved require @speeds.size <= max_chart_side, @depths.size <= max_chart_side
+  proved require @are_bounds(bounds, @speeds.size * @depths.size), parts.size == bounds.size - 1
+  proved require every i, part in parts { part.size == bounds[i + 1] - bounds[i] }
+
+  claim never panics
+  claim result.size == @speeds.size * @depths.size
+  claim every cell in 0..result.size { is_from_part(result, cell, bounds, parts) }
+
+  var labels = Labels(@size())
+  for i, part in parts {
+    invariant every cell in 0..bounds[i] { is_from_part(labels, cell, bounds, parts) }
+
+    for at in 0..part.size {
+      invariant every cell in 0..bounds[i] + at { is_from_part(labels, cell, bounds, parts) }
+
+      labels.set(bounds[i] + at, part.get(at))
+    }
   }
+
+  labels
 }
 
 // Returns a label for each speed and depth, a speed at a time.
 pub fn label_all(job: Job, speeds: [Rpm], depths: [Millimeters]) -> Labels {
+  proved require speeds.size <= max_chart_side, depths.size <= max_chart_side
+
   claim model.are_labels_of(result, job, speeds, depths)
-  tested claim same as plain.label_all
+  claim if plain.label_all(job, speeds, depths) returns plain_labels {
+    result.size == plain_labels.size
+      and every cell in 0..result.size { result.get(cell) == plain_labels.get(cell) }
+  }
 
   grid = Grid { speeds, depths }
   bounds = grid.task_bounds()
@@ -239,15 +288,13 @@ pub fn label_all(job: Job, speeds: [Rpm], depths: [Millimeters]) -> Labels {
     label_in_lanes(job, grid, bounds[i], bounds[i + 1])
   })
 
-  var labels = Labels(grid.size())
-  for i, part in parts {
-    invariant every cell in 0..bounds[i] { grid.label(job, cell) == labels.get(cell) }
+  prove every i, part in parts {
+    every at in 0..part.size { grid.label(job, bounds[i] + at) == part.get(at) }
+  }
 
-    for at in 0..part.size {
-      invariant every cell in 0..bounds[i] + at { grid.label(job, cell) == labels.get(cell) }
-
-      labels.set(bounds[i] + at, part.get(at))
-    }
+  labels = grid.join(bounds, parts)
+  prove every cell in 0..labels.size { grid.label(job, cell) == labels.get(cell) } by {
+    prove is_from_part(labels, cell, bounds, parts)
   }
 
   labels

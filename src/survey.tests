@@ -10,6 +10,24 @@ test "any settings get their plain labels, on any machine" (seed: u64, columns: 
   expect label_all(machine, speeds, depths) == plain.label_all(machine, speeds, depths)
 }
 
+type FewDepths = List<Millimeters> where 1 <= it.size <= 3
+
+// Most jobs take minutes to simulate. So the modes are tuned to ring for only a few teeth, and the
+// cutter is kept to a few teeth. Stiffness, material, width and depth have their full ranges.
+test "extreme machines get their plain labels" (any_job: Job, speed: u16, depths: FewDepths) {
+  set_time_limit(120s)
+  rpm = Rpm(1000 + Int(speed))
+  var machine = any_job
+  machine.cutter.teeth = 1 + any_job.cutter.teeth % 8
+  machine.spindle.modes = any_job.spindle.modes.first_items(4).map(mode => job.Mode {
+    ..mode,
+    frequency_hz: F64(rpm * machine.cutter.teeth) / 60.0 * (1.0 + mode.frequency_hz % 1.0),
+    damping_ratio: max(mode.damping_ratio, 0.05),
+  })
+
+  expect label_all(machine, [rpm], depths) == plain.label_all(machine, [rpm], depths)
+}
+
 test "more settings than a task holds get their plain labels" {
   set_time_limit(120s)
   speeds = List.filled_by(151, i => Rpm(16_384 + 49 * i))
