@@ -73,3 +73,61 @@ test "a machine with any number of modes gets its plain labels, with several tee
   expect labels == plain.label_all(slot, [16_000], [0.05, 3, 1000])
   expect labels.get(0) == :stable and labels.get(2) == :unstable
 }
+
+// One lane's cut, with a window open that sets off the lane's alarm at `ceiling`.
+fn started(machine: Job, sweep: Sweep, setting: Setting, ceiling: F64) -> Batch {
+  var batch = Batch(machine, sweep)
+  batch.start(machine, sweep, 0, setting)
+  batch.open_window(sweep, 0, ceiling)
+  batch
+}
+
+test "an alarm that rounding sets off too soon doesn't stop the cut" {
+  slot = samples.benchmark(:down, 10)
+  sweep = Sweep(slot, mechanics.pace_for(slot, 16_000))
+  var false_alarms = 0
+  for units in 100..140 {
+    setting = Setting { rpm: 16_000, depth: job.Thousandths.units(units) }
+    var rehearsal = started(slot, sweep, setting, 100.0)
+    _ = rehearsal.run_pass(sweep)
+    first_ripple = sweep.ripple(rehearsal.squares[0])
+
+    // This cut has stalled at a level that puts its ceiling just at the first pass's ripple.
+    var trial = Trial { cell: 0, watch: Watch() }
+    for _ in 0..4 { expect trial.watch.observe(first_ripple / 0.98) is none }
+    var batch = started(slot, sweep, setting, trial.watch.ceiling())
+    is_reported = batch.run_pass(sweep) & 1 == 1
+    if not (is_reported and first_ripple == trial.watch.ceiling()) { continue }
+
+    false_alarms += 1
+    expect trial.judge(sweep, edit batch, 0) is none
+    expect batch.passes_left[0] == sweep.pace.passes_per_window - 1
+
+    // The next pass takes it over the ceiling.
+    expect batch.run_pass(sweep) & 1 == 1
+    expect trial.judge(sweep, edit batch, 0) == :unstable
+  }
+
+  expect false_alarms > 0
+}
+
+// Judges a cut after every pass, as if each had set off its alarm. Also says if it was stopped
+// early.
+fn judged_at_every_pass(depth: Millimeters) -> (Label, Bool) {
+  slot = Job { ..samples.benchmark(:up, 10), cutter: job.Cutter { teeth: 4, diameter_mm: 10 } }
+  sweep = Sweep(slot, mechanics.pace_for(slot, 18_599))
+  var trial = Trial { cell: 0, watch: Watch() }
+  var batch = started(slot, sweep, Setting { rpm: 18_599, depth }, 0.0)
+  loop {
+    _ = batch.run_pass(sweep)
+    if trial.judge(sweep, edit batch, 0) is some(label) { return (label, batch.passes_left[0] > 0) }
+  }
+}
+
+// plain.tests has the exact solution for this cut.
+test "false alarms don't change a label, and true ones save part of a window" {
+  set_time_limit(120s)
+  expect judged_at_every_pass(0.135) == (:stable, false)
+  expect judged_at_every_pass(0.147) == (:unclear, false)
+  expect judged_at_every_pass(0.3) == (:unstable, true)
+}
