@@ -2,6 +2,7 @@
 import ./job { Job, Millimeters, Rpm }
 import ./labels { Labels }
 import ./mechanics { Setting }
+import ./model
 import ./verdict { Label }
 
 // Speeds run across the chart and depths run up it. The labels are stored a speed at a time.
@@ -22,6 +23,27 @@ pub spec fn Chart.is_in_order(self) -> Bool {
     and every j in 0..@depths.size {
       every i in 0..j { @depths[i] < @depths[j] }
     }
+}
+
+// The chart has the job's speeds and depths, and each cell has the label of its own setting.
+pub spec fn Chart.is_map_of(self, job: Job) -> Bool {
+  @has_ranges_of(job) and every column, rpm in @speeds {
+    every row, depth in @depths {
+      @label(column, row) == model.label(job, Setting { rpm, depth })
+    }
+  }
+}
+
+// A chart finds a label where the simulations put it.
+pub proof fn cells_are_in_place(chart: Chart, job: Job) {
+  require chart.has_ranges_of(job),
+    model.are_labels_of(chart.labels, job, chart.speeds, chart.depths)
+  claim chart.is_map_of(job)
+
+  spec rows = chart.depths.size
+  prove every column in 0..chart.speeds.size, row in 0..rows {
+    (column * rows + row) / rows == column and (column * rows + row) % rows == row
+  }
 }
 
 // Makes the job's chart. `label_all` returns a label for each speed and depth, a speed at a time.

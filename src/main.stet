@@ -4,7 +4,7 @@ import cli
 import io
 import system
 import ./advice
-import ./chart { Chart }
+import ./chart { Chart, cells_are_in_place }
 import ./job { Job }
 import ./plain
 import ./report
@@ -46,32 +46,54 @@ fn write(file: cli.File?, fill: fn(fn([u8]) fails io.Error) fails io.Error) {
   io.save_or_print(file?.path(), fill) catch e { fail Failure.write_failed("{e}") }
 }
 
-fn run(options: Options) {
-  // Both simulations give the same output, so no test can tell which one ran. test/same_labels.sh
-  // relies on these.
-  claim if succeeds { (plain.label_all called) == options.plain }
-  claim if succeeds { (survey.label_all called) == not options.plain }
-
-  // The settings are chosen for the job that was read, from a chart of its speeds and depths.
-  claim before advice.recommend(for_job, chart, count) {
-    last read_job returned job
-      and identical(for_job, job)
-      and chart.has_ranges_of(job)
-      and count == options.top
-  }
-
-  job = read_job(options.job)
-  if options.svg is some(file) { refuse_to_overwrite(options.job, file) }
-  if options.csv is some(file) { refuse_to_overwrite(options.job, file) }
+fn make_chart(job: Job, is_plain: Bool) -> Chart {
+  claim result.is_map_of(job) and result.is_in_order()
 
   chart = Chart(job, (speeds, depths) => {
-    if options.plain {
+    if is_plain {
       plain.label_all(job, speeds, depths)
     } else {
       survey.label_all(job, speeds, depths)
     }
   })
 
+  proof cells_are_in_place(chart, job)
+  chart
+}
+
+fn run(options: Options) {
+  // Both simulations give the same output, so no test can tell which one ran. test/same_labels.sh
+  // relies on these.
+  claim if succeeds { (plain.label_all called) == options.plain }
+  claim if succeeds { (survey.label_all called) == not options.plain }
+
+  // The settings are chosen for the job that was read, from its own chart.
+  claim before advice.recommend(for_job, chart, count) {
+    last read_job returned job
+      and identical(for_job, job)
+      and chart.is_map_of(job)
+      and count == options.top
+  }
+
+  // Those are the settings that are listed and drawn.
+  claim before report.recommendations(job, chart, picks) {
+    last advice.recommend(job, chart) returned best and picks == best
+  }
+
+  claim before svg_chart.draw(job, chart, picks, _) {
+    last advice.recommend(job, chart) returned best and picks == best
+  }
+
+  // An output file never replaces the job file.
+  claim before write(file, _) {
+    if file is some(output) { refuse_to_overwrite(options.job, output) returned _ }
+  }
+
+  job = read_job(options.job)
+  if options.svg is some(file) { refuse_to_overwrite(options.job, file) }
+  if options.csv is some(file) { refuse_to_overwrite(options.job, file) }
+
+  chart = make_chart(job, options.plain)
   picks = advice.recommend(job, chart, options.top)
   if options.svg is some(file) { write(file, add => svg_chart.draw(job, chart, picks, add)) }
   if options.csv is some(file) { write(file, add => report.write_cells_csv(chart, add)) }

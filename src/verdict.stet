@@ -30,6 +30,7 @@ pub spec fn Watch.windows_left(self) -> Int { max(max_windows - @windows, 0) }
 
 pub fn Watch.new() -> Watch {
   claim result.windows_left() > 0
+  claim result.last_ripple > settled_ripple  // So the first window can't make a cut stable.
 
   Watch {}
 }
@@ -49,6 +50,7 @@ pub fn Watch.observe(edit self, ripple: F64) -> Label? {
   // A cut is only stable once its ripple has died out and stayed so. One that overflowed never is.
   claim (result is some(:stable))
     == (ripple <= settled_ripple and old @last_ripple <= settled_ripple)
+  claim if result is some(:stable) { ripple <= 0.0001 }
   claim identical(@last_ripple, ripple)
   claim if ripple.is_nan() or ripple > runaway_ripple { result is some(:unstable) }
   claim if ripple > (old self).ceiling() { result is some(:unstable) }
