@@ -107,14 +107,6 @@ proof fn better_cells_lead(chart: Chart, cells: [Cell], other: Cell, count: Size
   require chart.has(other), every cell in cells { chart.has(cell) }
   require is_best_first(chart, cells), count_better(chart, cells, other) >= count
   claim every i in 0..count { is_better(chart, cells[i], other) }
-
-  if count > 0 and not is_better(chart, cells[count - 1], other) {
-    prove every cell in cells[count - 1..] { not is_better(chart, cell, other) }
-    prove count_better(chart, cells[count - 1..], other) == 0
-    prove count_better(chart, cells[..count - 1], other) < count
-    prove cells == cells[..count - 1] + cells[count - 1..]
-    prove false
-  }
 }
 
 fn exact_rate(chart: Chart, cell: Cell) -> Int {

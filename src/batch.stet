@@ -310,6 +310,7 @@ inline fn step_held<n>(
 
   var total = empty_sum
   for i in 0..n {
+    // The first i modes have moved, and are in the total.
     invariant has_stepped_held(old modes, modes, row, old held, held, force, i)
     invariant is_held_sum(total, old modes, row, old held, force, i)
 
@@ -336,12 +337,7 @@ inline fn step_rest(edit modes: [ModeRows], forces: [Row; rows], edit totals: [R
   claim every i, mode in modes { has_stepped((old modes)[i], mode, forces) }
   claim is_rest_sum(totals, old totals, old modes, forces, modes.size)
 
-  for i, edit mode in modes {
-    invariant every done in 0..i { has_stepped((old modes)[done], modes[done], forces) }
-    invariant is_rest_sum(totals, old totals, old modes, forces, i)
-
-    step_stored(edit mode, forces, edit totals)
-  }
+  for edit mode in modes { step_stored(edit mode, forces, edit totals) }
 }
 
 inline fn step_stored(edit mode: ModeRows, forces: [Row; rows], edit totals: [Row; rows]) {
@@ -445,12 +441,6 @@ inline fn cut_all(
   }
 
   cut(contacts[step], x, y, edit surfaces[step], edit force_x, edit force_y, edit squares)
-  proof tooth_cuts_on(contacts, spacing, step, x, y, before, Work {
-    surfaces,
-    force_x,
-    force_y,
-    squares,
-  })
 
   var at = step + spacing
   while at < contacts.size {

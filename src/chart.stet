@@ -39,11 +39,6 @@ pub proof fn cells_are_in_place(chart: Chart, job: Job) {
   require chart.has_ranges_of(job),
     model.are_labels_of(chart.labels, job, chart.speeds, chart.depths)
   claim chart.is_map_of(job)
-
-  spec rows = chart.depths.size
-  prove every column in 0..chart.speeds.size, row in 0..rows {
-    (column * rows + row) / rows == column and (column * rows + row) % rows == row
-  }
 }
 
 // Makes the job's chart. `label_all` returns a label for each speed and depth, a speed at a time.

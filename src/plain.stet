@@ -46,12 +46,11 @@ fn Simulation.displacement(self, axis: Axis) -> F32 {
 
   var total = F32(-0.0)  // Adding this to a float changes nothing, so the lanes can leave it out.
   for i, vibration in @vibrations {
+    // The total is that of this axis's modes so far.
     invariant identical(total, model.displacement(along(axis, @vibrations[..i])))
 
     proof {
       spec (done, next) = (along(axis, @vibrations[..i]), along(axis, @vibrations[..i + 1]))
-      along_splits_last(axis, @vibrations[..i + 1])
-      prove identical(@vibrations[..i + 1][..i], @vibrations[..i])
       model.add_positions_reads_prefix(-0.0, done, next, done.size)
     }
 

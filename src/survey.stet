@@ -209,7 +209,6 @@ fn Task.finish(edit self) {
   claim terminates
 
   loop {
-    invariant @reported == 0
     decreases (@labels.size - @started, u32.max_value() - @idle, @passes_to_go())
 
     spec (started, idle, passes) = (@started, @idle, @passes_to_go())
@@ -260,8 +259,6 @@ fn Grid.join(self, bounds: [Int], parts: [Labels]) -> Labels {
 
   var labels = Labels(@size())
   for i, part in parts {
-    invariant every cell in 0..bounds[i] { is_from_part(labels, cell, bounds, parts) }
-
     for at in 0..part.size {
       invariant every cell in 0..bounds[i] + at { is_from_part(labels, cell, bounds, parts) }
 
@@ -293,9 +290,7 @@ pub fn label_all(job: Job, speeds: [Rpm], depths: [Millimeters]) -> Labels {
   }
 
   labels = grid.join(bounds, parts)
-  prove every cell in 0..labels.size { grid.label(job, cell) == labels.get(cell) } by {
-    prove is_from_part(labels, cell, bounds, parts)
-  }
+  prove every cell in 0..labels.size { grid.label(job, cell) == labels.get(cell) }
 
   labels
 }

@@ -213,19 +213,6 @@ proof fn tooth_cuts_on(
       after.finished(contacts, spacing, at + spacing, x, y, row, k),
       before.finished(contacts, spacing, at, x, y, row, k),
     )
-  } by {
-    spec one = model.bite(
-      contacts[at],
-      x[row][k],
-      y[row][k],
-      before.surfaces[at][row][k],
-      before.lane(row, k).load,
-    )
-    prove identical(after.at(at).lane(row, k), one)
-    prove identical(
-      after.lane(row, k).surface,
-      before.lane(row, k).surface.with_item_at(at, one.surface),
-    )
   }
 }
 

@@ -38,10 +38,7 @@ proof fn squares_only_grow(sweep: Sweep, window: Window, passes: Int) {
   decreases passes
   claim has_grown(window.squares, window.after_passes(sweep, passes).squares)
 
-  if passes > 0 {
-    prove has_grown(window.squares, window.passed(sweep).squares)
-    squares_only_grow(sweep, window.passed(sweep), passes - 1)
-  }
+  if passes > 0 { squares_only_grow(sweep, window.passed(sweep), passes - 1) }
 }
 
 proof fn root_stays_above(before: F64, after: F64, divisor: F64, ceiling: F64) {

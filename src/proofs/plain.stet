@@ -2,20 +2,6 @@
 // lemmas go from one to the other.
 part of plain
 
-proof fn along_splits_last(axis: Axis, vibrations: [Vibration]) {
-  require vibrations.size > 0
-
-  spec last = vibrations[vibrations.size - 1]
-  spec earlier = along(axis, vibrations[..vibrations.size - 1])
-  claim identical(
-    along(axis, vibrations),
-    if last.axis == axis { earlier + [last.as_model()] } else { earlier },
-  )
-
-  prove identical(vibrations, vibrations[..vibrations.size - 1] + [last])
-  filter_join(vibrations[..vibrations.size - 1], [last], vibration => vibration.axis == axis)
-}
-
 proof fn along_stepped(axis: Axis, before: [Vibration], after: [Vibration], force: F32) {
   require after.size == before.size
   require every i, vibration in before {
@@ -29,8 +15,6 @@ proof fn along_stepped(axis: Axis, before: [Vibration], after: [Vibration], forc
 
   if before.size > 0 {
     along_stepped(axis, before[..before.size - 1], after[..after.size - 1], force)
-    along_splits_last(axis, before)
-    along_splits_last(axis, after)
   }
 }
 
@@ -45,8 +29,6 @@ proof fn along_coasted(axis: Axis, before: [Vibration], after: [Vibration]) {
 
   if before.size > 0 {
     along_coasted(axis, before[..before.size - 1], after[..after.size - 1])
-    along_splits_last(axis, before)
-    along_splits_last(axis, after)
   }
 }
 
@@ -69,9 +51,6 @@ proof fn along_tapped(
   if modes.size > 0 {
     spec last = modes.size - 1
     along_tapped(job, sweep, setting, axis, modes[..last], vibrations[..last])
-    along_splits_last(axis, vibrations)
-    prove identical(modes, modes[..last] + [modes[last]])
-    filter_join(modes[..last], [modes[last]], mode => mode.axis == axis)
   }
 }
 
@@ -85,8 +64,5 @@ proof fn settings_are_in_cell_order(speeds: [Rpm], depths: [Millimeters]) {
   if speeds.size > 0 {
     spec last = speeds.size - 1
     settings_are_in_cell_order(speeds[..last], depths)
-    prove every cell in last * depths.size..speeds.size * depths.size {
-      cell / depths.size == last and cell % depths.size == cell - last * depths.size
-    }
   }
 }
