@@ -3,7 +3,8 @@
 // later, and one row of memory holds that surface for them all.
 //
 // Each lane does the same float operations as plain.stet, in the same order, so it gets the same
-// bits. Change the two together.
+// bits. Both are proved to follow model.stet, so change the three together. To read this file
+// without its proofs, run `stet doc src/batch.stet --code`.
 part proofs/batch
 
 import masks
@@ -340,6 +341,7 @@ inline fn step_rest(edit modes: [ModeRows], forces: [Row; rows], edit totals: [R
   for edit mode in modes { step_stored(edit mode, forces, edit totals) }
 }
 
+// Moves one of them, in both rows.
 inline fn step_stored(edit mode: ModeRows, forces: [Row; rows], edit totals: [Row; rows]) {
   claim has_stepped(old mode, mode, forces)
   claim every row in 0..rows, k in 0..row_lanes {
@@ -374,32 +376,16 @@ inline fn cut(
   claim has_bitten(contact, x, y, before, Teeth { surface, force_x, force_y, squares }, rows, 0)
 
   for row in 0..rows {
-    invariant has_bitten(
-      contact,
-      x,
-      y,
-      before,
-      Teeth { surface, force_x, force_y, squares },
-      row,
-      0,
-    )
+    spec at_row = Teeth { surface, force_x, force_y, squares }
+
+    invariant has_bitten(contact, x, y, before, at_row, row, 0)
 
     var left = surface[row]
     for k in 0..row_lanes {
-      invariant has_bitten(
-        contact,
-        x,
-        y,
-        before,
-        Teeth {
-          surface: if row == 0 { [left, surface[1]] } else { [surface[0], left] },
-          force_x,
-          force_y,
-          squares,
-        },
-        row,
-        k,
-      )
+      spec so_far = if row == 0 { [left, surface[1]] } else { [surface[0], left] }
+      spec at_lane = Teeth { surface: so_far, force_x, force_y, squares }
+
+      invariant has_bitten(contact, x, y, before, at_lane, row, k)
 
       reach = x[row][k].mul_add(contact.sine, y[row][k] * contact.cosine)
       bite = tooth.bite(contact, reach, left[k], force_x[row][k], force_y[row][k])
@@ -453,13 +439,8 @@ inline fn cut_all(
 
     spec so_far = Work { surfaces, force_x, force_y, squares }
     cut(contacts[at], x, y, edit surfaces[at], edit force_x, edit force_y, edit squares)
-    proof tooth_cuts_on(contacts, spacing, at, x, y, so_far, Work {
-      surfaces,
-      force_x,
-      force_y,
-      squares,
-    })
-
+    spec after = Work { surfaces, force_x, force_y, squares }
+    proof tooth_cuts_on(contacts, spacing, at, x, y, so_far, after)
     at += spacing
   }
 }

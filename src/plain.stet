@@ -1,4 +1,5 @@
-// The plain simulation: one cell, one step at a time. It defines what each cell's label is.
+// The plain simulation: one cell, one step at a time. It defines what each cell's label is, and
+// model.stet says the same as a formula, for proofs.
 part proofs/plain
 
 import parallel
@@ -113,15 +114,10 @@ fn Simulation.cut(edit self, sweep: Sweep, step: Int, edit squares: F32) -> (F32
 
   spec before = (old self).as_model()
   spec no_force = model.Load { force_x: 0.0, force_y: 0.0, squares: old squares }
-  spec teeth = model.bites(
-    sweep.contacts,
-    sweep.pace.steps_per_pass,
-    model.displacement(before.x),
-    model.displacement(before.y),
-    step,
-    before.surface,
-    no_force,
-  )
+  spec spacing = sweep.pace.steps_per_pass
+  spec at_x = model.displacement(before.x)
+  spec at_y = model.displacement(before.y)
+  spec teeth = model.bites(sweep.contacts, spacing, at_x, at_y, step, before.surface, no_force)
   claim identical(teeth, model.Bites {
     surface: @surface,
     load: model.Load { force_x: result.0, force_y: result.1, squares },
@@ -132,15 +128,10 @@ fn Simulation.cut(edit self, sweep: Sweep, step: Int, edit squares: F32) -> (F32
   (x, y) = (@displacement(:x), @displacement(:y))
   var force_x = F32(0), force_y = F32(0), at = step
   while at < sweep.contacts.size {
+    spec load = model.Load { force_x, force_y, squares }
+
     invariant sweep.has_tooth_at(step, at)
-    invariant identical(
-      teeth,
-      model.bites(sweep.contacts, sweep.pace.steps_per_pass, x, y, at, @surface, model.Load {
-        force_x,
-        force_y,
-        squares,
-      }),
-    )
+    invariant identical(teeth, model.bites(sweep.contacts, spacing, x, y, at, @surface, load))
 
     contact = sweep.contacts[at]
     reach = x.mul_add(contact.sine, y * contact.cosine)

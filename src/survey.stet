@@ -201,6 +201,7 @@ fn Task.judge_next(edit self) {
   @idle |= u32(1) << lane
 }
 
+// Runs the lanes until every cell has its label.
 fn Task.finish(edit self) {
   proved require @reported == 0
 
@@ -209,6 +210,7 @@ fn Task.finish(edit self) {
   claim terminates
 
   loop {
+    // Each time around, a cell starts, a lane finishes, or the first busy lane gets a pass further.
     decreases (@labels.size - @started, u32.max_value() - @idle, @passes_to_go())
 
     spec (started, idle, passes) = (@started, @idle, @passes_to_go())

@@ -111,6 +111,7 @@ spec fn is_rest_sum(
   }
 }
 
+// All that one tooth changes, in every lane.
 spec data Teeth {
   surface: [Row; rows],
   force_x: [Row; rows],
@@ -191,6 +192,7 @@ spec fn Work.finished(
   model.bites(contacts, spacing, x[row][k], y[row][k], at, now.surface, now.load)
 }
 
+// One tooth's cut takes each lane a tooth further through `model.bites`.
 proof fn tooth_cuts_on(
   contacts: [Contact],
   spacing: Count,
@@ -262,6 +264,7 @@ spec fn has_axis_stepped<n>(
   }
 }
 
+// Moving the held modes and then the rest is the same as moving them all, and so is the sum.
 proof fn rest_completes_step<n>(
   before: [ModeRows],
   midway: [ModeRows],
@@ -300,6 +303,7 @@ proof fn rest_completes_step<n>(
   }
 }
 
+// The parts of a batch that hold its cuts.
 spec data Rows { x_modes: List<ModeRows>, y_modes: List<ModeRows>, surfaces: List<[Row; rows]> }
 
 spec fn Rows.lane(self, row: RowIndex, k: RowLane) -> model.Cut {

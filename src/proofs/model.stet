@@ -41,6 +41,7 @@ proof fn squares_only_grow(sweep: Sweep, window: Window, passes: Int) {
   if passes > 0 { squares_only_grow(sweep, window.passed(sweep), passes - 1) }
 }
 
+// This is about `Sweep.ripple`. It covers infinities and NaNs too.
 proof fn root_stays_above(before: F64, after: F64, divisor: F64, ceiling: F64) {
   require has_grown(before, after), 0.0 <= ceiling <= 100.0
   require not ((before / divisor).sqrt() <= ceiling)
