@@ -15,10 +15,13 @@
 ## Rules that must always hold
 1. Every cell of the chart has the label that a plain simulation of that cell alone would give it.
 2. A cut is only called stable once its vibration has died out with the teeth still cutting.
-3. A tooth that has left the metal exerts no force.
+3. A tooth that has left the metal exerts no force, and its chip is left for the next tooth.
 4. No recommended setting needs more power than the limit.
 5. A recommended setting is stable, and so is every cell next to it on the chart.
-6. No setting that passes rules 4 and 5 is left off the list in favor of a slower one.
+6. No setting that passes rules 4 and 5 is left off the list in favor of a slower one, and none is
+   listed twice.
+7. The chart has the job's speeds and depths, in order.
+8. `--plain` uses none of the SIMD simulation.
 
 ## Other rules
 - A cell's label depends only on the machine, the cut, and its own speed and depth. The feed and the

@@ -74,29 +74,46 @@ minutes for one cell.
 | mechanics, verdict | The numbers that a simulation steps through, and the rule for its label |
 | plain | The simulation of one cell, which defines the answers |
 | tooth, batch, survey | The same in SIMD lanes, on all cores |
+| model, proofs/ | The same as a formula, which both are proved to follow, and the proofs' lemmas |
 | labels, chart, advice | The labels, four to a byte, and the choice of settings |
 | text_chart, svg_chart, report | The output |
 
 ## What's proved
-- Given the chart, each recommended setting is stable, has only stable neighbors on the chart, and
-  is within the power limit, with no rounding. They come fastest first, and such a setting is only
-  left out if the list is full of ones that are at least as fast.
-- In the step that each SIMD lane takes, a tooth that has left the metal cuts nothing and adds no
-  force, so long as the forces are finite. Finding the tooth's position is only tested.
-- A cell is called stable just when its ripple is at most 0.01% in two windows in a row, and never
-  when it has overflowed. Measuring the ripple and filing the label are only tested.
-- A lane that's stopped partway through a window is never called stable. If a whole window's ripple
-  is above the level at which lanes are stopped, the cut is unstable. That the rest of a window
-  can't lower its ripple is only tested.
-- A label that's packed into a chart's list reads back as it was set, and changes no other.
+These cover every job. They say nothing about a run that panics.
+
+- **Every cell gets the label that the plain simulation gives it,** in its own place on the chart.
+  Each lane has the plain simulation's numbers to the bit after every pass, and a restarted lane
+  keeps nothing of its last cut. Once a set of lanes has been set up, it finishes without a panic.
+- **Stopping a cut early never changes its label,** because the rest of a window can't lower its
+  ripple.
+- `--plain` runs the plain simulation and not the SIMD one. The limits in package.stet keep the
+  plain one from calling the lanes' code.
+- The chart has the job's speeds and depths, in order, from `from` to the last step that isn't past
+  `to`.
+- **A tooth that has left the metal** cuts nothing and leaves its chip for the next tooth, in both
+  simulations. It adds no force, unless the other teeth's force has already overflowed. With every
+  tooth clear of the metal, the force is exactly zero.
+- A cell is called stable just when its ripple is at most 0.01% in two windows in a row, before it
+  has had another label. One that has overflowed never is.
+- **Each recommended setting** is stable, has only stable neighbors on the job's chart, and is
+  within the power limit, with no rounding. None is listed twice. They come fastest first, with the
+  shallower first in a tie, and such a setting is only left out if the list is full of better ones.
+  That list is the one that's passed on to be printed and drawn.
 
 ## What's only tested
-- Every cell gets the label that the plain simulation gives it. The two are compared bit for bit on
-  random machines, and cell for cell in the built program.
-- The physics is compared with an exact solution, and with a separate solver of the linear theory.
-  In a one-off search on 6,000 random machines, the deepest stable cut was also stable in that
-  theory for 96% of them, within 1% of such a depth for 99.8%, and never more than 5% too deep.
-- That each label is in its own place on the chart, that no setting is listed twice, and all that's
-  printed or saved.
+- **The physics.** Both simulations take their numbers from src/mechanics.stet, so the proofs would
+  hold with a mistake there, or in the formulas that they share. The labels are compared with an
+  exact solution, and with a separate solver of the linear theory. In a one-off search on 6,000
+  random machines, the deepest stable cut was also stable in that theory for 96% of them, within 1%
+  of such a depth for 99.8%, and never more than 5% too deep.
+- That the ripple is a fair measure of vibration, and when a cut that isn't stable is unstable or
+  unclear.
+- That working out a job's steps and contacts never panics. It's tried at the ends of the ranges.
+- That the processor's vector instructions do what the source says. A script compares the built
+  program with `--plain`, cell for cell.
+- That cuts do get stopped early, which only affects the time.
+- Reading the job file, telling whether an output is the job file, and all that's printed or saved.
 
-A job's numbers are checked against their ranges as it's read.
+## What's checked as it runs
+A job's numbers are checked against their ranges as it's read. The force for each unit of chip is
+checked to be finite, which the proof about a tooth out of the metal relies on.
