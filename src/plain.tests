@@ -105,6 +105,29 @@ test "a cut that's called stable doesn't chatter in theory, on any machine" (see
   expect label(machine, setting) != :stable or growth_per_window(machine, setting) < 1.0
 }
 
+// A slender cutter that finishes a steel wall. Near 6,240 rpm its teeth come in time with its
+// vibration, so it can cut deep, and the start of such a cut leaves a deep scratch.
+fn finishing_cut() -> Job {
+  modes: job.Modes = [
+    job.Mode { axis: :x, frequency_hz: 439.0, damping_ratio: 0.05, stiffness_n_per_um: 1.4 },
+    job.Mode { axis: :y, frequency_hz: 462.0, damping_ratio: 0.054, stiffness_n_per_um: 1.5 },
+  ]
+
+  Job {
+    ..samples.benchmark(:down, 0.3),
+    spindle: job.Spindle { power_limit_kw: 1, modes },
+    cutter: job.Cutter { teeth: 4, diameter_mm: 10 },
+    material: job.Material { tangential_n_per_mm2: 2000, radial_n_per_mm2: 664 },
+  }
+}
+
+test "a deep finishing cut at its best speed is stable, as the theory says" {
+  set_time_limit(120s)
+  setting = Setting { rpm: 6240, depth: each(7, 9, 11) }
+  expect growth_per_window(finishing_cut(), setting) < 0.5
+  expect label(finishing_cut(), setting) == :stable
+}
+
 // A search along the edge of chatter found this machine. At 10,818 rpm and 16.741 mm, the start of
 // the cut scratches the wall, which keeps the thinnest chips from being cut and holds off chatter.
 fn scratching_machine(y_stiffness: job.ModalStiffness) -> Job {
