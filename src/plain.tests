@@ -56,6 +56,31 @@ test "a scratch where the chip is thinnest isn't taken for chatter" {
   expect watch.observe(simulation.run_window(sweep)) == :stable
 }
 
+// The label of a cut that starts in a scratch, which even its thickest chip takes this many passes
+// to feed away.
+fn label_after_scratch(job: Job, setting: Setting, passes: Int) -> Label {
+  sweep = Sweep(job, mechanics.pace_for(job, setting.rpm))
+  thickest_chip = sweep.contacts.map(contact => contact.sine).max() else panic("it has contacts")
+  var simulation = Simulation(job, sweep, setting), watch = Watch()
+  simulation.surface.fill(F32(passes) * thickest_chip)
+  loop {
+    if watch.observe(simulation.run_window(sweep)) is some(found) { return found }
+  }
+}
+
+test "a smooth cut isn't called unstable while a scratch is fed away" (seed: u64) {
+  set_time_limit(120s)
+  var rng = random.new(seed)
+  machine = samples.random_job(edit rng)
+  light = Setting { ..samples.random_setting(edit rng), depth: 0.005 }
+  expect label(machine, light) == :stable
+
+  window = mechanics.pace_for(machine, light.rpm).passes_per_window
+  for quarters in 1..=6 {
+    expect label_after_scratch(machine, light, quarters * window / 4) != :unstable
+  }
+}
+
 // How much the theory says that a small vibration grows in one of the simulation's windows.
 fn growth_per_window(job: Job, setting: Setting) -> F64 {
   pace = mechanics.pace_for(job, setting.rpm)
