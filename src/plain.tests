@@ -130,6 +130,24 @@ test "a cut that's called stable doesn't chatter in theory, on any machine" (see
   expect label(machine, setting) != :stable or growth_per_window(machine, setting) < 1.0
 }
 
+// The theory's steps don't divide this cut's arc, and half a step more would make it chatter.
+test "a narrow cut that's just short of chatter agrees with the theory" {
+  var machine = samples.benchmark(:up, 2)
+  machine.cutter.teeth = 1
+  machine.spindle.modes = [
+    job.Mode {
+      axis: :y,
+      frequency_hz: 1145.136492298634,
+      damping_ratio: 0.06464845563545787,
+      stiffness_n_per_um: 1.3166619986779025,
+    },
+  ]
+
+  setting = Setting { rpm: 25_787, depth: 5.458 }
+  expect label(machine, setting) == :stable
+  expect growth_per_window(machine, setting).is_near(0.85, 0.01)
+}
+
 // A slender cutter that finishes a steel wall. Near 6,240 rpm its teeth come in time with its
 // vibration, so it can cut deep, and the start of such a cut leaves a deep scratch.
 fn finishing_cut() -> Job {

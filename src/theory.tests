@@ -8,8 +8,8 @@ data Pair { x: F64 = 0.0, y: F64 = 0.0 }
 data Modal { position: F64, velocity: F64 }
 
 // The forces for each millimeter by which the cutter is off the last tooth's path, along x and
-// along y, when the first tooth is at `angle`.
-fn cutting_stiffness(job: Job, depth_mm: F64, angle: F64) -> (Pair, Pair) {
+// along y, during a step that's `span` wide and has the first tooth at `angle` in its middle.
+fn cutting_stiffness(job: Job, depth_mm: F64, angle: F64, span: F64) -> (Pair, Pair) {
   immersion = F64(job.cut.width_mm.units) / F64(job.cutter.diameter_mm.units)
   (entry, exit) = match job.cut.milling {
     :up => (0.0, (1.0 - 2.0 * immersion).acos())
@@ -21,9 +21,9 @@ fn cutting_stiffness(job: Job, depth_mm: F64, angle: F64) -> (Pair, Pair) {
   var by_x = Pair {}, by_y = Pair {}
   for tooth in 0..job.cutter.teeth {
     at = angle + tau * F64(tooth) / F64(job.cutter.teeth)
-    if not (entry <= at <= exit) { continue }
-    x = -tangential * at.cos() - radial * at.sin()
-    y = tangential * at.sin() - radial * at.cos()
+    share_in_metal = max(min(at + span / 2.0, exit) - max(at - span / 2.0, entry), 0.0) / span
+    x = share_in_metal * (-tangential * at.cos() - radial * at.sin())
+    y = share_in_metal * (tangential * at.sin() - radial * at.cos())
     by_x = Pair { x: by_x.x + x * at.sin(), y: by_x.y + y * at.sin() }
     by_y = Pair { x: by_y.x + x * at.cos(), y: by_y.y + y * at.cos() }
   }
@@ -66,7 +66,7 @@ pub fn growth_per_tooth(job: Job, rpm: Int, depth_mm: F64, steps: Int, passes: I
   pitch = tau / F64(job.cutter.teeth)
   dt = 60.0 / F64(rpm * job.cutter.teeth) / F64(steps)
   stiffness = List.filled_by(steps, i => {
-    cutting_stiffness(job, depth_mm, pitch * (F64(i) + 0.5) / F64(steps))
+    cutting_stiffness(job, depth_mm, pitch * (F64(i) + 0.5) / F64(steps), pitch / F64(steps))
   })
 
   var state = job.spindle.modes.map(_ => Modal { position: 1.0, velocity: 0.0 })
