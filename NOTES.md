@@ -28,6 +28,8 @@
   chart's range don't change it.
 - A cut that the start of cutting throws into lasting chatter is unstable, even if it would be smooth
   after a gentler start.
+- A scratch from the start of a cut isn't chatter. The simulation goes on while it's fed away, and the
+  cell is unclear if time runs out first.
 - An unclear cell counts as not stable, both as a setting and as a neighbor.
 - Of two settings that remove metal equally fast, the shallower is listed first.
 - A setting that needs exactly the power limit is allowed.

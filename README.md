@@ -9,7 +9,7 @@ the settings that remove metal fastest without chatter.
 Here's part of what that prints:
 
        6.000 |#########################.##########################...............###############
-       5.200 |########################..#########################......................#########
+       5.200 |########################..#########################......................?########
        4.400 |#######################....######################..............................###
        3.600 |#########.############......##################?...................................
        2.800 |##.#####...#########?.........?##?..##?.#.........................................
@@ -17,7 +17,7 @@ Here's part of what that prints:
               +---------+---------+---------+---------+---------+---------+---------+---------+-
          rpm  4000      6000      8000      10000     12000     14000     16000     18000
 
-    . 8,148 stable   ? 212 unclear   # 11,740 unstable
+    . 8,150 stable   ? 226 unclear   # 11,724 unstable
 
     The fastest settings that have only stable neighbors and need at most 7.5 kW:
          rpm  depth mm  feed mm/min  cm3/min     kW
@@ -48,7 +48,8 @@ power may have three decimal places.
 The teeth are straight and evenly spaced, and a tooth's force is in proportion to its chip. There's
 no helix, runout, edge force or process damping. A cut starts with a small tap, and is judged by how
 far its chips' thickness is from nominal. It's **stable** once that ripple has died out,
-**unstable** if it grows or stops shrinking, and **unclear** if it's still undecided when time is up.
+**unstable** if it's above 1% and grows or stops shrinking, and **unclear** if it's still undecided
+when time is up.
 
 The simulation steps by rotation angle, so cells at different speeds all meet the last tooth's
 surface the same number of steps later. That lets 32 of them run side by side in SIMD lanes, and a

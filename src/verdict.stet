@@ -8,8 +8,9 @@ pub type Label = stable | unclear | unstable
 const settled_ripple = 1e-4
 const runaway_ripple = 100.0
 
-// A ripple below this that lingers may be rounding noise, so it isn't called chatter.
-const faint_ripple = 1e-3
+// A ripple below this that lingers isn't called chatter. It may be rounding noise, or a scratch
+// from the start of the cut, which holds the ripple still until it has been fed away.
+const faint_ripple = 0.01
 
 // The ripple makes progress when it falls below this share of its level at the last progress.
 const progress_share = 0.98

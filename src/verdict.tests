@@ -17,7 +17,9 @@ test judged {
   0.5, 1.1            => (:unstable, 5)
   0.5, 1000.0         => (:unstable, 2)
   0.0005, 1.0         => (:unclear, 48)
-  0.0005, 1.1         => (:unstable, 9)
+  0.0005, 1.1         => (:unstable, 33)
+  0.009, 1.0          => (:unclear, 48)
+  0.011, 1.0          => (:unstable, 5)
   F64.infinity(), 1.0 => (:unstable, 1)
   F64.nan(), 1.0      => (:unstable, 1)
 }
@@ -49,5 +51,5 @@ test "the ceiling comes down to the last level in the last window that a cut may
 test "the ceiling stays above a ripple that may be noise" {
   var watch = Watch()
   for _ in 0..9 { expect watch.observe(0.0005) is none }
-  expect watch.ceiling() == 0.001
+  expect watch.ceiling() == 0.01
 }
