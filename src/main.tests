@@ -83,3 +83,11 @@ test "an output never replaces the job, and one that can't be saved is reported"
     }
   })
 }
+
+test "the picture and the CSV can't be saved under one name" with scenarios {
+  with_tool(() => {
+    expect run_command("job.json --svg chart --csv chart")
+      == CommandResult { exit_code: 2, stderr: "chatter: --svg and --csv name the same file\n" }
+    expect read_file("chart") is none
+  })
+}
