@@ -37,4 +37,5 @@
 - A range ends at the last step that isn't past `to`.
 - A field that the job file shouldn't have is an error, so that a misspelling is noticed.
 - Where the terminal's chart has several cells to a character, it shows the worst of them.
-- An output file never replaces the job file.
+- An output file never replaces the job file or the other output. Such a run is refused at the start,
+  or else once the picture is saved, if the clash only shows then.

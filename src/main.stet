@@ -41,6 +41,19 @@ fn refuse_to_overwrite(job_file: cli.File, output: cli.File) {
   if is_same { fail Failure.bad_input("{output.text()} is the job file") }
 }
 
+// Whether saving under one of these names would replace what was saved under the other. A device or
+// a pipe takes both. While there's no file yet, only the names can be compared.
+fn share_a_file(first: Path, second: Path) -> Bool {
+  stat = io.stat(first) else return io.is_within(first, second) and io.is_within(second, first)
+  stat.kind is :file and io.is_same_file(first, second)
+}
+
+fn refuse_shared_output(svg_file: cli.File?, csv_file: cli.File?) {
+  (some(svg), some(csv)) = (svg_file, csv_file) else return
+  is_shared = share_a_file(svg.path(), csv.path()) catch e { fail Failure.write_failed("{e}") }
+  if is_shared { fail Failure.bad_input("--svg and --csv name the same file") }
+}
+
 // With no file, this writes to standard output.
 fn write(file: cli.File?, fill: fn(fn([u8]) fails io.Error) fails io.Error) {
   io.save_or_print(file?.path(), fill) catch e { fail Failure.write_failed("{e}") }
@@ -92,10 +105,14 @@ fn run(options: Options) {
   job = read_job(options.job)
   if options.svg is some(file) { refuse_to_overwrite(options.job, file) }
   if options.csv is some(file) { refuse_to_overwrite(options.job, file) }
+  refuse_shared_output(options.svg, options.csv)
 
   chart = make_chart(job, options.plain)
   picks = advice.recommend(job, chart, options.top)
   if options.svg is some(file) { write(file, add => svg_chart.draw(job, chart, picks, add)) }
+
+  // A link to a new file, or a name that differs only in case, may lead to the picture by now.
+  refuse_shared_output(options.svg, options.csv)
   if options.csv is some(file) { write(file, add => report.write_cells_csv(chart, add)) }
   write(none, add => add("{text_chart.draw(chart)}\n{report.recommendations(job, chart, picks)}"))
 }

@@ -1,5 +1,5 @@
 // These tests run the real main on a simulated machine.
-import server/scenarios { CommandResult, read_file, run_command, write_file }
+import server/scenarios { CommandResult, main_host, read_file, run_command, write_file }
 import ./samples { example_text }
 
 // The example, with a coarse chart.
@@ -89,5 +89,14 @@ test "the picture and the CSV can't be saved under one name" with scenarios {
     expect run_command("job.json --svg chart --csv chart")
       == CommandResult { exit_code: 2, stderr: "chatter: --svg and --csv name the same file\n" }
     expect read_file("chart") is none
+  })
+}
+
+test "the CSV doesn't replace the picture on a disk that ignores case" with scenarios {
+  with_tool(() => {
+    main_host().edit_disk(disk => { disk.ignores_case = true })
+    expect run_command("job.json --svg chart --csv CHART")
+      == CommandResult { exit_code: 2, stderr: "chatter: --svg and --csv name the same file\n" }
+    expect read_file("chart")?.starts_with("<svg") == true
   })
 }
