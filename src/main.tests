@@ -100,3 +100,12 @@ test "the CSV doesn't replace the picture on a disk that ignores case" with scen
     expect read_file("chart")?.starts_with("<svg") == true
   })
 }
+
+test "an output in a folder that's closed to the user isn't taken for a bad job" with scenarios {
+  with_tool(() => {
+    write_file("closed/cells.csv", "")
+    main_host().edit_disk(disk => { disk.denied = ["closed/cells.csv"] })
+    expect run_command("job.json --csv closed/cells.csv")
+      == CommandResult { exit_code: 3, stderr: "chatter: \"closed/cells.csv\": access is denied\n" }
+  })
+}
