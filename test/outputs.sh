@@ -60,3 +60,11 @@ done
 expect_exit 0 /dev/null /dev/null
 "$PROGRAM" original.json --svg /dev/stdout --csv /dev/stdout | cat > piped
 cat right.svg right.csv out | cmp - piped
+
+# However an output is out of reach, that's exit code 3.
+set_up new
+ln -s loop work/loop
+for unwritable in sub missing/a job/a loop loop/a "$(printf '%0300d' 0)"; do
+  expect_exit 3 "$unwritable" b
+  expect_exit 3 a "$unwritable"
+done
