@@ -35,7 +35,7 @@ fn read_job(file: cli.File) -> Job {
 
 fn refuse_to_overwrite(job_file: cli.File, output: cli.File) {
   is_same = io.is_same_file(job_file.path(), output.path()) catch e {
-    fail Failure.bad_input("{e}")
+    fail Failure.write_failed("{e}")  // The job was just read, so it's the output that's at fault.
   }
 
   if is_same { fail Failure.bad_input("{output.text()} is the job file") }
