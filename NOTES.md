@@ -8,9 +8,20 @@
 - **Which power is limited?** We take the mean cutting power at the tool, against one limit for all
   speeds. A spindle that's short of torque at low speeds would need a curve.
 - **How close to the edge of chatter must a label be right?** Within 1% of the limiting depth, and
-  rarely up to 5%, the simulation can call a cut stable that chatters in the linear theory. Its steps
+  rarely further, the simulation can call a cut stable that chatters in the linear theory. Its steps
   are finite, and a scratch from the start of a cut can hold off chatter for a while. We take that to
   be within the error of measured modes, and to be what the stable neighbors are for.
+- **Must slow cuts with a slender tool be right too?** Where the tool vibrates some 70 times from one
+  tooth to the next, chatter can grow from a trace that 32-bit floats round away. Whole patches of
+  the chart are then called stable, so the neighbors don't help. For one tooth, down milling at a
+  quarter of the diameter, 2,000 and 355 N/mm², and modes of 1.4 N/µm (x at 2,314 Hz and 0.061, y at
+  2,335 Hz and 0.055), it can recommend 2.92 mm at 2,060 rpm and 3.94 mm at 1,500 rpm. Those would
+  have to be 12% and 29% shallower, and in 64-bit floats they keep a ripple of 1% and 6%. We've kept
+  32 bits, since 64 would halve the lanes, and the model also leaves out process damping, which
+  works against chatter at such speeds.
+- **How long may a cut take to settle?** One whose ripple stalls above 1% for four windows is
+  unstable, even if it would die out later. That costs a smooth cell now and then, about one in 6,000
+  on random machines. Waiting longer would slow down every cell that really chatters.
 
 ## Rules that must always hold
 1. Every cell of the chart has the label that a plain simulation of that cell alone would give it.

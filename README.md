@@ -28,7 +28,8 @@ Here's part of what that prints:
 
 `-n` is how many settings to list. `--svg` saves a picture that also shows the power limit, and
 `--csv` saves every cell's label. `--plain` simulates without SIMD, which gives the same answers.
-The exit code is 2 for a bad job or option, and 3 if an output can't be written.
+The two outputs and the job have to be different files. The exit code is 2 for a bad job or option,
+and 3 if an output can't be written.
 
 ## The job file
 Start from [examples/aluminum.json](examples/aluminum.json). Every field is required. Lengths and
@@ -80,7 +81,8 @@ minutes for one cell.
 | text_chart, svg_chart, report | The output |
 
 ## What's proved
-These cover every job. They say nothing about a run that panics.
+These cover every job. They say nothing about a run that panics. "Stable" here is the simulation's
+label, and whether a real cut would agree is only tested.
 
 - **Every cell gets the label that the plain simulation gives it,** in its own place on the chart.
   Each lane has the plain simulation's numbers to the bit after every pass, and a restarted lane
@@ -106,14 +108,16 @@ These cover every job. They say nothing about a run that panics.
   hold with a mistake there, or in the formulas that they share. The labels are compared with an
   exact solution, and with a separate solver of the linear theory. In a one-off search on 6,000
   random machines, the deepest stable cut was also stable in that theory for 96% of them, within 1%
-  of such a depth for 99.8%, and never more than 5% too deep.
+  of such a depth for 99.8%, and never more than 5% too deep. **It can be further out for a slender
+  tool at a low speed,** where settings that chatter lightly have been recommended. NOTES.md has one.
 - That the ripple is a fair measure of vibration, and when a cut that isn't stable is unstable or
   unclear.
 - That working out a job's steps and contacts never panics. It's tried at the ends of the ranges.
 - That the processor's vector instructions do what the source says. A script compares the built
   program with `--plain`, cell for cell.
 - That cuts do get stopped early, which only affects the time.
-- Reading the job file, telling whether an output is the job file, and all that's printed or saved.
+- Reading the job file, telling whether an output is the job file or the other output, and all
+  that's printed or saved.
 
 ## What's checked as it runs
 A job's numbers are checked against their ranges as it's read. The force for each unit of chip is
