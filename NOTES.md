@@ -20,8 +20,8 @@
   32 bits, since 64 would halve the lanes, and the model also leaves out process damping, which
   works against chatter at such speeds.
 - **How long may a cut take to settle?** One whose ripple stalls above 1% for four windows is
-  unstable, even if it would die out later. That costs a smooth cell now and then, about one in 6,000
-  on random machines. Waiting longer would slow down every cell that really chatters.
+  unstable, even if it would die out later. On random machines, that befalls about one clearly smooth
+  cell in 6,000. Waiting longer would slow down every cell that really chatters.
 
 ## Rules that must always hold
 1. Every cell of the chart has the label that a plain simulation of that cell alone would give it.
