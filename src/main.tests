@@ -1,4 +1,5 @@
 // These tests run the real main on a simulated machine.
+import json
 import server/scenarios { CommandResult, main_host, read_file, run_command, write_file }
 import ./samples { example_text }
 
@@ -108,4 +109,196 @@ test "an output in a folder that's closed to the user isn't taken for a bad job"
     expect run_command("job.json --csv closed/cells.csv")
       == CommandResult { exit_code: 3, stderr: "chatter: \"closed/cells.csv\": access is denied\n" }
   })
+}
+
+fn expect_report(machine: Job, expected: Str) {
+  scenarios.run(main, autostart: false, files: [("job.json", json.encode(machine))], () => {
+    expect run_command("job.json -n 3") == CommandResult { stdout: expected }
+    expect run_command("job.json -n 3 --plain") == CommandResult { stdout: expected }
+  })
+}
+
+test "a slow cut that's three times too deep isn't stable or recommended" with scenarios {
+  var machine = samples.slender()
+  machine.depths_mm = job.Depths { from: 10.2, to: 10.2, step: 0.2 }
+  expect_report(machine, """
+          mm
+      10.200 |?
+              +
+         rpm  780
+
+    . 0 stable   ? 1 unclear   # 0 unstable
+
+    No setting is stable, has only stable neighbors and needs at most 7.5 kW.
+
+    """)
+}
+
+test "at a low speed, only the cuts that go quiet although they chatter are unclear"
+    with scenarios {
+  var machine = samples.slender()
+  machine.depths_mm = job.Depths { from: 1, to: 14.8, step: 4.6 }
+  expect_report(machine, """
+          mm
+      14.800 |#
+      10.200 |?
+       5.600 |?
+       1.000 |.
+              +
+         rpm  780
+
+    . 1 stable   ? 2 unclear   # 1 unstable
+
+    No setting is stable, has only stable neighbors and needs at most 7.5 kW.
+
+    """)
+}
+
+test "light cuts with a slender tool stay stable, and are recommended" with scenarios {
+  var machine = samples.slender()
+  machine.speeds_rpm = job.Speeds { from: 770, to: 790, step: 10 }
+  machine.depths_mm = job.Depths { from: 0.5, to: 1.5, step: 0.5 }
+  expect_report(machine, """
+          mm
+       1.500 |...
+       1.000 |...
+       0.500 |...
+              +--
+         rpm  770
+
+    . 9 stable   ? 0 unclear   # 0 unstable
+
+    The fastest settings that have only stable neighbors and need at most 7.5 kW:
+       rpm  depth mm  feed mm/min  cm3/min     kW
+    1  790     1.500         79.0     0.30  0.009  edge
+    2  780     1.500         78.0     0.29  0.009  edge
+    3  770     1.500         77.0     0.29  0.009  edge
+    edge: on the chart's edge, so chatter could start just beyond it
+
+    """)
+}
+
+fn one_toothed_tool() -> Job {
+  var machine = samples.slender()
+  machine.spindle.modes = [
+    job.Mode { axis: :x, frequency_hz: 2314.0, damping_ratio: 0.061, stiffness_n_per_um: 1.4 },
+    job.Mode { axis: :y, frequency_hz: 2335.0, damping_ratio: 0.055, stiffness_n_per_um: 1.4 },
+  ]
+
+  machine.cutter = job.Cutter { teeth: 1, diameter_mm: 8 }
+  machine.material = job.Material { tangential_n_per_mm2: 2000, radial_n_per_mm2: 355 }
+  machine.cut.width_mm = 2
+  machine
+}
+
+test "a slow cut that chatters lightly isn't stable" with scenarios {
+  var machine = one_toothed_tool()
+  machine.speeds_rpm = job.Speeds { from: 2060, to: 2060, step: 10 }
+  machine.depths_mm = job.Depths { from: 0.5, to: 2.92, step: 2.42 }
+  expect_report(machine, """
+          mm
+       2.920 |?
+       0.500 |.
+              +
+         rpm  2060
+
+    . 1 stable   ? 1 unclear   # 0 unstable
+
+    No setting is stable, has only stable neighbors and needs at most 7.5 kW.
+
+    """)
+}
+
+test "a slow cut with one tooth that's 40% too deep isn't stable" with scenarios {
+  var machine = one_toothed_tool()
+  machine.speeds_rpm = job.Speeds { from: 1500, to: 1500, step: 10 }
+  machine.depths_mm = job.Depths { from: 3.94, to: 3.94, step: 0.02 }
+  expect_report(machine, """
+          mm
+       3.940 |?
+              +
+         rpm  1500
+
+    . 0 stable   ? 1 unclear   # 0 unstable
+
+    No setting is stable, has only stable neighbors and needs at most 7.5 kW.
+
+    """)
+}
+
+test "a slow cut isn't stable if even 64-bit floats would hide its chatter" with scenarios {
+  var machine = samples.slender()
+  machine.spindle.modes = [
+    job.Mode { axis: :x, frequency_hz: 3152.0, damping_ratio: 0.041, stiffness_n_per_um: 1.75 },
+    job.Mode { axis: :y, frequency_hz: 3257.0, damping_ratio: 0.048, stiffness_n_per_um: 1.75 },
+  ]
+
+  machine.cutter = job.Cutter { teeth: 1, diameter_mm: 12 }
+  machine.material = job.Material { tangential_n_per_mm2: 2000, radial_n_per_mm2: 350 }
+  machine.cut.width_mm = 6
+  machine.speeds_rpm = job.Speeds { from: 792, to: 792, step: 6 }
+  machine.depths_mm = job.Depths { from: 2.6, to: 2.6, step: 0.05 }
+  expect_report(machine, """
+          mm
+       2.600 |?
+              +
+         rpm  792
+
+    . 0 stable   ? 1 unclear   # 0 unstable
+
+    No setting is stable, has only stable neighbors and needs at most 7.5 kW.
+
+    """)
+}
+
+test "a slow, narrow cut with a 4 mm tool is only stable where it's light" with scenarios {
+  var machine = samples.slender()
+  machine.spindle.modes = [
+    job.Mode { axis: :x, frequency_hz: 4385.0, damping_ratio: 0.059, stiffness_n_per_um: 1.26 },
+    job.Mode { axis: :y, frequency_hz: 4380.0, damping_ratio: 0.054, stiffness_n_per_um: 1.26 },
+  ]
+
+  machine.cutter = job.Cutter { teeth: 2, diameter_mm: 4 }
+  machine.material = job.Material { tangential_n_per_mm2: 2000, radial_n_per_mm2: 600 }
+  machine.cut.width_mm = 0.4
+  machine.speeds_rpm = job.Speeds { from: 1740, to: 1740, step: 20 }
+  machine.depths_mm = job.Depths { from: 0.4, to: 2.2, step: 1.8 }
+  expect_report(machine, """
+          mm
+       2.200 |?
+       0.400 |.
+              +
+         rpm  1740
+
+    . 1 stable   ? 1 unclear   # 0 unstable
+
+    No setting is stable, has only stable neighbors and needs at most 7.5 kW.
+
+    """)
+}
+
+test "the example keeps its best pocket, and its settings there" with scenarios {
+  var machine = samples.example()
+  machine.speeds_rpm = job.Speeds { from: 14000, to: 17000, step: 500 }
+  machine.depths_mm = job.Depths { from: 2, to: 10, step: 2 }
+  expect_report(machine, """
+          mm
+      10.000 |##..###
+       8.000 |##...##
+       6.000 |#......
+       4.000 |.......
+       2.000 |.......
+              +------
+         rpm  14000
+
+    . 25 stable   ? 0 unclear   # 10 unstable
+
+    The fastest settings that have only stable neighbors and need at most 7.5 kW:
+         rpm  depth mm  feed mm/min  cm3/min     kW
+    1  15500     6.000       5580.0   334.80  4.464
+    2  17000     4.000       6120.0   244.80  3.264  edge
+    3  16500     4.000       5940.0   237.60  3.168
+    edge: on the chart's edge, so chatter could start just beyond it
+
+    """)
 }

@@ -29,6 +29,23 @@ pub fn benchmark(milling: Milling, width_mm: Millimeters) -> Job {
   }
 }
 
+// A slender cutter in a hard metal. At 780 rpm it vibrates 115 times from one tooth to the next.
+pub fn slender() -> Job {
+  modes: job.Modes = [
+    Mode { axis: :x, frequency_hz: 2900.0, damping_ratio: 0.05, stiffness_n_per_um: 4.5 },
+    Mode { axis: :y, frequency_hz: 2980.0, damping_ratio: 0.05, stiffness_n_per_um: 4.5 },
+  ]
+
+  Job {
+    spindle: Spindle { power_limit_kw: 7.5, modes },
+    cutter: Cutter { teeth: 2, diameter_mm: 10 },
+    material: Material { tangential_n_per_mm2: 1800, radial_n_per_mm2: 350 },
+    cut: Cut { milling: :down, width_mm: 2.5, feed_per_tooth_mm: 0.05 },
+    speeds_rpm: Speeds { from: 780, to: 780, step: 10 },
+    depths_mm: Depths { from: 0.2, to: 20, step: 0.2 },
+  }
+}
+
 pub fn random_mode(edit rng: random.Rng, axis: Axis) -> Mode {
   Mode {
     axis,
