@@ -71,6 +71,33 @@ pub fn random_job(edit rng: random.Rng) -> Job {
   }
 }
 
+// Any slender tool in a hard metal. The chart has one speed, at which the tool vibrates up to this
+// many times from one tooth to the next.
+pub fn random_slender_job(edit rng: random.Rng, vibrations: Int) -> Job {
+  (hertz, stiffness) = (1500.0 + 3500.0 * rng.float(), 0.6 + 4.4 * rng.float())
+  damping = 0.02 + 0.045 * rng.float()
+  var machine = slender()
+  machine.spindle.modes = Axis.all.map(axis => Mode {
+    axis,
+    frequency_hz: hertz * (1.0 - 0.04 * rng.float()),
+    damping_ratio: damping + 0.01 * rng.float(),
+    stiffness_n_per_um: stiffness,
+  })
+
+  (teeth, diameter_mm) = (1 + rng.below(4), 4 + rng.below(9))
+  machine.cutter = Cutter { teeth, diameter_mm: job.Thousandths.units(1000 * diameter_mm) }
+  machine.material.tangential_n_per_mm2 = 1500 + rng.below(1500)
+  machine.material.radial_n_per_mm2 = 300 + rng.below(600)
+  machine.cut.milling = if rng.below(3) == 0 { :up } else { :down }
+  machine.cut.width_mm = job.Thousandths.units(10 * diameter_mm * (1 + rng.below(10)).pow(2))
+
+  rpm = (60.0 * hertz / F64(teeth * vibrations)).to_int() else panic("it's finite")
+  machine.speeds_rpm = Speeds { from: max(rpm, 100), to: max(rpm, 100), step: 1 }
+  step = job.Thousandths.units((60.0 * stiffness).to_int() else panic("it's finite"))
+  machine.depths_mm = Depths { from: 0.005, to: step * 40, step }
+  machine
+}
+
 pub fn random_setting(edit rng: random.Rng) -> Setting {
   Setting { rpm: 8000 + rng.below(20_000), depth: job.Thousandths.units(100 + rng.below(8000)) }
 }

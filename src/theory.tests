@@ -96,3 +96,22 @@ pub fn growth_per_tooth(job: Job, rpm: Int, depth_mm: F64, steps: Int, passes: I
   rise = logs.last_items(quarter).sum() - logs.last_items(2 * quarter)[..quarter].sum()
   (rise / F64(quarter * quarter)).exp()
 }
+
+// Whether a small vibration dies out. Where a mode fades between teeth, one may swell or hide for
+// hundreds of passes first, so those get more.
+pub fn is_stable(job: Job, rpm: Int, depth_mm: F64) -> Bool {
+  var steps = 200.0, passes = 120.0
+  for mode in job.spindle.modes {
+    vibrations = mode.frequency_hz * 60.0 / F64(rpm * job.cutter.teeth)
+    steps = max(steps, 32.0 * vibrations)
+    passes = max(passes, 120.0 + 2.0 * tau * mode.damping_ratio * vibrations)
+  }
+
+  (some(step_count), some(pass_count)) = (steps.to_int(), passes.to_int()) else panic("too many")
+  growth_per_tooth(job, rpm, depth_mm, step_count, pass_count) < 1.0
+}
+
+// Whether this cut is stable, or one that's at most 5% shallower.
+pub fn is_nearly_stable(job: Job, rpm: Int, depth_mm: F64) -> Bool {
+  [0.95, 1.0, 0.96, 0.97, 0.98, 0.99].any(share => is_stable(job, rpm, share * depth_mm))
+}
