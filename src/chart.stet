@@ -4,6 +4,7 @@ import ./labels { Labels }
 import ./mechanics { Setting }
 import ./model
 import ./verdict { Label }
+import ./vetting
 
 // Speeds run across the chart and depths run up it. The labels are stored a speed at a time.
 pub data Chart { speeds: List<Rpm>, depths: List<Millimeters>, labels: Labels }
@@ -29,15 +30,18 @@ pub spec fn Chart.is_in_order(self) -> Bool {
 pub spec fn Chart.is_map_of(self, job: Job) -> Bool {
   @has_ranges_of(job) and every column, rpm in @speeds {
     every row, depth in @depths {
-      @label(column, row) == model.label(job, Setting { rpm, depth })
+      @label(column, row) == vetting.label(job, Setting { rpm, depth })
     }
   }
 }
 
 // A chart finds a label where the simulations put it.
 pub proof fn cells_are_in_place(chart: Chart, job: Job) {
-  require chart.has_ranges_of(job),
-    model.are_labels_of(chart.labels, job, chart.speeds, chart.depths)
+  require chart.has_ranges_of(job)
+  require every cell in 0..chart.labels.size {
+    chart.labels.get(cell) == vetting.label(job, model.setting_at(chart.speeds, chart.depths, cell))
+  }
+
   claim chart.is_map_of(job)
 }
 

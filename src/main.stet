@@ -11,6 +11,7 @@ import ./report
 import ./survey
 import ./svg_chart
 import ./text_chart
+import ./vetting
 
 // Charts the speeds and depths at which a milling cutter cuts without chatter.
 data Options {
@@ -63,11 +64,13 @@ fn make_chart(job: Job, is_plain: Bool) -> Chart {
   claim result.is_map_of(job) and result.is_in_order()
 
   chart = Chart(job, (speeds, depths) => {
-    if is_plain {
+    simulated = if is_plain {
       plain.label_all(job, speeds, depths)
     } else {
       survey.label_all(job, speeds, depths)
     }
+
+    vetting.vet_all(job, speeds, depths, simulated)
   })
 
   proof cells_are_in_place(chart, job)

@@ -8,6 +8,7 @@ import ./job { Job, Millimeters, Mode, Rpm }
 
 const steps_per_vibration = 24.0
 const min_steps_in_metal = 16.0
+const min_fine_steps_in_metal = 96.0
 const min_passes_per_window = 8.0
 
 // A window is long enough for the slowest mode's free vibration to shrink by this power of e.
@@ -97,7 +98,28 @@ fn cutting_arc(job: Job) -> F64 {
 }
 
 fn tooth_pitch(job: Job) -> F64 { tau / F64(job.cutter.teeth) }
-fn passes_per_second(job: Job, rpm: Int) -> F64 { F64(rpm * job.cutter.teeth) / 60.0 }
+pub fn passes_per_second(job: Job, rpm: Int) -> F64 { F64(rpm * job.cutter.teeth) / 60.0 }
+fn decay_per_second(mode: Mode) -> F64 { mode.damping_ratio * tau * mode.frequency_hz }
+
+// The power of e by which the mode that fades fastest shrinks in a pass, if it's left alone.
+pub fn fade_per_pass(job: Job, rpm: Rpm) -> F64 {
+  fastest = job.spindle.modes.map(decay_per_second).max() else panic("a job has a mode")
+  fastest / passes_per_second(job, rpm)
+}
+
+// A cut's give is how far the teeth's steady force could bend the tool along its softer axis, as a
+// share of the chip's thickness. This is the give for each micrometer of depth.
+pub fn give_per_um(job: Job) -> F64 {
+  var x = 0.0, y = 0.0
+  for mode in job.spindle.modes {
+    um_per_newton = 1.0 / mode.stiffness_n_per_um
+    if mode.axis == :x { x += um_per_newton } else { y += um_per_newton }
+  }
+
+  teeth_cutting = max(1.0, cutting_arc(job) / tooth_pitch(job))
+  n_per_mm2 = F64(job.material.tangential_n_per_mm2).hypot(F64(job.material.radial_n_per_mm2))
+  teeth_cutting * n_per_mm2 / 1e6 * max(x, y)
+}
 
 // The ends of the band that a speed is in. The bands start at 96, 128, 192, 256, 384 and so on.
 pub fn speed_band(rpm: Rpm) -> (Int, Int) {
@@ -111,21 +133,35 @@ fn round_up(amount: F64) -> Count {
   Count(amount.ceil().to_int() else panic("a job's ranges keep its counts finite"))
 }
 
+// The steps that a pass needs, for this many of them to have a tooth in the metal.
+fn steps_to_have_in_metal(job: Job, busy_steps: F64) -> F64 {
+  busy_steps * max(1.0, tooth_pitch(job) / cutting_arc(job))
+}
+
 // All the speeds in a band have one pace, so that they can be simulated side by side. The bands are
 // fixed, so a cell's label doesn't depend on what else is on the chart.
 pub fn pace_for(job: Job, rpm: Rpm) -> Pace { pace_for_band(job, speed_band(rpm)) }
 
 pub fn pace_for_band(job: Job, band: (Int, Int)) -> Pace {
   (slowest, fastest) = band
-  var steps = min_steps_in_metal * max(1.0, tooth_pitch(job) / cutting_arc(job))
+  var steps = steps_to_have_in_metal(job, min_steps_in_metal)
   var passes = min_passes_per_window
   for mode in job.spindle.modes {
-    decay_per_second = mode.damping_ratio * tau * mode.frequency_hz
     steps = max(steps, steps_per_vibration * mode.frequency_hz / passes_per_second(job, slowest))
-    passes = max(passes, decay_per_window / decay_per_second * passes_per_second(job, fastest))
+    passes =
+      max(passes, decay_per_window / decay_per_second(mode) * passes_per_second(job, fastest))
   }
 
   Pace { steps_per_pass: round_up(steps), passes_per_window: round_up(passes) }
+}
+
+// A pace for the linear theory, which has to place the edge of chatter better than the simulation.
+// A deeper cut gets shorter steps, since its stiffness makes the tool vibrate faster.
+pub fn fine_pace_for(job: Job, setting: Setting) -> Pace {
+  pace = pace_for_band(job, (setting.rpm, setting.rpm))
+  speedup = (1.0 + give_per_um(job) * F64(setting.depth.units)).sqrt()
+  fewest = steps_to_have_in_metal(job, min_fine_steps_in_metal)
+  Pace { ..pace, steps_per_pass: round_up(max(speedup * F64(pace.steps_per_pass), fewest)) }
 }
 
 pub fn Sweep.new(job: Job, pace: Pace) -> Sweep {

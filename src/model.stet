@@ -1,4 +1,4 @@
-// What a cell's label is, as a formula. Nothing here runs. plain.stet and the SIMD lanes are each
+// A cell's simulated label, as a formula. Nothing here runs. plain.stet and the SIMD lanes are each
 // proved to follow it to the bit, so they give every cell the same label.
 part proofs/model
 

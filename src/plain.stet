@@ -1,4 +1,4 @@
-// The plain simulation: one cell, one step at a time. It defines what each cell's label is, and
+// The plain simulation: one cell, one step at a time. It defines each cell's simulated label, and
 // model.stet says the same as a formula, for proofs.
 part proofs/plain
 
