@@ -99,7 +99,7 @@ pub fn growth_per_tooth(job: Job, rpm: Int, depth_mm: F64, steps: Int, passes: I
 
 // Whether a small vibration dies out. Where a mode fades between teeth, one may swell or hide for
 // hundreds of passes first, so those get more.
-pub fn is_stable(job: Job, rpm: Int, depth_mm: F64) -> Bool {
+fn is_stable(job: Job, rpm: Int, depth_mm: F64) -> Bool {
   var steps = 200.0, passes = 120.0
   for mode in job.spindle.modes {
     vibrations = mode.frequency_hz * 60.0 / F64(rpm * job.cutter.teeth)

@@ -29,6 +29,11 @@ expect_exit 0 "$PROGRAM" "$example" --svg chart.svg
 expect_text out ' 1  15600    10.000       5616.0   561.60  7.488  edge'
 expect_text chart.svg '<title>1: 15600 rpm, 10.000 mm</title>'
 
+# This example's best settings are deep enough for the linear theory to have to confirm them.
+sed 's/"from": 1000,/"from": 7500,/' "$(dirname "$example")/fine_steel.json" > steel.json
+expect_exit 0 "$PROGRAM" steel.json
+expect_text out ' 1  7690     7.080       2460.8    27.88  0.976'
+
 expect_exit 2 "$PROGRAM" "$example" --top 0
 expect_text err '1 to 4000000'
 

@@ -1,0 +1,62 @@
+import random
+import ./samples
+import ./theory
+
+// plain.tests has the exact solution for this cut, which is 0.149 mm.
+test "the lobes bottom out just short of the exact solution" {
+  slot = Job { ..samples.benchmark(:up, 10), cutter: job.Cutter { teeth: 4, diameter_mm: 10 } }
+  rpm: job.Rpm = each(7981, 18_599)
+  expect is_smooth(slot, Setting { rpm, depth: 0.142 })
+  expect not is_smooth(slot, Setting { rpm, depth: 0.149 })
+}
+
+// Closes in on a depth that's smooth where one a micrometer deeper isn't.
+fn edge_mm(job: Job, rpm: job.Rpm) -> F64 {
+  var smooth = 1, rough = 2
+  while rough < 50_000 and is_smooth_at(job, rpm, rough) { (smooth, rough) = (rough, 2 * rough) }
+  while rough > smooth + 1 {
+    middle = (smooth + rough) / 2
+    if is_smooth_at(job, rpm, middle) { smooth = middle } else { rough = middle }
+  }
+
+  F64(smooth) / 1000.0
+}
+
+fn is_smooth_at(machine: Job, rpm: job.Rpm, micrometers: Int) -> Bool {
+  is_smooth(machine, Setting { rpm, depth: job.Thousandths.units(micrometers) })
+}
+
+test "a slender tool's edge of chatter is at most 2% short of the other solver's" {
+  set_time_limit(120s)
+  rpm: job.Rpm = each(360, 780, 5000)
+  edge = edge_mm(samples.slender(), rpm)
+  steps = 12_000_000 / rpm  // With half as many, that solver's own edge is 0.5% too deep.
+  expect theory.growth_per_tooth(samples.slender(), rpm, edge, steps, 300) < 1.0
+  expect theory.growth_per_tooth(samples.slender(), rpm, 1.02 * edge, steps, 300) > 1.0
+}
+
+test "a cut that's only just found smooth is within 5% of it, on any machine" (seed: u64) {
+  set_time_limit(120s)
+  var rng = random.new(seed)
+  machine = samples.random_job(edit rng)
+  rpm = samples.random_setting(edit rng).rpm
+  edge = edge_mm(machine, rpm)
+  expect edge >= 0.005 and theory.is_nearly_stable(machine, rpm, edge)
+}
+
+test "a mode acts as its parts do, however many there are" {
+  set_time_limit(120s)
+  whole = samples.slender()
+  var parts = copy whole
+  parts.spindle.modes = List.filled_by(10, i => {
+    job.Mode { ..whole.spindle.modes[i % 2], stiffness_n_per_um: 5.0 * 4.5 }
+  })
+
+  expect edge_mm(parts, 9000) == edge_mm(whole, 9000)
+}
+
+test "a cut that overflows isn't smooth" {
+  var slot = samples.slender()
+  slot.cut.width_mm = 10
+  expect not is_smooth(slot, Setting { rpm: 780, depth: 1000 })
+}
