@@ -1,30 +1,16 @@
 # Notes
 
 ## Open questions
-- **May a setting on the chart's edge be recommended?** SPEC.md asks for "only stable neighbors on
-  the chart". We read that as the up to eight cells around it that the chart has, since the best
-  speed is often the spindle's top one. The list marks such a setting, as nothing is known of what
-  lies beyond it.
-- **Which power is limited?** We take the mean cutting power at the tool, against one limit for all
-  speeds. A spindle that's short of torque at low speeds would need a curve.
-- **How close to the edge of chatter must a label be right?** Within 1% of the limiting depth, and
-  rarely further, the simulation can call a cut stable that chatters in the linear theory. Its steps
-  are finite, and a scratch from the start of a cut can hold off chatter for a while. We take that to
-  be within the error of measured modes, and to be what the stable neighbors are for.
-- **Must slow cuts with a slender tool be right too?** Where the tool vibrates some 70 times from one
-  tooth to the next, chatter can grow from a trace that 32-bit floats round away. Whole patches of
-  the chart are then called stable, so the neighbors don't help. For one tooth, down milling at a
-  quarter of the diameter, 2,000 and 355 N/mm², and modes of 1.4 N/µm (x at 2,314 Hz and 0.061, y at
-  2,335 Hz and 0.055), it can recommend 2.92 mm at 2,060 rpm and 3.94 mm at 1,500 rpm. Those would
-  have to be 12% and 29% shallower, and in 64-bit floats they keep a ripple of 1% and 6%. We've kept
-  32 bits, since 64 would halve the lanes, and the model also leaves out process damping, which
-  works against chatter at such speeds.
-- **How long may a cut take to settle?** One whose ripple stalls above 1% for four windows is
-  unstable, even if it would die out later. On random machines, that befalls about one clearly smooth
-  cell in 6,000. Waiting longer would slow down every cell that really chatters.
+- **May fast cuts take several times as long, to close the last gap in rule 9?** With fewer than ten
+  vibrations from one tooth to the next, a search found a stable cell that breaks it at 9 of 86,000
+  random speeds, among 22 million stable cells. Such a cell is usually at the very bottom of a smooth
+  pocket, where a shallower cut is worse, or alone amid chatter, where the start happened not to set
+  it off. Its neighbors then keep it off the list, unless the chart's steps are tiny. The lone kind
+  has also been seen once at 38 vibrations. To rule them out, the theory would have to confirm every
+  stable cell, in finer steps, which the examples' time limit doesn't allow.
 
 ## Rules that must always hold
-1. Every cell of the chart has the label that a plain simulation of that cell alone would give it.
+1. Every cell of the chart has the label that `--plain` would give that cell alone.
 2. A cut is only called stable once its vibration has died out with the teeth still cutting.
 3. A tooth that has left the metal exerts no force, and its chip is left for the next tooth.
 4. No recommended setting needs more power than the limit.
@@ -33,8 +19,14 @@
    listed twice.
 7. The chart has the job's speeds and depths, in order.
 8. `--plain` uses none of the SIMD simulation.
+9. No cut is called stable, or recommended, that would have to be more than 5% shallower to be smooth
+   in the linear theory.
 
 ## Other rules
+- A setting on the chart's edge may be recommended, and is marked.
+- The limit is on mean cutting power at the tool, and is the same at all speeds.
+- Near the edge of chatter, a stable label may be out by the 5% of rule 9.
+- A ripple that stalls above 1% for four windows is unstable, even if it would die out later.
 - A cell's label depends only on the machine, the cut, and its own speed and depth. The feed and the
   chart's range don't change it.
 - A cut that the start of cutting throws into lasting chatter is unstable, even if it would be smooth

@@ -52,39 +52,59 @@ far its chips' thickness is from nominal. It's **stable** once that ripple has d
 **unstable** if it's above 1% and grows or stops shrinking, and **unclear** if it's still undecided
 when time is up.
 
+A simulated cut can go quiet although it would chatter. So **where a cut is slow or deep for its
+tool, a stable label becomes unclear unless the linear theory confirms it,** at that depth or at one
+up to 4% shallower. `--plain` uses the same check.
+
+- A cut is *slow* if any mode's free vibration shrinks by more than e^6, or about 400 times, from one
+  tooth to the next. At a damping ratio of 0.05, that takes 19 vibrations. Chatter can then grow from
+  a trace that the simulation rounds away.
+- It's *deep* if it's stiffer than the tool's softer axis. A cut's stiffness is its depth, times the
+  material's tangential and radial stiffness combined, times the mean number of teeth in the metal if
+  that's more than one. Its start can then leave a scratch that holds off chatter.
+
+**That gives up about 1 to 2% of the smooth depth,** since the check leaves a margin. In a one-off
+search, it took the label from 1 smooth cell in 700 at low speeds, and 1 in 7,000 at high ones. At
+the worst speeds it cost some 15% of the depth, where a vibration barely fades, or swells enormously
+before it does. The examples lose no cells. The check also can't tell where many modes are far slower
+than the teeth, such as a dozen modes under eight teeth at 29,000 rpm, and then all deep cuts may be
+unclear.
+
 The simulation steps by rotation angle, so cells at different speeds all meet the last tooth's
 surface the same number of steps later. That lets 32 of them run side by side in SIMD lanes, and a
 lane takes a new cell as soon as its own is judged. That can be partway through a window, if the
 ripple is already high enough to make the cut unstable. No cell is skipped or guessed.
 
 These runs saved both CSV and SVG, on four cores with AVX-512. With AVX2 alone, the fine charts take
-about 1.7 times as long. `--plain` takes 0.4 s on the first.
+about twice as long. `--plain` takes 0.3 s on the first.
 
 | Job | Cells | Time | Memory |
 |-|-|-|-|
-| [examples/aluminum.json](examples/aluminum.json), four modes | 20,100 | 0.03 s | 3.2 MB |
-| [examples/fine_aluminum.json](examples/fine_aluminum.json), eight modes | 550,500 | 2.7 s | 3.7 MB |
-| [examples/fine_steel.json](examples/fine_steel.json), eight modes | 350,500 | 0.8 s | 3.2 MB |
-| The one in test/largest.sh, with one well-damped mode | 4,000,000 | 0.9 s | 5.3 MB |
+| [examples/aluminum.json](examples/aluminum.json), four modes | 20,100 | 0.02 s | 3.4 MB |
+| [examples/fine_aluminum.json](examples/fine_aluminum.json), eight modes | 550,500 | 1.3 s | 4.2 MB |
+| [examples/fine_steel.json](examples/fine_steel.json), eight modes | 350,500 | 0.5 s | 3.8 MB |
+| The one in test/largest.sh, with one well-damped mode | 4,000,000 | 0.7 s | 6.6 MB |
 
 Time grows with how long the slowest mode rings, so a 10 Hz mode with hardly any damping can take
-minutes for one cell.
+minutes for one cell. On a chart of slow cuts, the check takes up to twice as long as the simulation,
+or much longer with dozens of modes.
 
 | In src/ | What it has |
 |-|-|
 | job | The job file and its ranges |
 | mechanics, verdict | The numbers that a simulation steps through, and the rule for its label |
-| plain | The simulation of one cell, which defines the answers |
+| plain | The simulation of one cell, which defines its simulated label |
 | tooth, batch, survey | The same in SIMD lanes, on all cores |
 | model, proofs/ | The same as a formula, which both are proved to follow, and the proofs' lemmas |
+| vetting, linear, polynomial | Which stable labels the linear theory has to confirm, and its solver |
 | labels, chart, advice | The labels, four to a byte, and the choice of settings |
 | text_chart, svg_chart, report | The output |
 
 ## What's proved
-These cover every job. They say nothing about a run that panics. "Stable" here is the simulation's
+These cover every job. They say nothing about a run that panics. "Stable" here is the program's
 label, and whether a real cut would agree is only tested.
 
-- **Every cell gets the label that the plain simulation gives it,** in its own place on the chart.
+- **Every cell gets the label that `--plain` gives it,** in its own place on the chart.
   Each lane has the plain simulation's numbers to the bit after every pass, and a restarted lane
   keeps nothing of its last cut. Once a set of lanes has been set up, it finishes without a panic.
 - **Stopping a cut early never changes its label,** because the rest of a window can't lower its
@@ -96,8 +116,12 @@ label, and whether a real cut would agree is only tested.
 - **A tooth that has left the metal** cuts nothing and leaves its chip for the next tooth, in both
   simulations. It adds no force, unless the other teeth's force has already overflowed. With every
   tooth clear of the metal, the force is exactly zero.
-- A cell is called stable just when its ripple is at most 0.01% in two windows in a row, before it
-  has had another label. One that has overflowed never is.
+- The simulation calls a cut stable just when its ripple is at most 0.01% in two windows in a row,
+  before it has had another label. It never does if the cut has overflowed.
+- **A slow or deep cut only stays stable if the program's solver finds it smooth,** or finds so one
+  at that speed that's at most 5% shallower. The check only ever changes stable to unclear, and never
+  for a cut that the solver finds smooth. That the solver is right, and which cuts count as slow or
+  deep, are only tested.
 - **Each recommended setting** is stable, has only stable neighbors on the job's chart, and is
   within the power limit, with no rounding. None is listed twice. They come fastest first, with the
   shallower first in a tie, and such a setting is only left out if the list is full of better ones.
@@ -106,10 +130,11 @@ label, and whether a real cut would agree is only tested.
 ## What's only tested
 - **The physics.** Both simulations take their numbers from src/mechanics.stet, so the proofs would
   hold with a mistake there, or in the formulas that they share. The labels are compared with an
-  exact solution, and with a separate solver of the linear theory. In a one-off search on 6,000
-  random machines, the deepest stable cut was also stable in that theory for 96% of them, within 1%
-  of such a depth for 99.8%, and never more than 5% too deep. **It can be further out for a slender
-  tool at a low speed,** where settings that chatter lightly have been recommended. NOTES.md has one.
+  exact solution, and with a separate solver of the linear theory.
+- **That no stable cut is more than 5% too deep** in that theory. The tests draw slender tools with
+  up to 250 vibrations from one tooth to the next. In a one-off search along the edges of chatter, on
+  27,000 random machines at low speeds, none was more than 3% too deep. There are rare exceptions,
+  nearly all in faster cuts, which NOTES.md describes.
 - That the ripple is a fair measure of vibration, and when a cut that isn't stable is unstable or
   unclear.
 - That working out a job's steps and contacts never panics. It's tried at the ends of the ranges.
