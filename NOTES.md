@@ -3,11 +3,11 @@
 ## Open questions
 - **May fast cuts take several times as long, to close the last gap in rule 9?** With fewer than ten
   vibrations from one tooth to the next, a search found a stable cell that breaks it at 9 of 86,000
-  random speeds, among 22 million stable cells. Such a cell is usually at the very bottom of a smooth
-  pocket, where a shallower cut is worse, or alone amid chatter, where the start happened not to set
-  it off. Its neighbors then keep it off the list, unless the chart's steps are tiny. The lone kind
-  has also been seen once at 38 vibrations. To rule them out, the theory would have to confirm every
-  stable cell, in finer steps, which the examples' time limit doesn't allow.
+  random speeds, among 22 million stable cells. Such a cell is usually at the very bottom of a
+  smooth pocket, where a shallower cut is worse, or alone amid chatter, where the start happened not
+  to set it off. Its neighbors then keep it off the list, unless the chart's steps are under about
+  1%. The lone kind has also been seen once at 38 vibrations. To rule them out, the theory would
+  have to confirm every stable cell, in finer steps, which the examples' time limit doesn't allow.
 
 ## Rules that must always hold
 1. Every cell of the chart has the label that `--plain` would give that cell alone.
