@@ -1,29 +1,33 @@
 # Notes
 
 ## Open questions
-- **May fast cuts take several times as long, to close the last gap in rule 9?** With fewer than ten
-  vibrations from one tooth to the next, a search found a stable cell that breaks it at 9 of 86,000
-  random speeds, among 22 million stable cells. Such a cell is usually at the very bottom of a
-  smooth pocket, where a shallower cut is worse, or alone amid chatter, where the start happened not
-  to set it off. Its neighbors then keep it off the list, unless the chart's steps are under about
-  1%. The lone kind has also been seen once at 38 vibrations. To rule them out, the theory would
-  have to confirm every stable cell, in finer steps, which the examples' time limit doesn't allow.
+None.
 
 ## Rules that must always hold
 1. Every cell of the chart has the label that `--plain` would give that cell alone.
 2. A cut is only called stable once its vibration has died out with the teeth still cutting.
 3. A tooth that has left the metal exerts no force, and its chip is left for the next tooth.
-4. No recommended setting needs more power than the limit.
-5. A recommended setting is stable, and so is every cell next to it on the chart.
+4. No recommended setting needs more power than the limit. With a tolerance, that's in the hardest
+   material.
+5. A recommended setting is stable, and so is every cell next to it on the chart. With a tolerance,
+   so is every cell in its span, on the chart or off it.
 6. No setting that passes rules 4 and 5 is left off the list in favor of a slower one, and none is
    listed twice.
 7. The chart has the job's speeds and depths, in order.
 8. `--plain` uses none of the SIMD simulation.
 9. No cut is called stable, or recommended, that would have to be more than 5% shallower to be smooth
-   in the linear theory.
+   in the linear theory. The owner accepts these rare exceptions, so that fast cuts take no longer:
+   - With fewer than ten vibrations from one tooth to the next, a search found such a cell at 9 of
+     86,000 random speeds, among 22 million stable cells. It's usually at the very bottom of a smooth
+     pocket, where a shallower cut is worse, or alone amid chatter, where the start happened not to
+     set it off. The lone kind has also been seen once at 38 vibrations.
+   - Its neighbors keep such a cell off the list, unless the chart's steps are under about 1%.
+10. Whether a setting is firm doesn't depend on where the chart starts or ends, given the same steps.
+11. A tolerance changes no label, and cells beyond the chart's edges are never shown, counted or
+    recommended.
 
 ## Other rules
-- A setting on the chart's edge may be recommended, and is marked.
+- A setting on the chart's edge may be recommended. It's marked, unless the job has a tolerance.
 - The limit is on mean cutting power at the tool, and is the same at all speeds.
 - Near the edge of chatter, a stable label may be out by the 5% of rule 9.
 - A ripple that stalls above 1% for four windows is unstable, even if it would die out later.
@@ -39,6 +43,13 @@
 - If no setting qualifies, the command says so and exits with 0.
 - A range ends at the last step that isn't past `to`.
 - A field that the job file shouldn't have is an error, so that a misspelling is noticed.
-- Where the terminal's chart has several cells to a character, it shows the worst of them.
+- `"tolerance": null` is a bad job, and a tolerance of 0 and 0 isn't the same as none: its spans
+  still reach one step past the chart's edges.
+- The limit of 4,000 speeds or depths is on the spans of all the chart's cells, stable or not. Depths
+  of zero or less don't count toward it.
+- The setting that would come first without the tolerance is judged as in a job that has none: by its
+  neighbors on the chart, and its power in the material as given.
+- Where the terminal's chart has several cells to a character, it shows the worst of them. Marginal
+  is worse than firm, and better than unclear.
 - An output file never replaces the job file or the other output. Such a run is refused at the start,
   or else once the picture is saved, if the clash only shows then.
