@@ -2,15 +2,23 @@
 // checked here, as it's read. Lengths and power are exact decimals, so a setting that's printed is
 // the one that was simulated, and nothing is rounded when it's compared with the power limit.
 import json { Json }
+import ./span
 
 // The most speeds, and the most depths, that a chart may have.
 pub const max_chart_side = 2000
+
+// The most that its spans may cover, and so the most that are simulated.
+pub const max_covered_side = 4000
+
+pub const min_rpm = 100
+pub const max_rpm = 500_000
+pub const max_depth_um = 1_000_000
 
 pub type Thousandths = Decimal(3)
 pub type Millimeters = Thousandths where 0.001 <= it <= 1000
 pub type Feed = Thousandths where 0.001 <= it <= 10
 pub type Kilowatts = Thousandths where 0.001 <= it <= 10_000
-pub type Rpm = Int where 100 <= it <= 500_000
+pub type Rpm = Int where min_rpm <= it <= max_rpm
 pub type RpmStep = Int where 1 <= it <= 500_000
 pub type Teeth = Int where 1 <= it <= 100
 pub type TangentialStiffness = Int where 1 <= it <= 100_000
@@ -18,6 +26,8 @@ pub type RadialStiffness = Int where 0 <= it <= 100_000
 pub type Hertz = F64 where 10.0 <= it <= 50_000.0, "must be 10 to 50000"
 pub type DampingRatio = F64 where 0.001 <= it <= 0.5, "must be 0.001 to 0.5"
 pub type ModalStiffness = F64 where 0.001 <= it <= 1e6, "must be 0.001 to 1000000"
+pub type FrequencyPercent = Thousandths where 0 <= it <= 20
+pub type MaterialPercent = Thousandths where 0 <= it <= 50
 pub type Modes = List<Mode> where it.size > 0, "needs at least one mode"
 
 // The cutter feeds along x, and y is across the feed.
@@ -49,6 +59,9 @@ pub data Depths { from: Millimeters, to: Millimeters, step: Millimeters }
   where from <= to, "starts above its end",
     (to.units - from.units) / step.units < max_chart_side, "has more than 2000 depths"
 
+// How far off all the modes' frequencies may be together, and both cutting stiffnesses, either way.
+pub data Tolerance { frequency_percent: FrequencyPercent, material_percent: MaterialPercent }
+
 pub data Job {
   spindle: Spindle,
   cutter: Cutter,
@@ -56,11 +69,28 @@ pub data Job {
   cut: Cut,
   speeds_rpm: Speeds,
   depths_mm: Depths,
-} where cut.width_mm <= cutter.diameter_mm, "the cut is wider than the cutter"
+  tolerance: Tolerance? = none,
+}
+  where cut.width_mm <= cutter.diameter_mm, "the cut is wider than the cutter",
+    tolerance.map(off => span.speed_cover(speeds_rpm, off).size <= max_covered_side) else true,
+    "the tolerance's spans cover more than 4000 speeds",
+    tolerance.map(off => span.depth_cover(depths_mm, off).size <= max_covered_side) else true,
+    "the tolerance's spans cover more than 4000 depths"
 
-pub Job is Json
+pub Job is Json { null_is_none = false }
 
-pub fn parse(text: [u8]) -> Job { json.decode_strict<Job>(text, accepts_non_finite: false) }
+pub fn parse(text: [u8]) -> Job {
+  job = json.decode_strict<Job>(text, accepts_non_finite: false)
+  if job.tolerance is not none {
+    // That would also take a Decimal in quotes, but a tolerance has to be two numbers.
+    fields = json.parse(text)
+    for name in ["frequency_percent", "material_percent"] {
+      _ = fields.at("tolerance").at(name).float()
+    }
+  }
+
+  job
+}
 
 // The list starts at `from`, goes up a step at a time, and ends at the last that isn't past `to`.
 pub spec fn Speeds.is_listed_by(self, list: [Rpm]) -> Bool {
@@ -74,17 +104,19 @@ pub spec fn Depths.is_listed_by(self, list: [Millimeters]) -> Bool {
     and from + (list.size - 1) * step <= to < from + list.size * step
 }
 
+pub fn Speeds.count(self) -> Int { (@to - @from) / @step + 1 }
+pub fn Depths.count(self) -> Int { (@to.units - @from.units) / @step.units + 1 }
+
 pub fn Speeds.list(self) -> List<Rpm> {
   claim never panics
   claim @is_listed_by(result)
 
-  List.filled_by((@to - @from) / @step + 1, i => Rpm(@from + i * @step))
+  List.filled_by(@count(), i => Rpm(@from + i * @step))
 }
 
 pub fn Depths.list(self) -> List<Millimeters> {
   claim never panics
   claim @is_listed_by(result)
 
-  count = (@to.units - @from.units) / @step.units + 1
-  List.filled_by(count, i => Millimeters(@from + @step * i))
+  List.filled_by(@count(), i => Millimeters(@from + @step * i))
 }

@@ -34,3 +34,56 @@ test refusal {
   `"step": 0.1`, `"step": 0.001`         => `"depths_mm": has more than 2000 depths`
   `"cutter"`, `"cuter"`                  => "line 11: cuter isn't allowed here. Did you mean cutter?"
 }
+
+fn tolerance_refusal(tolerance: Str) -> Text {
+  refusal(`"cutter"`, `"tolerance": ` + tolerance + `, "cutter"`)
+}
+
+test tolerance_refusal {
+  `{"frequency_percent": 0, "material_percent": 0}` => "accepted"
+  `{"frequency_percent": 20, "material_percent": 50}` => "accepted"
+  `{"frequency_percent": 20.001, "material_percent": 10}` => `"tolerance.frequency_percent": must be 0 to 20`
+  `{"frequency_percent": -0.001, "material_percent": 10}` => `"tolerance.frequency_percent": must be 0 to 20`
+  `{"frequency_percent": 2, "material_percent": 50.001}` => `"tolerance.material_percent": must be 0 to 50`
+  `{"frequency_percent": 2, "material_percent": 0.0005}` => `"tolerance.material_percent": must have at most 3 digits after the point`
+  `{"frequency_percent": 2}` => `"tolerance.material_percent": is needed`
+  `{"frequency_percent": "2", "material_percent": 10}` => `"tolerance.frequency_percent": must be a number`
+  `{"frequency_percent": 2, "material_percent": 10, "damping_percent": 1}` => `"tolerance": line 11: the name at column 65 isn't allowed here`
+  `null`                     => `"tolerance": is null`
+  `[2, 10]`                  => `"tolerance": must be an object`
+  `{"frequency_percent": 2, "material_percent": "10"}` => `"tolerance.material_percent": must be a number`
+}
+
+// Returns why the example is refused with these ranges, at 20% in frequency and 50% in material.
+fn cover_refusal(speeds: Speeds, depths: Depths) -> Text {
+  text = json.encode(Job { ..samples.example(), speeds_rpm: speeds, depths_mm: depths })
+  tolerance = `"tolerance": {"frequency_percent": 20, "material_percent": 50}, "cutter"`
+  _ = parse(text.replace(`"cutter"`, tolerance)) catch e { return "{e}" }
+  "accepted"
+}
+
+test "the spans may cover 4000 speeds, and only those within the limits count" {
+  depths = Depths { from: 1, to: 1, step: 1 }
+  too_many = "the tolerance's spans cover more than 4000 speeds"
+
+  // These cover 5,000 to 8,999 rpm, and then to 9,000.
+  expect cover_refusal(Speeds { from: 6000, to: 7199, step: 1 }, depths) == "accepted"
+  expect cover_refusal(Speeds { from: 6000, to: 7200, step: 1 }, depths) == too_many
+
+  // These cover 400,025 to 500,000 rpm, and then from 400,000.
+  expect cover_refusal(Speeds { from: 480_050, to: 500_000, step: 25 }, depths) == "accepted"
+  expect cover_refusal(Speeds { from: 480_025, to: 500_000, step: 25 }, depths) == too_many
+}
+
+test "the spans may cover 4000 depths, and only those within the limits count" {
+  speeds = Speeds { from: 1000, to: 1000, step: 1 }
+  too_many = "the tolerance's spans cover more than 4000 depths"
+
+  // These cover 0.501 to 4.5 mm, and then from 0.5.
+  expect cover_refusal(speeds, Depths { from: 1.002, to: 3, step: 0.001 }) == "accepted"
+  expect cover_refusal(speeds, Depths { from: 1.001, to: 3, step: 0.001 }) == too_many
+
+  // These cover 499.906 to 1,000 mm, and then 4,001 depths from 500.
+  expect cover_refusal(speeds, Depths { from: 1000, to: 1000, step: 0.126 }) == "accepted"
+  expect cover_refusal(speeds, Depths { from: 1000, to: 1000, step: 0.125 }) == too_many
+}

@@ -1,0 +1,40 @@
+fn off_by(
+  frequency_percent: job.FrequencyPercent,
+  material_percent: job.MaterialPercent,
+) -> Tolerance {
+  Tolerance { frequency_percent, material_percent }
+}
+
+test "a span reaches further up in speed than down" {
+  // From 14,181.8 to 17,333.3 rpm.
+  expect speed_reach(15_600, 100, off_by(10, 0)) == Reach { down: 15, up: 18 }
+}
+
+test "an end that's exactly on a step stays there" {
+  expect speed_reach(12_000, 100, off_by(20, 0)) == Reach { down: 20, up: 30 }
+  expect speed_reach(12_001, 100, off_by(20, 0)) == Reach { down: 21, up: 31 }
+  expect depth_reach(7, 0.1, off_by(0, 10)) == Reach { down: 7, up: 7 }
+  expect depth_reach(7, 0.1, off_by(0, 10.001)) == Reach { down: 8, up: 8 }
+}
+
+test "a span reaches at least one step each way" {
+  expect speed_reach(12_000, 100, off_by(0, 50)) == Reach { down: 1, up: 1 }
+  expect depth_reach(7, 0.1, off_by(20, 0)) == Reach { down: 1, up: 1 }
+}
+
+test "the spans go on past the chart's edges, from its last step and not from `to`" {
+  expect speed_cover(Speeds { from: 6000, to: 8099, step: 100 }, off_by(20, 0))
+    == Cover { before: 10, size: 51 }
+  expect depth_cover(Depths { from: 2, to: 4.09, step: 0.1 }, off_by(0, 10))
+    == Cover { before: 2, size: 27 }
+}
+
+test "the cover stops at the limits" {
+  wide = off_by(20, 50)
+  expect speed_cover(Speeds { from: 110, to: 110, step: 5 }, wide) == Cover { before: 2, size: 9 }
+  expect speed_cover(Speeds { from: 450_000, to: 450_000, step: 50_000 }, wide)
+    == Cover { before: 2, size: 4 }
+  expect depth_cover(Depths { from: 1, to: 1, step: 1 }, wide) == Cover { before: 0, size: 2 }
+  expect depth_cover(Depths { from: 1.001, to: 2, step: 1 }, wide) == Cover { before: 1, size: 3 }
+  expect depth_cover(Depths { from: 900, to: 900, step: 100 }, wide) == Cover { before: 5, size: 7 }
+}
