@@ -7,8 +7,12 @@ import ./verdict { Label }
 import ./vetting
 
 // Speeds run across the chart and depths run up it. The labels are stored a speed at a time.
-pub data Chart { speeds: List<Rpm>, depths: List<Millimeters>, labels: Labels }
-  where speeds.size > 0, depths.size > 0, labels.size == speeds.size * depths.size
+pub data Chart {
+  speeds: List<Rpm>,
+  depths: List<Millimeters>,
+  labels: Labels,
+  firm: List<List<Bool>>? = none,  // by column and then row, if the job has a tolerance
+} where speeds.size > 0, depths.size > 0, labels.size == speeds.size * depths.size
 
 pub data Cell { column: Int, row: Int }
 
@@ -59,6 +63,10 @@ pub fn Chart.label(self, column: Int, row: Int) -> Label {
   require 0 <= column < @speeds.size, 0 <= row < @depths.size
 
   @labels.get(column * @depths.size + row)
+}
+
+pub fn Chart.is_firm(self, column: Int, row: Int) -> Bool {
+  @firm is some(firm) and firm[column][row]
 }
 
 pub fn Chart.has(self, cell: Cell) -> Bool {

@@ -5,9 +5,12 @@ import io
 import system
 import ./advice
 import ./chart { Chart, cells_are_in_place }
-import ./job { Job }
+import ./firmness
+import ./job { Job, Millimeters, Rpm }
+import ./labels { Labels }
 import ./plain
 import ./report
+import ./span
 import ./survey
 import ./svg_chart
 import ./text_chart
@@ -60,19 +63,27 @@ fn write(file: cli.File?, fill: fn(fn([u8]) fails io.Error) fails io.Error) {
   io.save_or_print(file?.path(), fill) catch e { fail Failure.write_failed("{e}") }
 }
 
+fn label_all(job: Job, speeds: [Rpm], depths: [Millimeters], is_plain: Bool) -> Labels {
+  simulated = if is_plain {
+    plain.label_all(job, speeds, depths)
+  } else {
+    survey.label_all(job, speeds, depths)
+  }
+
+  vetting.vet_all(job, speeds, depths, simulated)
+}
+
 fn make_chart(job: Job, is_plain: Bool) -> Chart {
   claim result.is_map_of(job) and result.is_in_order()
 
-  chart = Chart(job, (speeds, depths) => {
-    simulated = if is_plain {
-      plain.label_all(job, speeds, depths)
-    } else {
-      survey.label_all(job, speeds, depths)
-    }
+  if job.tolerance is some(tolerance) {
+    speeds = span.covered_speeds(job.speeds_rpm, tolerance)
+    depths = span.covered_depths(job.depths_mm, tolerance)
+    wide = Chart { speeds, depths, labels: label_all(job, speeds, depths, is_plain) }
+    return firmness.job_chart(job, tolerance, wide)
+  }
 
-    vetting.vet_all(job, speeds, depths, simulated)
-  })
-
+  chart = Chart(job, (speeds, depths) => label_all(job, speeds, depths, is_plain))
   proof cells_are_in_place(chart, job)
   chart
 }

@@ -339,3 +339,33 @@ test "a scratch doesn't hide a slender tool's chatter at a higher speed" {
   machine.depths_mm = job.Depths { from: 2.5, to: 3.2, step: 0.01 }
   expect theory.is_nearly_stable(machine, 9882, deepest_stable(machine))
 }
+
+// The example around its best pocket.
+fn pocket(frequency_percent: job.FrequencyPercent, material_percent: job.MaterialPercent) -> Job {
+  Job {
+    ..samples.example(),
+    speeds_rpm: job.Speeds { from: 14000, to: 17000, step: 250 },
+    depths_mm: job.Depths { from: 4, to: 10, step: 0.5 },
+    tolerance: job.Tolerance { frequency_percent, material_percent },
+  }
+}
+
+test "a tolerance changes no label, and a chart of one cell agrees on whether that's firm" {
+  set_time_limit(120s)
+  machine = pocket(2, 10)
+  chart = make_chart(machine, is_plain: false)
+  expect Chart { ..chart, firm: none }
+    == make_chart(Job { ..machine, tolerance: none }, is_plain: false)
+
+  // These run up through the pocket's firm tip, and across it.
+  cells = [(6, 7), (6, 8), (6, 9), (5, 8), (7, 8)]
+  expect cells.map(((column, row)) => chart.is_firm(column, row))
+    == [true, true, false, false, false]
+  for (column, row) in cells {
+    (rpm, depth) = (chart.speeds[column], chart.depths[row])
+    var single = copy machine
+    single.speeds_rpm = job.Speeds { from: rpm, to: rpm, step: 250 }
+    single.depths_mm = job.Depths { from: depth, to: depth, step: 0.5 }
+    expect make_chart(single, is_plain: false).is_firm(0, 0) == chart.is_firm(column, row)
+  }
+}

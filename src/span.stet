@@ -48,3 +48,34 @@ pub fn depth_cover(depths: Depths, tolerance: Tolerance) -> Cover {
   after = min(depth_reach(last, step, tolerance).up, (max_depth_um - last.units) / step.units)
   Cover { before, size: before + depths.count() + after }
 }
+
+pub fn covered_speeds(speeds: Speeds, tolerance: Tolerance) -> List<Rpm> {
+  cover = speed_cover(speeds, tolerance)
+  List.filled_by(cover.size, i => Rpm(speeds.from + (i - cover.before) * speeds.step))
+}
+
+pub fn covered_depths(depths: Depths, tolerance: Tolerance) -> List<Millimeters> {
+  cover = depth_cover(depths, tolerance)
+  List.filled_by(cover.size, i => Millimeters(depths.from + depths.step * (i - cover.before)))
+}
+
+// A span's ends, as positions in the cover. An end that's beyond the limits is outside it.
+pub data Span { first: Int, last: Int }
+
+// The span of each of the chart's speeds.
+pub fn speed_spans(speeds: Speeds, tolerance: Tolerance) -> List<Span> {
+  before = speed_cover(speeds, tolerance).before
+  List.filled_by(speeds.count(), i => {
+    reach = speed_reach(Rpm(speeds.from + i * speeds.step), speeds.step, tolerance)
+    Span { first: before + i - reach.down, last: before + i + reach.up }
+  })
+}
+
+// The span of each of the chart's depths. It leaves out depths of zero or less, which are stable.
+pub fn depth_spans(depths: Depths, tolerance: Tolerance) -> List<Span> {
+  before = depth_cover(depths, tolerance).before
+  List.filled_by(depths.count(), i => {
+    reach = depth_reach(Millimeters(depths.from + depths.step * i), depths.step, tolerance)
+    Span { first: max(before + i - reach.down, 0), last: before + i + reach.up }
+  })
+}

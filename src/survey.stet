@@ -3,7 +3,7 @@ part proofs/survey
 
 import parallel
 import ./batch { Batch, Lane, has_lane, lanes }
-import ./job { Job, Millimeters, Rpm, max_chart_side }
+import ./job { Job, Millimeters, Rpm, max_covered_side }
 import ./labels { Labels }
 import ./mechanics { Setting, Sweep }
 import ./model
@@ -16,7 +16,7 @@ const min_cells_per_task = 512
 const max_cells_per_task = 16_384
 const tasks_per_remainder = 16
 
-const max_cells = max_chart_side * max_chart_side
+const max_cells = max_covered_side * max_covered_side
 
 // The cells are numbered a speed at a time.
 data Grid { speeds: [Rpm], depths: [Millimeters] }
@@ -29,7 +29,7 @@ fn Grid.setting(self, cell: Int) -> Setting {
 
 // Returns each task's first cell, and then the end of the last. A task stays in one band of speeds.
 fn Grid.task_bounds(self) -> List<Int> {
-  proved require @speeds.size <= max_chart_side, @depths.size <= max_chart_side
+  proved require @speeds.size <= max_covered_side, @depths.size <= max_covered_side
 
   claim never panics
   claim terminates
@@ -251,7 +251,7 @@ fn label_in_lanes(job: Job, grid: Grid, first: Int, end: Int) -> Labels {
 
 // Puts each task's labels in their place on the chart.
 fn Grid.join(self, bounds: [Int], parts: [Labels]) -> Labels {
-  proved require @speeds.size <= max_chart_side, @depths.size <= max_chart_side
+  proved require @speeds.size <= max_covered_side, @depths.size <= max_covered_side
   proved require @are_bounds(bounds, @speeds.size * @depths.size), parts.size == bounds.size - 1
   proved require every i, part in parts { part.size == bounds[i + 1] - bounds[i] }
 
@@ -273,7 +273,7 @@ fn Grid.join(self, bounds: [Int], parts: [Labels]) -> Labels {
 
 // Returns a label for each speed and depth, a speed at a time.
 pub fn label_all(job: Job, speeds: [Rpm], depths: [Millimeters]) -> Labels {
-  proved require speeds.size <= max_chart_side, depths.size <= max_chart_side
+  proved require speeds.size <= max_covered_side, depths.size <= max_covered_side
 
   claim model.are_labels_of(result, job, speeds, depths)
   claim if plain.label_all(job, speeds, depths) returns plain_labels {
