@@ -2,6 +2,7 @@
 import ./chart { Cell, Chart }
 import ./job { Job }
 import ./mechanics { Setting }
+import ./span { whole }
 
 // The metal that a setting removes, in cubic micrometers a minute.
 fn exact_removal(job: Job, setting: Setting) -> i128 {
@@ -12,9 +13,11 @@ fn exact_removal(job: Job, setting: Setting) -> i128 {
 // A watt is 60,000 newton-millimeters a minute, and a cubic millimeter is 10^9 cubic micrometers.
 const work_per_watt = 60_000 * 1_000_000_000
 
-// The mean cutting power is the tangential stiffness times the rate of removal.
+// The mean cutting power is the tangential stiffness times the rate of removal. This is for the
+// hardest material that the tolerance allows, and is `whole` times too large.
 fn exact_work(job: Job, setting: Setting) -> i128 {
-  exact_removal(job, setting) * job.material.tangential_n_per_mm2
+  hardness = whole + (job.tolerance?.material_percent.units else 0)
+  exact_removal(job, setting) * (job.material.tangential_n_per_mm2 * hardness)
 }
 
 pub fn removal_cm3_per_minute(job: Job, setting: Setting) -> F64 {
@@ -22,20 +25,22 @@ pub fn removal_cm3_per_minute(job: Job, setting: Setting) -> F64 {
 }
 
 pub fn power_kw(job: Job, setting: Setting) -> F64 {
-  F64(exact_work(job, setting)) / F64(work_per_watt) / 1000.0
+  F64(exact_work(job, setting) / whole) / F64(work_per_watt) / 1000.0
 }
 
 // The rule for power, written out apart from the code that applies it.
 spec fn power_is_allowed(job: Job, setting: Setting) -> Bool {
-  job.material.tangential_n_per_mm2 * setting.depth.units * job.cut.width_mm.units
-      * job.cut.feed_per_tooth_mm.units * job.cutter.teeth * setting.rpm
-    <= job.spindle.power_limit_kw.units * 60_000_000_000_000
+  spec work = job.material.tangential_n_per_mm2 * setting.depth.units * job.cut.width_mm.units
+    * job.cut.feed_per_tooth_mm.units * job.cutter.teeth * setting.rpm
+  spec limit = job.spindle.power_limit_kw.units * 60_000_000_000_000
+  tolerance = job.tolerance else return work <= limit
+  work * (100_000 + tolerance.material_percent.units) <= limit * 100_000
 }
 
 pub fn fits_power(job: Job, setting: Setting) -> Bool {
   claim result == power_is_allowed(job, setting)
 
-  exact_work(job, setting) <= i128(job.spindle.power_limit_kw.units) * work_per_watt
+  exact_work(job, setting) <= i128(job.spindle.power_limit_kw.units * whole) * work_per_watt
 }
 
 // The cell is on the chart, and all the chart's cells within one step of it are stable.
@@ -64,7 +69,9 @@ fn has_margin(chart: Chart, cell: Cell) -> Bool {
 }
 
 spec fn is_safe(job: Job, chart: Chart, cell: Cell) -> Bool {
-  is_surrounded_by_stable(chart, cell) and power_is_allowed(job, chart.setting(cell))
+  is_surrounded_by_stable(chart, cell)
+    and power_is_allowed(job, chart.setting(cell))
+    and (job.tolerance is none or chart.is_firm(cell.column, cell.row))
 }
 
 // All else is the same across a chart, so the rate of removal goes with speed times depth.
@@ -178,6 +185,7 @@ fn add_safe_cells(job: Job, chart: Chart, column: Int, floor: Int, edit cells: L
 
     cell = Cell { column, row }
     if exact_rate(chart, cell) < floor { continue }
+    if job.tolerance is not none and not chart.is_firm(column, row) { continue }
     if has_margin(chart, cell) and fits_power(job, chart.setting(cell)) { cells.push(cell) }
   }
 }

@@ -9,9 +9,12 @@ fn limited_to(limit: job.Kilowatts) -> Job {
 }
 
 // Each pick is written as its speed in thousands, an x, and its depth.
+fn picks_from(machine: Job, chart: Chart, count: Size) -> Text {
+  recommend(machine, chart, count).map(cell => "{cell.column + 1}x{cell.row + 1}").join(" ")
+}
+
 fn picks(picture: [Str], limit: job.Kilowatts, count: Size) -> Text {
-  cells = recommend(limited_to(limit), samples.chart_of(picture), count)
-  cells.map(cell => "{cell.column + 1}x{cell.row + 1}").join(" ")
+  picks_from(limited_to(limit), samples.chart_of(picture), count)
 }
 
 test "power and removal are worked out in the right units" {
@@ -82,4 +85,34 @@ test "the picks are those that sorting every safe cell gives" (
   for at in flaws.first_items(4) { chart.labels.set(Int(at) % 108, :unstable) }
   limited = limited_to(job.Thousandths.units(1 + Int(watts) % 6000))
   expect recommend(limited, chart, count % 40) == plain_recommend(limited, chart, count % 40)
+}
+
+fn tolerant_limited_to(limit: job.Kilowatts) -> Job {
+  Job { ..limited_to(limit), tolerance: samples.tolerant_example().tolerance }
+}
+
+test "with a tolerance, power is that of the hardest material, and removal is the same" {
+  setting = Setting { rpm: 10_000, depth: 5 }
+  expect removal_cm3_per_minute(samples.tolerant_example(), setting) == 180.0
+  expect power_kw(samples.tolerant_example(), setting) == 2.64
+  expect fits_power(tolerant_limited_to(2.64), setting)
+  expect not fits_power(tolerant_limited_to(2.639), setting)
+}
+
+test "the heaviest cut's power doesn't overflow in the hardest material" {
+  var heavy = samples.example()
+  heavy.cutter = job.Cutter { teeth: 100, diameter_mm: 1000 }
+  heavy.cut = job.Cut { milling: :up, width_mm: 1000, feed_per_tooth_mm: 10 }
+  heavy.material.tangential_n_per_mm2 = 100_000
+  heavy.tolerance = job.Tolerance { frequency_percent: 0, material_percent: 50 }
+  setting = Setting { rpm: 500_000, depth: 1000 }
+  expect power_kw(heavy, setting).is_near(1.25e12, 1.0) and not fits_power(heavy, setting)
+}
+
+test "with a tolerance, only firm settings are picked, and without it the others are too" {
+  chart = samples.firm_chart_of([":::", "..:", "..."])
+  expect picks_from(tolerant_limited_to(100), chart, 3) == "2x2 3x1 2x1"
+  expect picks_from(tolerant_limited_to(0.192), chart, 3) == "3x1 2x1 1x2"
+  expect picks_from(tolerant_limited_to(0.192).without_tolerance(), chart, 1) == "2x2"
+  expect picks_from(tolerant_limited_to(100).without_tolerance(), chart, 1) == "3x3"
 }

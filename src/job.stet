@@ -92,6 +92,8 @@ pub fn parse(text: [u8]) -> Job {
   job
 }
 
+pub fn Job.without_tolerance(self) -> Job { Job { ..self, tolerance: none } }
+
 // The list starts at `from`, goes up a step at a time, and ends at the last that isn't past `to`.
 pub spec fn Speeds.is_listed_by(self, list: [Rpm]) -> Bool {
   (every i, rpm in list { rpm == @from + i * @step })

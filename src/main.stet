@@ -94,21 +94,34 @@ fn run(options: Options) {
   claim if succeeds { (plain.label_all called) == options.plain }
   claim if succeeds { (survey.label_all called) == not options.plain }
 
-  // The settings are chosen for the job that was read, from its own chart.
+  // The settings are chosen from the chart of the job that was read. They're for that job, apart
+  // from one that's for comparison.
   claim before advice.recommend(for_job, chart, count) {
     last read_job returned job
-      and identical(for_job, job)
       and chart.is_map_of(job)
-      and count == options.top
+      and ((identical(for_job, job) and count == options.top)
+        or (job.tolerance is not none
+          and identical(for_job, job.without_tolerance())
+          and count == 1))
   }
 
   // Those are the settings that are listed and drawn.
   claim before report.recommendations(job, chart, picks) {
-    last advice.recommend(job, chart) returned best and picks == best
+    last read_job returned read_one
+      and identical(job, read_one)
+      and last advice.recommend(job, chart) returned best
+      and picks == best
   }
 
   claim before svg_chart.draw(job, chart, picks, _) {
-    last advice.recommend(job, chart) returned best and picks == best
+    last read_job returned read_one
+      and identical(job, read_one)
+      and last advice.recommend(job, chart) returned best
+      and picks == best
+  }
+
+  claim before report.first_without_tolerance(job, chart, cell) {
+    last advice.recommend(job.without_tolerance(), chart) returned best and best == [cell]
   }
 
   // An output file never replaces the job file.
@@ -128,7 +141,13 @@ fn run(options: Options) {
   // A link to a new file, or a name that differs only in case, may lead to the picture by now.
   refuse_shared_output(options.svg, options.csv)
   if options.csv is some(file) { write(file, add => report.write_cells_csv(chart, add)) }
-  write(none, add => add("{text_chart.draw(chart)}\n{report.recommendations(job, chart, picks)}"))
+
+  var text = "{text_chart.draw(chart)}\n{report.recommendations(job, chart, picks)}"
+  if job.tolerance is not none and advice.recommend(job.without_tolerance(), chart, 1) is [cell] {
+    text.add(report.first_without_tolerance(job, chart, cell))
+  }
+
+  write(none, add => add(text))
 }
 
 fn report_error(exit_code: u8, message: Str) -> u8 {

@@ -354,8 +354,7 @@ test "a tolerance changes no label, and a chart of one cell agrees on whether th
   set_time_limit(120s)
   machine = pocket(2, 10)
   chart = make_chart(machine, is_plain: false)
-  expect Chart { ..chart, firm: none }
-    == make_chart(Job { ..machine, tolerance: none }, is_plain: false)
+  expect Chart { ..chart, firm: none } == make_chart(machine.without_tolerance(), is_plain: false)
 
   // These run up through the pocket's firm tip, and across it.
   cells = [(6, 7), (6, 8), (6, 9), (5, 8), (7, 8)]

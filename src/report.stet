@@ -2,15 +2,40 @@
 import unicode
 import ./advice
 import ./chart { Cell, Chart }
-import ./job { Job }
+import ./job { Job, Tolerance }
 import ./verdict { Label }
+
+pub fn tolerance_line(tolerance: Tolerance) -> Text {
+  frequency = tolerance.frequency_percent.text().without_trailing_zeros()
+  material = tolerance.material_percent.text().without_trailing_zeros()
+  "Tolerance: {frequency}% in frequency, {material}% in material"
+}
+
+fn heading(job: Job, has_picks: Bool) -> Text {
+  limit = job.spindle.power_limit_kw.text().without_trailing_zeros()
+  if job.tolerance is some(tolerance) {
+    tolerance_line(tolerance)
+      + if has_picks {
+        "\nThe fastest settings that are firm and need at most {limit} kW:\n"
+      } else {
+        "\nNo setting is firm and needs at most {limit} kW.\n"
+      }
+  } else if has_picks {
+    "The fastest settings that have only stable neighbors and need at most {limit} kW:\n"
+  } else {
+    "No setting is stable, has only stable neighbors and needs at most {limit} kW.\n"
+  }
+}
+
+// With a tolerance, the cells beyond the chart's edge have been simulated too.
+fn needs_edge_mark(job: Job, chart: Chart, cell: Cell) -> Bool {
+  job.tolerance is none and chart.is_on_edge(cell)
+}
 
 // `picks` are the recommended cells, best first.
 pub fn recommendations(job: Job, chart: Chart, picks: [Cell]) -> Text {
-  limit = job.spindle.power_limit_kw.text().without_trailing_zeros()
-  if picks.is_empty() {
-    return "No setting is stable, has only stable neighbors and needs at most {limit} kW.\n"
-  }
+  var text = heading(job, has_picks: not picks.is_empty())
+  if picks.is_empty() { return text }
 
   var rows: List<List<Text>> = [["", "rpm", "depth mm", "feed mm/min", "cm3/min", "kW"]]
   for i, cell in picks {
@@ -24,17 +49,23 @@ pub fn recommendations(job: Job, chart: Chart, picks: [Cell]) -> Text {
       advice.removal_cm3_per_minute(job, setting).to_fixed(2),
       advice.power_kw(job, setting).to_fixed(3),
     ]
-    if chart.is_on_edge(cell) { row.push("edge") }
+    if needs_edge_mark(job, chart, cell) { row.push("edge") }
     rows.push(row)
   }
 
-  var text = "The fastest settings that have only stable neighbors and need at most {limit} kW:\n"
   text.add(unicode.format_table(rows, List.filled(6, unicode.Align.right)))
-  if picks.any(cell => chart.is_on_edge(cell)) {
+  if picks.any(cell => needs_edge_mark(job, chart, cell)) {
     text.add("edge: on the chart's edge, so chatter could start just beyond it\n")
   }
 
   text
+}
+
+// `cell` is the one that would be recommended first if the job had no tolerance.
+pub fn first_without_tolerance(job: Job, chart: Chart, cell: Cell) -> Text {
+  setting = chart.setting(cell)
+  removal = advice.removal_cm3_per_minute(job, setting).to_fixed(2)
+  "Without the tolerance: {setting.rpm} rpm, {setting.depth} mm, {removal} cm3/min\n"
 }
 
 // Passes the CSV to `add` a speed at a time, since the whole of it may be 100 MB.

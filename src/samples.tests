@@ -2,7 +2,7 @@
 import random
 import ./chart { Chart }
 import ./job {
-  Axis, Cut, Cutter, Depths, Job, Material, Millimeters, Milling, Mode, Speeds, Spindle,
+  Axis, Cut, Cutter, Depths, Job, Material, Millimeters, Milling, Mode, Speeds, Spindle, Tolerance,
 }
 import ./labels { Labels }
 import ./mechanics { Setting }
@@ -13,6 +13,11 @@ pub const example_text: Str = embed "../examples/aluminum.json"
 // The example: three teeth, and two modes along each axis.
 pub fn example() -> Job {
   job.parse(example_text) catch _ { panic("the example is valid") }
+}
+
+// The example, with measurements that may be 2% off in frequency and 10% in material.
+pub fn tolerant_example() -> Job {
+  Job { ..example(), tolerance: Tolerance { frequency_percent: 2, material_percent: 10 } }
 }
 
 // The usual benchmark of the milling literature (Insperger and Stépán, 2004): two teeth, and one
@@ -109,7 +114,7 @@ pub fn chart_of(picture: [Str]) -> Chart {
   for column in 0..picture[0].size {
     for line in reverse picture {
       labels.push(match line[column] {
-        '.' => :stable
+        '.' | ':' => :stable
         '?' => :unclear
         else => :unstable
       })
@@ -124,4 +129,13 @@ pub fn chart_of(picture: [Str]) -> Chart {
     ),
     labels: Labels.of(labels),
   }
+}
+
+// The same for a job with a tolerance, where `.` is firm and `:` is marginal.
+pub fn firm_chart_of(picture: [Str]) -> Chart {
+  firm = List.filled_by(picture[0].size, column => {
+    picture.reversed().map(line => line[column] == '.')
+  })
+
+  Chart { ..chart_of(picture), firm }
 }
