@@ -16,6 +16,9 @@ pub data Chart {
 
 pub data Cell { column: Int, row: Int }
 
+// How a cell is drawn, from best to worst. With a tolerance, a stable cell is firm or marginal.
+pub type Grade = stable | firm | marginal | unclear | unstable
+
 pub spec fn Chart.has_ranges_of(self, job: Job) -> Bool {
   job.speeds_rpm.is_listed_by(@speeds) and job.depths_mm.is_listed_by(@depths)
 }
@@ -69,6 +72,21 @@ pub fn Chart.is_firm(self, column: Int, row: Int) -> Bool {
   @firm is some(firm) and firm[column][row]
 }
 
+pub fn Chart.grade(self, column: Int, row: Int) -> Grade {
+  match @label(column, row) {
+    :stable if @firm is none => :stable
+    :stable => if @is_firm(column, row) { :firm } else { :marginal }
+    :unclear => :unclear
+    :unstable => :unstable
+  }
+}
+
+// The grades that a legend names.
+pub fn Chart.grades(self) -> List<Grade> {
+  if @firm is none { return [:stable, :unclear, :unstable] }
+  [:firm, :marginal, :unclear, :unstable]
+}
+
 pub fn Chart.has(self, cell: Cell) -> Bool {
   0 <= cell.column < @speeds.size and 0 <= cell.row < @depths.size
 }
@@ -83,4 +101,12 @@ pub fn Chart.is_on_edge(self, cell: Cell) -> Bool {
   not (0 < cell.column < @speeds.size - 1 and 0 < cell.row < @depths.size - 1)
 }
 
-pub fn Chart.count(self, label: Label) -> Int { @labels.count(label) }
+pub fn Chart.count(self, grade: Grade) -> Int {
+  firm = @firm.map(columns => columns.sum(column => column.count(is_firm => is_firm))) else 0
+  match grade {
+    :firm => firm
+    :stable | :marginal => @labels.count(:stable) - firm
+    :unclear => @labels.count(:unclear)
+    :unstable => @labels.count(:unstable)
+  }
+}

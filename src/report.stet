@@ -1,9 +1,8 @@
 // Writes the results as tables: the recommended settings for people, and every cell for programs.
 import unicode
 import ./advice
-import ./chart { Cell, Chart }
+import ./chart { Cell, Chart, Grade }
 import ./job { Job, Tolerance }
-import ./verdict { Label }
 
 pub fn tolerance_line(tolerance: Tolerance) -> Text {
   frequency = tolerance.frequency_percent.text().without_trailing_zeros()
@@ -68,11 +67,20 @@ pub fn first_without_tolerance(job: Job, chart: Chart, cell: Cell) -> Text {
   "Without the tolerance: {setting.rpm} rpm, {setting.depth} mm, {removal} cm3/min\n"
 }
 
+fn csv_ending(grade: Grade, has_firm: Bool) -> Text {
+  match grade {
+    :firm => "stable,yes\n"
+    :marginal => "stable,no\n"
+    :stable | :unclear | :unstable => if has_firm { "{grade.name},no\n" } else { "{grade.name}\n" }
+  }
+}
+
 // Passes the CSV to `add` a speed at a time, since the whole of it may be 100 MB.
 pub fn write_cells_csv<E>(chart: Chart, add: fn([u8]) fails E) {
   depths = chart.depths.map(depth => ",{depth},")
-  endings = Label.all.map(label => "{label.name}\n")
-  add("rpm,depth_mm,label\n")
+  has_firm = chart.firm is not none
+  endings = Grade.all.map(grade => csv_ending(grade, has_firm))
+  add(if has_firm { "rpm,depth_mm,label,firm\n" } else { "rpm,depth_mm,label\n" })
   var lines = ""
   for column, rpm in chart.speeds {
     speed = "{rpm}"
@@ -80,7 +88,7 @@ pub fn write_cells_csv<E>(chart: Chart, add: fn([u8]) fails E) {
     for row, depth in depths {
       lines.add(speed)
       lines.add(depth)
-      lines.add(endings[Int(chart.label(column, row))])
+      lines.add(endings[Int(chart.grade(column, row))])
     }
 
     add(lines)

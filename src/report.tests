@@ -49,3 +49,12 @@ expect cells_csv(samples.chart_of(["?#", ".."])) == """
   2000,2.000,unstable
 
   """
+
+expect cells_csv(samples.firm_chart_of(["?#", ".:"])) == """
+  rpm,depth_mm,label,firm
+  1000,1.000,stable,yes
+  1000,2.000,unclear,no
+  2000,1.000,stable,no
+  2000,2.000,unstable,no
+
+  """

@@ -1,28 +1,27 @@
 // Draws a chart for a terminal.
-import ./chart { Chart }
-import ./verdict { Label }
+import ./chart { Chart, Grade }
 
 const max_columns = 101
 const max_rows = 25
 const columns_per_tick = 10
 
-table symbol(label: Label) -> Str {
+table symbol(grade: Grade) -> Str {
   :stable   => "."
+  :firm     => "."
+  :marginal => ":"
   :unclear  => "?"
   :unstable => "#"
 }
 
 // A large chart has several cells to a character. The character shows the worst of them, so that
 // chatter is never hidden.
-fn worst_in_block(chart: Chart, column: Int, row: Int, width: Int, height: Int) -> Label {
-  var worst = Label.stable
+fn worst_in_block(chart: Chart, column: Int, row: Int, width: Int, height: Int) -> Grade {
+  var worst = Grade.stable
   for across in column..min(column + width, chart.speeds.size) {
     for up in row..min(row + height, chart.depths.size) {
-      match chart.label(across, up) {
-        :unstable => return :unstable
-        :unclear => worst = :unclear
-        :stable => {}
-      }
+      grade = chart.grade(across, up)
+      if grade == :unstable { return grade }
+      if Int(grade) > Int(worst) { worst = grade }
     }
   }
 
@@ -55,7 +54,8 @@ pub fn draw(chart: Chart) -> Text {
   }
 
   text.add("          {axis}\n     rpm  {names.trim_end()}\n\n")
-  legend = Label.all.map(label => "{symbol(label)} {chart.count(label).with_commas()} {label.name}")
+  legend =
+    chart.grades().map(grade => "{symbol(grade)} {chart.count(grade).with_commas()} {grade.name}")
   text.add("{legend.join("   ")}\n")
   if width * height > 1 {
     text.add("Each character shows the worst of {width} by {height} cells.\n")
