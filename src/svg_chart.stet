@@ -1,10 +1,10 @@
 // Draws a chart as an SVG picture, with every cell, the power limit and the recommended settings.
 import markup
 import ./advice
-import ./chart { Cell, Chart }
+import ./chart { Cell, Chart, Grade }
 import ./job { Job }
 import ./mechanics { Setting }
-import ./verdict { Label }
+import ./report
 
 // The plot's place in the picture, in pixels.
 const left = 80
@@ -16,8 +16,10 @@ const bottom = top + height
 const max_ticks = 11
 
 // These differ in lightness too, so they can be told apart without color vision.
-table color(label: Label) -> Str {
+table color(grade: Grade) -> Str {
   :stable   => "#d9f0e3"
+  :firm     => "#d9f0e3"
+  :marginal => "#5f9fa8"
   :unclear  => "#f2b84b"
   :unstable => "#b5453c"
 }
@@ -31,15 +33,15 @@ fn y_at(chart: Chart, cells: F64) -> Text {
   (F64(bottom) - F64(height) * cells / F64(chart.depths.size)).to_fixed(1)
 }
 
-// One rectangle for each run of equal labels at a speed. They're measured in cells.
+// One rectangle for each run of equal grades at a speed. They're measured in cells.
 fn column_runs(chart: Chart, column: Int) -> List<Html> {
   var runs = List<Html>(), start = 0
   for end in 1..=chart.depths.size {
-    label = chart.label(column, start)
-    if end < chart.depths.size and chart.label(column, end) == label { continue }
+    grade = chart.grade(column, start)
+    if end < chart.depths.size and chart.grade(column, end) == grade { continue }
     y = chart.depths.size - end
     runs.push("""
-      <rect x="{column}" y="{y}" width="1" height="{end - start}" fill="{color(label)}"/>
+      <rect x="{column}" y="{y}" width="1" height="{end - start}" fill="{color(grade)}"/>
       """)
     start = end
   }
@@ -103,22 +105,28 @@ fn dot(x: Str, y: Str, title: Str) -> Html {
     """
 }
 
-fn legend(job: Job) -> List<Html> {
-  var keys = List<Html>()
-  for i, label in Label.all {
-    x = left + 110 * i
+fn legend(job: Job, chart: Chart) -> List<Html> {
+  var keys = List<Html>(), x = left
+  for grade in chart.grades() {
     keys.push("""
-      <rect x="{x}" y="20" width="16" height="16" fill="{color(label)}" stroke="#333"/>
-      <text x="{x + 22}" y="33">{label.name}</text>
+      <rect x="{x}" y="20" width="16" height="16" fill="{color(grade)}" stroke="#333"/>
+      <text x="{x + 22}" y="33">{grade.name}</text>
       """)
+    x += 110
   }
 
   limit = job.spindle.power_limit_kw.text().without_trailing_zeros()
   keys.push("""
-    {dot("424", "28", "recommended")}<text x="436" y="33">recommended</text>
-    <line x1="560" y1="28" x2="584" y2="28" stroke="#111" stroke-width="2"/>
-    <text x="590" y="33">power limit, {limit} kW</text>
+    {dot("{x + 14}", "28", "recommended")}<text x="{x + 26}" y="33">recommended</text>
+    <line x1="{x + 150}" y1="28" x2="{x + 174}" y2="28" stroke="#111" stroke-width="2"/>
+    <text x="{x + 180}" y="33">power limit, {limit} kW</text>
     """)
+  if job.tolerance is some(tolerance) {
+    keys.push("""
+      <text x="{left}" y="14">{report.tolerance_line(tolerance)}</text>
+      """)
+  }
+
   keys
 }
 
@@ -141,7 +149,7 @@ fn frame(job: Job, chart: Chart, picks: [Cell]) -> Text {
       shape-rendering="crispEdges"></svg>
     <rect x="{left}" y="{top}" width="{width}" height="{height}" fill="none" stroke="#333"/>
     <polyline points="{power_limit_points(job, chart)}" fill="none" stroke="#111" stroke-width="2"/>
-    {dots}{ticks(chart)}{legend(job)}
+    {dots}{ticks(chart)}{legend(job, chart)}
     <text x="500" y="558" text-anchor="middle">Spindle speed (rpm)</text>
     <text transform="translate(20 280) rotate(-90)" text-anchor="middle">Depth of cut (mm)</text>
     </svg>
