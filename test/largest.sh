@@ -23,3 +23,15 @@ grep -q ',unstable$' cells.csv
 grep -q 'worst of 20 by 80 cells' out
 grep -q '^10  ' out
 tail -n 1 chart.svg | grep -q '</svg>'
+
+# The same with the largest tolerance, whose spans cover 4,000 speeds by 4,000 depths.
+sed 's/"from": 20000, "to": 39990/"from": 36000, "to": 55990/
+  s/"from": 0.01, "to": 20, "step": 0.01/"from": 2, "to": 5.998, "step": 0.002/
+  s/"cutter"/"tolerance": { "frequency_percent": 20, "material_percent": 50 }, &/' job.json > wide.json
+
+"$PROGRAM" wide.json --csv cells.csv --svg chart.svg > out
+test "$(wc -l < cells.csv)" -eq 4000001
+grep -q ',stable,yes$' cells.csv
+grep -q ',stable,no$' cells.csv
+grep -q '^10  ' out
+tail -n 1 chart.svg | grep -q '</svg>'

@@ -34,6 +34,17 @@ sed 's/"from": 1000,/"from": 7500,/' "$(dirname "$example")/fine_steel.json" > s
 expect_exit 0 "$PROGRAM" steel.json
 expect_text out ' 1  7690     7.080       2460.8    27.88  0.976'
 
+# A tolerance changes no label, shows no more cells, and gives the same answers with --plain.
+warm=$(dirname "$example")/warm_aluminum.json
+expect_exit 0 "$PROGRAM" "$warm" --csv warm.csv --svg chart.svg
+expect_text out ' 1  15500     9.100       5580.0   507.78  7.447'
+expect_text out 'Without the tolerance: 15600 rpm, 10.000 mm, 561.60 cm3/min'
+expect_text chart.svg '<title>1: 15500 rpm, 9.100 mm</title>'
+"$PROGRAM" "$warm" --csv plain.csv --plain | cmp - out
+cmp plain.csv warm.csv
+expect_exit 0 "$PROGRAM" "$example" --csv cells.csv
+cut -d , -f 1-3 warm.csv | cmp - cells.csv
+
 expect_exit 2 "$PROGRAM" "$example" --top 0
 expect_text err '1 to 4000000'
 
