@@ -1,6 +1,7 @@
 // Picks the settings that remove metal fastest, among those that are safe to recommend.
 import ./chart { Cell, Chart }
-import ./job { Job }
+import ./firmness
+import ./job { Job, Tolerance }
 import ./mechanics { Setting }
 import ./span { whole }
 
@@ -72,6 +73,23 @@ spec fn is_safe(job: Job, chart: Chart, cell: Cell) -> Bool {
   is_surrounded_by_stable(chart, cell)
     and power_is_allowed(job, chart.setting(cell))
     and (job.tolerance is none or chart.is_firm(cell.column, cell.row))
+}
+
+// With a tolerance, only its span and its power can keep a setting off the list, since a firm
+// setting's neighbors are all in its span.
+pub proof fn firm_settings_are_safe(job: Job, tolerance: Tolerance, chart: Chart, cell: Cell) {
+  require job.tolerance == tolerance, chart.is_map_of(job), chart.has(cell)
+
+  spec setting = chart.setting(cell)
+  claim is_safe(job, chart, cell)
+    == (firmness.is_firm(job, tolerance, setting) and power_is_allowed(job, setting))
+
+  prove every column in 0..chart.speeds.size {
+    every row in 0..chart.depths.size {
+      (chart.label(column, row) == :stable)
+        == firmness.is_stable_nearby(job, setting, column - cell.column, row - cell.row)
+    }
+  }
 }
 
 // All else is the same across a chart, so the rate of removal goes with speed times depth.

@@ -1,4 +1,5 @@
 // The stability chart: a label for each speed and depth.
+import ./firmness
 import ./job { Job, Millimeters, Rpm }
 import ./labels { Labels }
 import ./mechanics { Setting }
@@ -12,7 +13,13 @@ pub data Chart {
   depths: List<Millimeters>,
   labels: Labels,
   firm: List<List<Bool>>? = none,  // by column and then row, if the job has a tolerance
-} where speeds.size > 0, depths.size > 0, labels.size == speeds.size * depths.size
+}
+  where speeds.size > 0,
+    depths.size > 0,
+    labels.size == speeds.size * depths.size,
+    if firm is some(columns) {
+      columns.size == speeds.size and every column in columns { column.size == depths.size }
+    }
 
 pub data Cell { column: Int, row: Int }
 
@@ -33,23 +40,36 @@ pub spec fn Chart.is_in_order(self) -> Bool {
     }
 }
 
-// The chart has the job's speeds and depths, and each cell has the label of its own setting.
-pub spec fn Chart.is_map_of(self, job: Job) -> Bool {
-  @has_ranges_of(job) and every column, rpm in @speeds {
+// Each cell has the label of its own setting.
+pub spec fn Chart.has_labels_of(self, job: Job) -> Bool {
+  every column, rpm in @speeds {
     every row, depth in @depths {
       @label(column, row) == vetting.label(job, Setting { rpm, depth })
     }
   }
 }
 
+pub spec fn Chart.has_firmness_of(self, job: Job) -> Bool {
+  tolerance = job.tolerance else return @firm is none
+  @firm is not none and every column, rpm in @speeds {
+    every row, depth in @depths {
+      @is_firm(column, row) == firmness.is_firm(job, tolerance, Setting { rpm, depth })
+    }
+  }
+}
+
+// The chart has the job's speeds and depths, and what it says of each cell is true of that setting.
+pub spec fn Chart.is_map_of(self, job: Job) -> Bool {
+  @has_ranges_of(job) and @has_labels_of(job) and @has_firmness_of(job)
+}
+
 // A chart finds a label where the simulations put it.
 pub proof fn cells_are_in_place(chart: Chart, job: Job) {
-  require chart.has_ranges_of(job)
   require every cell in 0..chart.labels.size {
     chart.labels.get(cell) == vetting.label(job, model.setting_at(chart.speeds, chart.depths, cell))
   }
 
-  claim chart.is_map_of(job)
+  claim chart.has_labels_of(job)
 }
 
 // Makes the job's chart. `label_all` returns a label for each speed and depth, a speed at a time.
@@ -69,6 +89,8 @@ pub fn Chart.label(self, column: Int, row: Int) -> Label {
 }
 
 pub fn Chart.is_firm(self, column: Int, row: Int) -> Bool {
+  require 0 <= column < @speeds.size, 0 <= row < @depths.size
+
   @firm is some(firm) and firm[column][row]
 }
 

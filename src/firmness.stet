@@ -1,17 +1,60 @@
 // Finds the firm settings, which have only stable cells in their spans. Spans go past the chart's
 // edges, so this works from a wide chart that covers them all.
+part proofs/firmness
+
 import parallel
-import ./chart { Chart }
-import ./job { Job, Tolerance }
+import ./chart { Cell, Chart }
+import ./job { Job, Thousandths, Tolerance }
 import ./labels { Labels }
+import ./mechanics { Setting }
 import ./span { Span }
+import ./vetting
+
+// Whether the cell that's this many steps from `setting` counts as stable, on the chart or off it.
+pub spec fn is_stable_nearby(job: Job, setting: Setting, right: Int, above: Int) -> Bool {
+  spec rpm = setting.rpm + right * job.speeds_rpm.step
+  spec depth = setting.depth.units + above * job.depths_mm.step.units
+  depth <= 0
+    or (100 <= rpm <= 500_000
+      and depth <= 1_000_000
+      and vetting.label(job, Setting { rpm, depth: Thousandths.units(depth) }) == :stable)
+}
+
+// Every cell in the setting's span is stable. Of the chart's ranges, this only uses the steps.
+pub spec fn is_firm(job: Job, tolerance: Tolerance, setting: Setting) -> Bool {
+  every right: Int {
+    every above: Int {
+      if span.has_speed(setting.rpm, job.speeds_rpm.step, tolerance, right)
+          and span.has_depth(setting.depth.units, job.depths_mm.step.units, tolerance, above) {
+        is_stable_nearby(job, setting, right, above)
+      }
+    }
+  }
+}
+
+// `wide` has the speeds and depths that the job's spans cover, and each cell has its own label.
+pub spec fn is_wide_map(wide: Chart, job: Job, tolerance: Tolerance) -> Bool {
+  span.speed_cover(job.speeds_rpm, tolerance).has_speeds(job.speeds_rpm, wide.speeds)
+    and span.depth_cover(job.depths_mm, tolerance).has_depths(job.depths_mm, wide.depths)
+    and wide.has_labels_of(job)
+}
 
 // For each span, whether it lies within `line` and is true all along. This takes no longer for long
 // spans than for short ones.
 fn hold_throughout(line: [Bool], spans: [Span]) -> List<Bool> {
+  proved require every span in spans { span.first <= span.last }
+
+  claim result.size == spans.size
+  claim every i, span in spans {
+    result[i] == (span.is_within(line.size) and every at in span.first..=span.last { line[at] })
+  }
+
   // Where the unbroken run that ends at each position starts.
   var run_starts = List<Int>(), start = 0
   for at, holds in line {
+    invariant run_starts.size == at and is_run(line, start, at)
+    invariant every last, first in run_starts { is_run(line, first, last + 1) }
+
     if not holds { start = at + 1 }
     run_starts.push(start)
   }
@@ -21,10 +64,28 @@ fn hold_throughout(line: [Bool], spans: [Span]) -> List<Bool> {
 
 // A span is a rectangle, so it's checked across the speeds first, and then up the depths.
 fn find_firm(wide: Chart, speed_spans: [Span], depth_spans: [Span]) -> List<List<Bool>> {
+  proved require every span in speed_spans { span.first <= span.last }
+  proved require every span in depth_spans { span.first <= span.last }
+
+  claim result.size == speed_spans.size
+  claim every column, firm in result {
+    firm.size == depth_spans.size and every row in 0..firm.size {
+      firm[row] == is_stable_block(wide, speed_spans[column], depth_spans[row])
+    }
+  }
+
   across = parallel.filled_by(wide.depths.size, row => {
     is_stable = List.filled_by(wide.speeds.size, column => wide.label(column, row) == :stable)
     hold_throughout(is_stable, speed_spans)
   })
+
+  prove every row, line in across {
+    line.size == speed_spans.size and every i, span in speed_spans {
+      line[i]
+        == (span.is_within(wide.speeds.size)
+          and every at in span.first..=span.last { wide.label(at, row) == :stable })
+    }
+  }
 
   parallel.filled_by(speed_spans.size, column => {
     hold_throughout(across.map(line => line[column]), depth_spans)
@@ -33,9 +94,20 @@ fn find_firm(wide: Chart, speed_spans: [Span], depth_spans: [Span]) -> List<List
 
 // The labels of a block of `wide`'s cells, `columns` by `rows`, that starts at `left` and `bottom`.
 fn crop(wide: Chart, left: Int, bottom: Int, columns: Size, rows: Size) -> Labels {
+  require 0 <= left <= wide.speeds.size - columns, 0 <= bottom <= wide.depths.size - rows
+
+  claim result.size == columns * rows
+  claim every cell in 0..result.size {
+    result.get(cell) == wide.label(left + cell / rows, bottom + cell % rows)
+  }
+
   var labels = Labels(columns * rows)
   for column in 0..columns {
     for row in 0..rows {
+      invariant every cell in 0..column * rows + row {
+        labels.get(cell) == wide.label(left + cell / rows, bottom + cell % rows)
+      }
+
       labels.set(column * rows + row, wide.label(left + column, bottom + row))
     }
   }
@@ -45,14 +117,41 @@ fn crop(wide: Chart, left: Int, bottom: Int, columns: Size, rows: Size) -> Label
 
 // Returns the job's own part of `wide`, which has the speeds and depths that its spans cover.
 pub fn job_chart(job: Job, tolerance: Tolerance, wide: Chart) -> Chart {
+  proved require job.tolerance == tolerance, is_wide_map(wide, job, tolerance)
+
+  claim result.is_map_of(job) and result.is_in_order()
+
   left = span.speed_cover(job.speeds_rpm, tolerance).before
   bottom = span.depth_cover(job.depths_mm, tolerance).before
-  speed_spans = span.speed_spans(job.speeds_rpm, tolerance)
-  depth_spans = span.depth_spans(job.depths_mm, tolerance)
-  Chart {
+  speed_spans =
+    List.filled_by(job.speeds_rpm.count(), i => span.speed_span(job.speeds_rpm, tolerance, i))
+  depth_spans =
+    List.filled_by(job.depths_mm.count(), i => span.depth_span(job.depths_mm, tolerance, i))
+  chart = Chart {
     speeds: job.speeds_rpm.list(),
     depths: job.depths_mm.list(),
     labels: crop(wide, left, bottom, speed_spans.size, depth_spans.size),
     firm: find_firm(wide, speed_spans, depth_spans),
   }
+
+  prove every column, rpm in chart.speeds { wide.speeds[left + column] == rpm }
+  prove every row, depth in chart.depths { wide.depths[bottom + row] == depth }
+  proof crop_keeps_labels(job, wide, chart, left, bottom)
+  prove every column, rpm in chart.speeds {
+    every row, depth in chart.depths {
+      chart.is_firm(column, row) == is_firm(job, tolerance, Setting { rpm, depth })
+    }
+  } by {
+    block_decides(
+      job,
+      tolerance,
+      wide,
+      Cell { column, row },
+      Setting { rpm, depth },
+      speed_spans[column],
+      depth_spans[row],
+    )
+  }
+
+  chart
 }

@@ -109,6 +109,9 @@ pub spec fn Depths.is_listed_by(self, list: [Millimeters]) -> Bool {
 pub fn Speeds.count(self) -> Int { (@to - @from) / @step + 1 }
 pub fn Depths.count(self) -> Int { (@to.units - @from.units) / @step.units + 1 }
 
+pub fn Speeds.last(self) -> Rpm { Rpm(@from + (@count() - 1) * @step) }
+pub fn Depths.last(self) -> Millimeters { Millimeters(@from + @step * (@count() - 1)) }
+
 pub fn Speeds.list(self) -> List<Rpm> {
   claim never panics
   claim @is_listed_by(result)

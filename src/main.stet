@@ -6,7 +6,7 @@ import system
 import ./advice
 import ./chart { Chart, cells_are_in_place }
 import ./firmness
-import ./job { Job, Millimeters, Rpm }
+import ./job { Job, Millimeters, Rpm, max_covered_side }
 import ./labels { Labels }
 import ./plain
 import ./report
@@ -64,6 +64,8 @@ fn write(file: cli.File?, fill: fn(fn([u8]) fails io.Error) fails io.Error) {
 }
 
 fn label_all(job: Job, speeds: [Rpm], depths: [Millimeters], is_plain: Bool) -> Labels {
+  proved require speeds.size <= max_covered_side, depths.size <= max_covered_side
+
   simulated = if is_plain {
     plain.label_all(job, speeds, depths)
   } else {
@@ -80,6 +82,7 @@ fn make_chart(job: Job, is_plain: Bool) -> Chart {
     speeds = span.covered_speeds(job.speeds_rpm, tolerance)
     depths = span.covered_depths(job.depths_mm, tolerance)
     wide = Chart { speeds, depths, labels: label_all(job, speeds, depths, is_plain) }
+    proof cells_are_in_place(wide, job)
     return firmness.job_chart(job, tolerance, wide)
   }
 

@@ -1,6 +1,8 @@
 // A setting's span: the cells that it could act like, if the measurements are off by up to the
 // tolerance. Shifted modes act like another speed, and harder metal like a deeper cut. It's all
 // worked out in whole numbers, so an end that's exactly on a step stays there.
+part proofs/span
+
 import ./job {
   Depths, Millimeters, Rpm, RpmStep, Speeds, Tolerance, max_depth_um, max_rpm, min_rpm,
 }
@@ -8,23 +10,71 @@ import ./job {
 // 100%, in the units of a tolerance.
 pub const whole = 100_000
 
+// Whether the speed that's `steps` away from `rpm` is in its span. It is unless a step nearer
+// already reaches rpm / (1 + f) or rpm / (1 - f).
+pub spec fn has_speed(rpm: Int, step: Int, tolerance: Tolerance, steps: Int) -> Bool {
+  opaque
+  spec off = tolerance.frequency_percent.units
+  -1 <= steps <= 1
+    or ((rpm + (steps + 1) * step) * (100_000 + off) > rpm * 100_000
+      and (rpm + (steps - 1) * step) * (100_000 - off) < rpm * 100_000)
+}
+
+// The same for depths, in micrometers, out to depth * (1 - m) and depth * (1 + m).
+pub spec fn has_depth(depth: Int, step: Int, tolerance: Tolerance, steps: Int) -> Bool {
+  opaque
+  spec off = tolerance.material_percent.units
+  -1 <= steps <= 1
+    or ((depth + (steps + 1) * step) * 100_000 > depth * (100_000 - off)
+      and (depth + (steps - 1) * step) * 100_000 < depth * (100_000 + off))
+}
+
 // How many steps a span goes from its setting, each way.
 pub data Reach { down: Int, up: Int }
 
 // An end moves outward to the next step, and is always at least one step away.
 fn steps_to(distance: Int, step: Int) -> Int { max(distance.ceil_div(step), 1) }
 
-// From rpm / (1 + f) to rpm / (1 - f).
 pub fn speed_reach(rpm: Rpm, step: RpmStep, tolerance: Tolerance) -> Reach {
-  off = tolerance.frequency_percent.units
-  Reach {
-    down: steps_to(rpm * off, step * (whole + off)),
-    up: steps_to(rpm * off, step * (whole - off)),
+  claim result.down >= 1 and result.up >= 1
+  claim every steps: Int {
+    has_speed(rpm, step, tolerance, steps) == (-result.down <= steps <= result.up)
   }
+
+  // No drift within the tolerance takes a setting past an end of its span.
+  claim every drift in -tolerance.frequency_percent.units..=tolerance.frequency_percent.units {
+    (rpm - result.down * step) * (100_000 + drift) <= rpm * 100_000
+      and rpm * 100_000 <= (rpm + result.up * step) * (100_000 + drift)
+  }
+
+  off = tolerance.frequency_percent.units
+  down = steps_to(rpm * off, step * (whole + off))
+  up = steps_to(rpm * off, step * (whole - off))
+  prove (rpm - down * step) * (whole + off) <= rpm * whole
+  prove rpm * whole <= (rpm + up * step) * (whole - off)
+  prove every drift in -off..=off { (rpm - down * step) * (100_000 + drift) <= rpm * 100_000 } by {
+    if rpm >= down * step {
+      products_keep_order(100_000 + drift, 100_000 + off, rpm - down * step)
+    } else {
+      products_keep_order(rpm - down * step, 0, 100_000 + drift)
+    }
+  }
+
+  Reach { down, up }
 }
 
-// From depth * (1 - m) to depth * (1 + m).
 pub fn depth_reach(depth: Millimeters, step: Millimeters, tolerance: Tolerance) -> Reach {
+  claim result.down >= 1 and result.up >= 1
+  claim every steps: Int {
+    has_depth(depth.units, step.units, tolerance, steps) == (-result.down <= steps <= result.up)
+  }
+
+  // Nor does any material within the tolerance.
+  claim every harder in -tolerance.material_percent.units..=tolerance.material_percent.units {
+    (depth.units - result.down * step.units) * 100_000 <= depth.units * (100_000 + harder)
+      and depth.units * (100_000 + harder) <= (depth.units + result.up * step.units) * 100_000
+  }
+
   steps = steps_to(depth.units * tolerance.material_percent.units, step.units * whole)
   Reach { down: steps, up: steps }
 }
@@ -33,28 +83,46 @@ pub fn depth_reach(depth: Millimeters, step: Millimeters, tolerance: Tolerance) 
 // simulated. There are `size` of them, of which `before` come before the chart's first.
 pub data Cover { before: Int, size: Int }
 
+pub spec fn Cover.has_speeds(self, speeds: Speeds, list: [Rpm]) -> Bool {
+  list.size == @size and every at, rpm in list { rpm == speeds.from + (at - @before) * speeds.step }
+}
+
+pub spec fn Cover.has_depths(self, depths: Depths, list: [Millimeters]) -> Bool {
+  list.size == @size and every at, depth in list {
+    depth.units == depths.from.units + (at - @before) * depths.step.units
+  }
+}
+
 pub fn speed_cover(speeds: Speeds, tolerance: Tolerance) -> Cover {
-  (first, step) = (speeds.from, speeds.step)
-  last = Rpm(first + (speeds.count() - 1) * step)
+  claim never panics
+  claim 0 <= result.before <= result.size - speeds.count()
+
+  (first, last, step) = (speeds.from, speeds.last(), speeds.step)
   before = min(speed_reach(first, step, tolerance).down, (first - min_rpm) / step)
   after = min(speed_reach(last, step, tolerance).up, (max_rpm - last) / step)
   Cover { before, size: before + speeds.count() + after }
 }
 
 pub fn depth_cover(depths: Depths, tolerance: Tolerance) -> Cover {
-  (first, step) = (depths.from, depths.step)
-  last = Millimeters(first + step * (depths.count() - 1))
+  claim never panics
+  claim 0 <= result.before <= result.size - depths.count()
+
+  (first, last, step) = (depths.from, depths.last(), depths.step)
   before = min(depth_reach(first, step, tolerance).down, (first.units - 1) / step.units)
   after = min(depth_reach(last, step, tolerance).up, (max_depth_um - last.units) / step.units)
   Cover { before, size: before + depths.count() + after }
 }
 
 pub fn covered_speeds(speeds: Speeds, tolerance: Tolerance) -> List<Rpm> {
+  claim speed_cover(speeds, tolerance).has_speeds(speeds, result)
+
   cover = speed_cover(speeds, tolerance)
   List.filled_by(cover.size, i => Rpm(speeds.from + (i - cover.before) * speeds.step))
 }
 
 pub fn covered_depths(depths: Depths, tolerance: Tolerance) -> List<Millimeters> {
+  claim depth_cover(depths, tolerance).has_depths(depths, result)
+
   cover = depth_cover(depths, tolerance)
   List.filled_by(cover.size, i => Millimeters(depths.from + depths.step * (i - cover.before)))
 }
@@ -62,20 +130,85 @@ pub fn covered_depths(depths: Depths, tolerance: Tolerance) -> List<Millimeters>
 // A span's ends, as positions in the cover. An end that's beyond the limits is outside it.
 pub data Span { first: Int, last: Int }
 
-// The span of each of the chart's speeds.
-pub fn speed_spans(speeds: Speeds, tolerance: Tolerance) -> List<Span> {
-  before = speed_cover(speeds, tolerance).before
-  List.filled_by(speeds.count(), i => {
-    reach = speed_reach(Rpm(speeds.from + i * speeds.step), speeds.step, tolerance)
-    Span { first: before + i - reach.down, last: before + i + reach.up }
-  })
+pub spec fn Span.is_within(self, size: Int) -> Bool { 0 <= @first and @last < size }
+
+// These are the ends of the span of the chart's speed `i`, and the cover has all of that span
+// that's within the limits.
+pub spec fn Span.is_of_speed(
+  self,
+  speeds: Speeds,
+  tolerance: Tolerance,
+  cover: Cover,
+  i: Int,
+) -> Bool {
+  spec (rpm, middle) = (speeds.from + i * speeds.step, cover.before + i)
+  -max_rpm <= @first < middle < @last
+    and (every steps: Int {
+      has_speed(rpm, speeds.step, tolerance, steps) == (@first <= middle + steps <= @last)
+    })
+    and (@first >= 0) == (rpm + (@first - middle) * speeds.step >= 100)
+    and (@last < cover.size) == (rpm + (@last - middle) * speeds.step <= 500_000)
 }
 
-// The span of each of the chart's depths. It leaves out depths of zero or less, which are stable.
-pub fn depth_spans(depths: Depths, tolerance: Tolerance) -> List<Span> {
-  before = depth_cover(depths, tolerance).before
-  List.filled_by(depths.count(), i => {
-    reach = depth_reach(Millimeters(depths.from + depths.step * i), depths.step, tolerance)
-    Span { first: max(before + i - reach.down, 0), last: before + i + reach.up }
-  })
+// The same for the chart's depth `i`, apart from depths of zero or less.
+pub spec fn Span.is_of_depth(
+  self,
+  depths: Depths,
+  tolerance: Tolerance,
+  cover: Cover,
+  i: Int,
+) -> Bool {
+  spec step = depths.step.units
+  spec (depth, middle) = (depths.from.units + i * step, cover.before + i)
+  0 <= @first <= middle < @last
+    and (every steps: Int {
+      (has_depth(depth, step, tolerance, steps) and depth + steps * step > 0)
+        == (@first <= middle + steps <= @last)
+    })
+    and (@last < cover.size) == (depth + (@last - middle) * step <= 1_000_000)
+}
+
+pub fn speed_span(speeds: Speeds, tolerance: Tolerance, i: Int) -> Span {
+  require 0 <= i < speeds.count()
+
+  claim result.is_of_speed(speeds, tolerance, speed_cover(speeds, tolerance), i)
+
+  middle = speed_cover(speeds, tolerance).before + i
+  rpm = Rpm(speeds.from + i * speeds.step)
+  reach = speed_reach(rpm, speeds.step, tolerance)
+  proof {
+    spec (first, last, step, above) =
+      (speeds.from, speeds.last(), speeds.step, speeds.count() - 1 - i)
+    speed_spans_rise(first, rpm, step, tolerance, i)
+    speed_spans_rise(rpm, last, step, tolerance, above)
+    steps_that_fit(first - min_rpm, step, reach.down - i)
+    steps_that_fit(max_rpm - last, step, reach.up - above)
+  }
+
+  Span { first: middle - reach.down, last: middle + reach.up }
+}
+
+// This leaves out depths of zero or less, which count as stable.
+pub fn depth_span(depths: Depths, tolerance: Tolerance, i: Int) -> Span {
+  require 0 <= i < depths.count()
+
+  claim result.is_of_depth(depths, tolerance, depth_cover(depths, tolerance), i)
+
+  middle = depth_cover(depths, tolerance).before + i
+  depth = Millimeters(depths.from + depths.step * i)
+  reach = depth_reach(depth, depths.step, tolerance)
+  proof {
+    spec (first, last, step, above) =
+      (depths.from, depths.last(), depths.step, depths.count() - 1 - i)
+    depth_spans_rise(first, depth, step, tolerance, i)
+    depth_spans_rise(depth, last, step, tolerance, above)
+    steps_that_fit(max_depth_um - last.units, step.units, reach.up - above)
+    prove every steps: Int {
+      (depth.units + steps * step.units > 0) == (-steps - i <= (first.units - 1) / step.units)
+    } by {
+      steps_that_fit(first.units - 1, step.units, -steps - i)
+    }
+  }
+
+  Span { first: max(middle - reach.down, 0), last: middle + reach.up }
 }
