@@ -134,6 +134,7 @@ pub fn job_chart(job: Job, tolerance: Tolerance, wide: Chart) -> Chart {
     firm: find_firm(wide, speed_spans, depth_spans),
   }
 
+  // Each of the chart's cells has the same setting as the one that it was copied from.
   prove every column, rpm in chart.speeds { wide.speeds[left + column] == rpm }
   prove every row, depth in chart.depths { wide.depths[bottom + row] == depth }
   proof crop_keeps_labels(job, wide, chart, left, bottom)

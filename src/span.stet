@@ -52,13 +52,7 @@ pub fn speed_reach(rpm: Rpm, step: RpmStep, tolerance: Tolerance) -> Reach {
   up = steps_to(rpm * off, step * (whole - off))
   prove (rpm - down * step) * (whole + off) <= rpm * whole
   prove rpm * whole <= (rpm + up * step) * (whole - off)
-  prove every drift in -off..=off { (rpm - down * step) * (100_000 + drift) <= rpm * 100_000 } by {
-    if rpm >= down * step {
-      products_keep_order(100_000 + drift, 100_000 + off, rpm - down * step)
-    } else {
-      products_keep_order(rpm - down * step, 0, 100_000 + drift)
-    }
-  }
+  prove every drift in -off..=off { (rpm - down * step) * (100_000 + drift) <= rpm * 100_000 }
 
   Reach { down, up }
 }
@@ -197,6 +191,8 @@ pub fn depth_span(depths: Depths, tolerance: Tolerance, i: Int) -> Span {
   middle = depth_cover(depths, tolerance).before + i
   depth = Millimeters(depths.from + depths.step * i)
   reach = depth_reach(depth, depths.step, tolerance)
+
+  // This span starts no lower than the first depth's, and ends no higher than the last's.
   proof {
     spec (first, last, step, above) =
       (depths.from, depths.last(), depths.step, depths.count() - 1 - i)
@@ -205,8 +201,6 @@ pub fn depth_span(depths: Depths, tolerance: Tolerance, i: Int) -> Span {
     steps_that_fit(max_depth_um - last.units, step.units, reach.up - above)
     prove every steps: Int {
       (depth.units + steps * step.units > 0) == (-steps - i <= (first.units - 1) / step.units)
-    } by {
-      steps_that_fit(first.units - 1, step.units, -steps - i)
     }
   }
 

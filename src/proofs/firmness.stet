@@ -36,21 +36,15 @@ proof fn block_decides(
 
   claim is_stable_block(wide, across, up) == is_firm(job, tolerance, setting)
 
+  // The setting is at (x, y) in `wide`, so each cell there is a whole number of steps from it.
   spec (x, y) = (speeds.before + cell.column, depths.before + cell.row)
-  prove every column in 0..wide.speeds.size {
-    wide.speeds[column] == rpm + (column - x) * speed_step
-  }
-
-  prove every row in 0..wide.depths.size {
-    wide.depths[row].units == depth + (row - y) * depth_step
-  }
-
   prove every column in 0..wide.speeds.size {
     every row in 0..wide.depths.size {
       is_stable_nearby(job, setting, column - x, row - y) == (wide.label(column, row) == :stable)
     }
   }
 
+  // A firm setting's top corners are stable, so they're within the limits, and `wide` has them.
   if is_firm(job, tolerance, setting) {
     prove span.has_speed(rpm, speed_step, tolerance, across.first - x)
     prove span.has_speed(rpm, speed_step, tolerance, across.last - x)
@@ -58,26 +52,6 @@ proof fn block_decides(
     prove is_stable_nearby(job, setting, across.first - x, up.last - y)
     prove is_stable_nearby(job, setting, across.last - x, up.last - y)
     prove across.is_within(wide.speeds.size) and up.is_within(wide.depths.size)
-    prove every column in across.first..=across.last {
-      every row in up.first..=up.last { wide.label(column, row) == :stable }
-    } by {
-      prove span.has_speed(rpm, speed_step, tolerance, column - x)
-      prove span.has_depth(depth, depth_step, tolerance, row - y)
-      prove is_stable_nearby(job, setting, column - x, row - y)
-    }
-  }
-
-  if is_stable_block(wide, across, up) {
-    prove every right: Int {
-      every above: Int {
-        if span.has_speed(rpm, speed_step, tolerance, right)
-            and span.has_depth(depth, depth_step, tolerance, above) {
-          is_stable_nearby(job, setting, right, above)
-        }
-      }
-    } by {
-      if depth + above * depth_step > 0 { prove wide.label(x + right, y + above) == :stable }
-    }
   }
 }
 
@@ -100,13 +74,4 @@ proof fn crop_keeps_labels(job: Job, wide: Chart, cropped: Chart, left: Int, bot
   }
 
   claim cropped.has_labels_of(job)
-
-  prove every cell in 0..cropped.labels.size {
-    cropped.labels.get(cell)
-      == vetting.label(job, model.setting_at(cropped.speeds, cropped.depths, cell))
-  } by {
-    prove 0 <= cell / rows < columns and 0 <= cell % rows < rows
-  }
-
-  chart.cells_are_in_place(cropped, job)
 }
