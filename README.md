@@ -32,8 +32,8 @@ The two outputs and the job have to be different files. The exit code is 2 for a
 and 3 if an output can't be written.
 
 ## The job file
-Start from [examples/aluminum.json](examples/aluminum.json). Every field is required. Lengths and
-power may have three decimal places.
+Start from [examples/aluminum.json](examples/aluminum.json). Every field but `tolerance` is required.
+Lengths, power and percentages may have three decimal places.
 
 | Field | What it holds |
 |-|-|
@@ -44,6 +44,51 @@ power may have three decimal places.
 | `cut` | `milling` (`up` or `down`), `width_mm` (up to the diameter) and `feed_per_tooth_mm` (up to 10) |
 | `speeds_rpm` | `from`, `to` and `step`, for up to 2,000 speeds between 100 and 500,000 |
 | `depths_mm` | `from`, `to` and `step`, for up to 2,000 depths of up to 1,000 |
+| `tolerance` | How far off the measurements may be, either way: `frequency_percent` (0 to 20) for all the modes together, and `material_percent` (0 to 50) for both cutting stiffnesses together. It needs both |
+
+## If the measurements may be off
+Modes drift as a spindle warms, and one bar is harder than the next. The list above has a margin of
+just one cell, which shrinks as the chart gets finer. To choose the margin, give the job a tolerance,
+as [examples/warm_aluminum.json](examples/warm_aluminum.json) does:
+
+    "tolerance": { "frequency_percent": 2, "material_percent": 10 }
+
+Here's part of what `tmp/chatter examples/warm_aluminum.json -n 3` prints:
+
+       6.000 |#########################:##########################:::........::::###############
+       5.200 |########################::#########################:::............:::::::?########
+       4.400 |#######################::::######################:::.......................::::###
+       3.600 |#########:############::..::##################?:::............................::::
+       2.800 |##:#####:::#########?:......::?##?::##?:#::::.....................................
+       2.000 |#:.:###::..::#####::..............................................................
+              +---------+---------+---------+---------+---------+---------+---------+---------+-
+         rpm  4000      6000      8000      10000     12000     14000     16000     18000
+
+    . 6,484 firm   : 1,666 marginal   ? 226 unclear   # 11,724 unstable
+
+    Tolerance: 2% in frequency, 10% in material
+    The fastest settings that are firm and need at most 7.5 kW:
+         rpm  depth mm  feed mm/min  cm3/min     kW
+    1  15500     9.100       5580.0   507.78  7.447
+    2  15500     9.000       5580.0   502.20  7.366
+    3  15400     9.000       5544.0   498.96  7.318
+    Without the tolerance: 15600 rpm, 10.000 mm, 561.60 cm3/min
+
+Shifted modes act like another speed, and harder metal like a deeper cut. So at f% in frequency and
+m% in material, a setting's **span** is all speeds from rpm / (1 + f%) to rpm / (1 − f%), by all
+depths from depth × (1 − m%) to depth × (1 + m%). Each end is rounded outward to one of the chart's
+steps, and is at least one step away. A setting is **firm** if every cell in its span is stable, and
+any other stable cell is **marginal**. Only firm settings are listed.
+
+- Power is that of the hardest material: for the limit, the kW column and the picture's line.
+- The picture gives marginal cells their own color. The CSV gains a column, `firm`, which is `yes` or
+  `no`. No label changes.
+- Spans go on past the chart's edges, where cells are simulated but not shown. A depth of zero or
+  less counts as stable. A cell below 100 rpm, above 500,000 rpm or deeper than 1,000 mm doesn't.
+- A job is refused if its spans together cover more than 4,000 speeds or 4,000 depths.
+
+**A tolerance doesn't cover** an error in damping, modes that drift apart, or chatter that lies
+between a coarse chart's steps.
 
 ## How it works
 The teeth are straight and evenly spaced, and a tooth's force is in proportion to its chip. There's
@@ -85,6 +130,10 @@ about twice as long. `--plain` takes 0.3 s on the first.
 | [examples/fine_steel.json](examples/fine_steel.json), eight modes | 350,500 | 0.5 s | 3.8 MB |
 | The one in test/largest.sh, with one well-damped mode | 4,000,000 | 0.7 s | 6.6 MB |
 
+A tolerance adds the time for the cells beyond the chart's edges. At 2% and 10%, the examples take
+about 5 to 20% longer. The largest spans, of 4,000 by 4,000 cells, take the last job about three times
+as long, and 24 MB.
+
 Time grows with how long the slowest mode rings, so a 10 Hz mode with hardly any damping can take
 minutes for one cell. On a chart of slow cuts, the check takes up to twice as long as the simulation,
 or much longer with dozens of modes.
@@ -97,6 +146,7 @@ or much longer with dozens of modes.
 | tooth, batch, survey | The same in SIMD lanes, on all cores |
 | model, proofs/ | The same as a formula, which both are proved to follow, and the proofs' lemmas |
 | vetting, linear, polynomial | Which stable labels the linear theory has to confirm, and its solver |
+| span, firmness | How far a tolerance's spans reach, and which settings are firm |
 | labels, chart, advice | The labels, four to a byte, and the choice of settings |
 | text_chart, svg_chart, report | The output |
 
@@ -123,9 +173,13 @@ label, and whether a real cut would agree is only tested.
   for a cut that the solver finds smooth. That the solver is right, and which cuts count as slow or
   deep, are only tested.
 - **Each recommended setting** is stable, has only stable neighbors on the job's chart, and is
-  within the power limit, with no rounding. None is listed twice. They come fastest first, with the
-  shallower first in a tie, and such a setting is only left out if the list is full of better ones.
-  That list is the one that's passed on to be printed and drawn.
+  within the power limit, with no rounding. With a tolerance, it's also firm, and its power is that
+  of the hardest material. None is listed twice. They come fastest first, with the shallower first in
+  a tie, and such a setting is only left out if the list is full of better ones. That list is the one
+  that's passed on to be printed and drawn.
+- **A setting is firm just if every cell in its span is stable,** on the chart or off it. A span
+  depends only on its setting, the tolerance and the steps, and takes in every speed and depth that
+  the tolerance allows.
 
 ## What's only tested
 - **The physics.** Both simulations take their numbers from src/mechanics.stet, so the proofs would
@@ -133,8 +187,14 @@ label, and whether a real cut would agree is only tested.
   exact solution, and with a separate solver of the linear theory.
 - **That no stable cut is more than 5% too deep** in that theory. The tests draw slender tools with
   up to 250 vibrations from one tooth to the next. In a one-off search along the edges of chatter, on
-  27,000 random machines at low speeds, none was more than 3% too deep. There are rare exceptions,
-  nearly all in faster cuts, which NOTES.md describes.
+  27,000 random machines at low speeds, none was more than 3% too deep. **There are rare exceptions,**
+  which are accepted so that fast cuts take no longer. With fewer than ten vibrations from one tooth
+  to the next, a search found such a cell at 9 of 86,000 random speeds. It's usually at the very
+  bottom of a smooth pocket, or alone amid chatter, and the lone kind has also been seen once at 38
+  vibrations. Its neighbors keep it off the list, unless the chart's steps are under about 1%.
+- That a cell's label doesn't depend on the tolerance, or on where the chart starts or ends. That's
+  what keeps a setting firm on any chart with the same steps.
+- That a job is refused just when its spans cover more than 4,000 speeds or depths.
 - That the ripple is a fair measure of vibration, and when a cut that isn't stable is unstable or
   unclear.
 - That working out a job's steps and contacts never panics. It's tried at the ends of the ranges.
