@@ -1,7 +1,12 @@
 # Notes
 
 ## Open questions
-None.
+- **Is it right to take more passes where the fewest would chatter?** The ticket for `--stock` asks for
+  "as few as will do, with none deeper than the row's depth". But a smooth pocket can lie above
+  chatter, so a shallower cut isn't always smooth. With the example's spindle, two teeth and a 1 mm
+  wide cut at 19,500 rpm, 29 mm is stable and 21 mm chatters, so 42 mm can't come off in 2 passes.
+  A pass is a recommended setting, so rules 5 and 9 win, and that row gives 3 of 14.000. The other
+  choice would be to give such a row `-`.
 
 ## Rules that must always hold
 1. Every cell of the chart has the label that `--plain` would give that cell alone.
@@ -24,7 +29,11 @@ None.
    - Its neighbors keep such a cell off the list, unless the chart's steps are under about 1%.
 10. Whether a setting is firm doesn't depend on where the chart starts or ends, given the same steps.
 11. A tolerance changes no label, and cells beyond the chart's edges are never shown, counted or
-    recommended.
+    listed as rows.
+12. The passes that a row gives take off all of the stock, and none is deeper than the row's depth.
+13. A row's pass depth, at the row's speed, is a recommended setting, so rules 4, 5 and 9 hold for it.
+    The row gives the fewest passes that keep those and rule 12, or `-` if that's more than 99.
+14. `--stock` adds two columns to the list, and changes no other output.
 
 ## Other rules
 - A setting on the chart's edge may be recommended. It's marked, unless the job has a tolerance.
@@ -49,6 +58,12 @@ None.
   of zero or less don't count toward it.
 - The setting that would come first without the tolerance is judged as in a job that has none: by its
   neighbors on the chart, and its power in the material as given.
+- A pass is simulated at its own depth, which may be between the chart's depths or below them all.
+  Its neighbors are the chart's cells within one step of it, so far below the chart it has none. With
+  a tolerance, its span is rounded outward to the chart's steps, and goes at least a full step each way.
+- The last pass, which the control trims by less than 0.001 mm for each pass, isn't judged separately.
+- The `edge` mark is about the row's own depth, and not its passes.
+- `--stock` is judged by its value, as a job's lengths are, so `2.5000` and `25e-1` both mean 2.5.
 - Where the terminal's chart has several cells to a character, it shows the worst of them. Marginal
   is worse than firm, and better than unclear.
 - An output file never replaces the job file or the other output. Such a run is refused at the start,
