@@ -6,15 +6,14 @@ import system
 import ./advice
 import ./chart { Chart, cells_are_in_place }
 import ./firmness
-import ./job { Job, Millimeters, Rpm, max_covered_side }
-import ./labels { Labels }
+import ./job { Job }
+import ./labeling
 import ./plain
 import ./report
 import ./span
 import ./survey
 import ./svg_chart
 import ./text_chart
-import ./vetting
 
 // Charts the speeds and depths at which a milling cutter cuts without chatter.
 data Options {
@@ -63,30 +62,16 @@ fn write(file: cli.File?, fill: fn(fn([u8]) fails io.Error) fails io.Error) {
   io.save_or_print(file?.path(), fill) catch e { fail Failure.write_failed("{e}") }
 }
 
-fn label_all(job: Job, speeds: [Rpm], depths: [Millimeters], is_plain: Bool) -> Labels {
-  proved require speeds.size <= max_covered_side, depths.size <= max_covered_side
-
-  simulated = if is_plain {
-    plain.label_all(job, speeds, depths)
-  } else {
-    survey.label_all(job, speeds, depths)
-  }
-
-  vetting.vet_all(job, speeds, depths, simulated)
-}
-
 fn make_chart(job: Job, is_plain: Bool) -> Chart {
   claim result.is_map_of(job) and result.is_in_order()
 
   if job.tolerance is some(tolerance) {
     speeds = span.covered_speeds(job.speeds_rpm, tolerance)
     depths = span.covered_depths(job.depths_mm, tolerance)
-    wide = Chart { speeds, depths, labels: label_all(job, speeds, depths, is_plain) }
-    proof cells_are_in_place(wide, job)
-    return firmness.job_chart(job, tolerance, wide)
+    return firmness.job_chart(job, tolerance, labeling.chart_of(job, speeds, depths, is_plain))
   }
 
-  chart = Chart(job, (speeds, depths) => label_all(job, speeds, depths, is_plain))
+  chart = Chart(job, (speeds, depths) => labeling.label_all(job, speeds, depths, is_plain))
   proof cells_are_in_place(chart, job)
   chart
 }
