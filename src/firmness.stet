@@ -4,7 +4,7 @@ part proofs/firmness
 
 import parallel
 import ./chart { Cell, Chart }
-import ./job { Job, Thousandths, Tolerance }
+import ./job { Job, Speeds, Thousandths, Tolerance }
 import ./labels { Labels }
 import ./mechanics { Setting }
 import ./span { Span }
@@ -155,4 +155,12 @@ pub fn job_chart(job: Job, tolerance: Tolerance, wide: Chart) -> Chart {
   }
 
   chart
+}
+
+// For each of `speeds`, whether a cut of one depth is firm. `wide` has the speeds that their spans
+// cover, and just the depths in that cut's span.
+pub fn find_firm_speeds(speeds: Speeds, tolerance: Tolerance, wide: Chart) -> List<Bool> {
+  speed_spans = List.filled_by(speeds.count(), i => span.speed_span(speeds, tolerance, i))
+  all_depths = Span { first: 0, last: wide.depths.size - 1 }
+  find_firm(wide, speed_spans, [all_depths]).map(firm => firm[0])
 }

@@ -22,11 +22,15 @@ fn Flaws.label(self, rpm: Int, depth_um: Int) -> Label {
   }
 }
 
-fn Flaws.chart(self, machine: Job, tolerance: Tolerance) -> Chart {
+fn Flaws.wide(self, machine: Job, tolerance: Tolerance, depths: [Millimeters]) -> Chart {
   speeds = span.covered_speeds(machine.speeds_rpm, tolerance)
-  depths = span.covered_depths(machine.depths_mm, tolerance)
   labels = Labels.of(speeds.flat_map(rpm => depths.map(depth => @label(rpm, depth.units))))
-  job_chart(machine, tolerance, Chart { speeds, depths, labels })
+  Chart { speeds, depths, labels }
+}
+
+fn Flaws.chart(self, machine: Job, tolerance: Tolerance) -> Chart {
+  depths = span.covered_depths(machine.depths_mm, tolerance)
+  job_chart(machine, tolerance, @wide(machine, tolerance, depths))
 }
 
 // Walks outward from the setting until it's past each end, and then looks at every cell.
@@ -37,7 +41,9 @@ fn Flaws.is_firm(self, machine: Job, tolerance: Tolerance, rpm: Int, depth: Int)
   while slowest * (100_000 + f) > rpm * 100_000 { slowest -= speed_step }
   while fastest * (100_000 - f) < rpm * 100_000 { fastest += speed_step }
 
-  var lightest = depth - depth_step, deepest = depth + depth_step
+  past_step = (depth - machine.depths_mm.from.units).floor_mod(depth_step)
+  var lightest = depth - past_step - depth_step, deepest = depth - past_step + depth_step
+  if deepest < depth + depth_step { deepest += depth_step }
   while lightest * 100_000 > depth * (100_000 - m) { lightest -= depth_step }
   while deepest * 100_000 < depth * (100_000 + m) { deepest += depth_step }
 
@@ -61,11 +67,8 @@ fn random_range(edit rng: random.Rng, lowest: Int, highest: Int) -> (Int, Int, I
   (first, first + length, step)
 }
 
-test "a setting is firm just if every cell in its span is stable, wherever the chart ends" (
-  seed: u64,
-  any_tolerance: Tolerance,
-) {
-  var rng = random.new(seed), machine = samples.example()
+fn random_machine(edit rng: random.Rng) -> Job {
+  var machine = samples.example()
   (slowest, fastest, speed_step) = random_range(edit rng, 100, 500_000)
   (lightest, deepest, depth_step) = random_range(edit rng, 1, 1_000_000)
   machine.speeds_rpm = Speeds { from: slowest, to: fastest, step: speed_step }
@@ -74,6 +77,16 @@ test "a setting is firm just if every cell in its span is stable, wherever the c
     to: Thousandths.units(deepest),
     step: Thousandths.units(depth_step),
   }
+
+  machine
+}
+
+test "a setting is firm just if every cell in its span is stable, wherever the chart ends" (
+  seed: u64,
+  any_tolerance: Tolerance,
+) {
+  var rng = random.new(seed)
+  machine = random_machine(edit rng)
 
   // Round numbers often put an end exactly on a step.
   round = Tolerance {
@@ -91,5 +104,23 @@ test "a setting is firm just if every cell in its span is stable, wherever the c
         expect chart.is_firm(column, row) == flaws.is_firm(machine, tolerance, rpm, depth.units)
       }
     }
+  }
+}
+
+test "a cut that's between the chart's depths, or below them, is firm by the same rule" (
+  seed: u64,
+  tolerance: Tolerance,
+) {
+  var rng = random.new(seed)
+  machine = random_machine(edit rng)
+  flaws = Flaws { seed, rarity: 10 + rng.below(300) }
+  depth = Millimeters(Thousandths.units(1 + rng.below(machine.depths_mm.to.units)))
+  expected =
+    machine.speeds_rpm.list().map(rpm => flaws.is_firm(machine, tolerance, rpm, depth.units))
+  if span.depths_around(depth, machine.depths_mm, tolerance) is some(depths) {
+    wide = flaws.wide(machine, tolerance, depths)
+    expect find_firm_speeds(machine.speeds_rpm, tolerance, wide) == expected
+  } else {
+    expect not expected.has(true)
   }
 }

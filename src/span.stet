@@ -206,3 +206,22 @@ pub fn depth_span(depths: Depths, tolerance: Tolerance, i: Int) -> Span {
 
   Span { first: max(middle - reach.down, 0), last: middle + reach.up }
 }
+
+// The depths in the span of one that may be between the chart's steps, or below them all. This
+// leaves out depths of zero or less, and is none if the span is too deep to be simulated.
+pub fn depths_around(
+  depth: Millimeters,
+  depths: Depths,
+  tolerance: Tolerance,
+) -> List<Millimeters>? {
+  (from, step) = (depths.from.units, depths.step.units)
+  reach = max((depth.units * tolerance.material_percent.units).ceil_div(whole), step)
+  first_row = max((depth.units - reach - from).floor_div(step), (1 - from).ceil_div(step))
+  last_row = (depth.units + reach - from).ceil_div(step)
+  if from + last_row * step > max_depth_um { return none }
+
+  List.filled_by(
+    last_row - first_row + 1,
+    i => Millimeters(depths.from + depths.step * (first_row + i)),
+  )
+}

@@ -38,3 +38,27 @@ test "the cover stops at the limits" {
   expect depth_cover(Depths { from: 1.001, to: 2, step: 1 }, wide) == Cover { before: 1, size: 3 }
   expect depth_cover(Depths { from: 900, to: 900, step: 100 }, wide) == Cover { before: 5, size: 7 }
 }
+
+fn ends_around(depth: Millimeters, depths: Depths, material_percent: job.MaterialPercent) -> Text {
+  around = depths_around(depth, depths, off_by(0, material_percent)) else return "too deep"
+  "{around.size} from {around[0]} to {around[around.size - 1]}"
+}
+
+test "a depth between the chart's steps has a span that's rounded outward to them" {
+  depths = Depths { from: 4, to: 10, step: 0.5 }
+  expect ends_around(8.501, depths, 10) == "5 from 7.500 to 9.500"
+  expect ends_around(6.25, depths, 20) == "6 from 5.000 to 7.500"
+  expect ends_around(6.25, depths, 20.001) == "8 from 4.500 to 8.000"
+
+  // Each end is at least a full step away.
+  expect ends_around(5, depths, 0) == "3 from 4.500 to 5.500"
+  expect ends_around(5.001, depths, 0) == "4 from 4.500 to 6.000"
+}
+
+test "the span of a depth below the chart keeps to its steps, and stops at the limits" {
+  expect ends_around(2, Depths { from: 4.1, to: 10, step: 0.5 }, 10) == "4 from 1.100 to 2.600"
+  expect ends_around(0.001, Depths { from: 4, to: 10, step: 0.5 }, 50) == "2 from 0.500 to 1.000"
+  deep = Depths { from: 900, to: 1000, step: 100 }
+  expect ends_around(900, deep, 0) == "3 from 800.000 to 1000.000"
+  expect ends_around(900.001, deep, 0) == "too deep"
+}
