@@ -20,6 +20,17 @@ pub fn tolerant_example() -> Job {
   Job { ..example(), tolerance: Tolerance { frequency_percent: 2, material_percent: 10 } }
 }
 
+// A narrow cut with the example's spindle. At 19,500 rpm it's smooth up to 18 mm and from 24 mm to
+// 31 mm, and chatters in between.
+pub fn pocket_above_chatter() -> Job {
+  var machine = example()
+  machine.cutter.teeth = 2
+  machine.cut.width_mm = 1
+  machine.speeds_rpm = Speeds { from: 19_400, to: 19_500, step: 50 }
+  machine.depths_mm = Depths { from: 16, to: 29, step: 1 }
+  machine
+}
+
 // The usual benchmark of the milling literature (Insperger and Stépán, 2004): two teeth, and one
 // lightly damped mode along the feed. The cutter is 10 mm across.
 pub fn benchmark(milling: Milling, width_mm: Millimeters) -> Job {
