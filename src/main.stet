@@ -6,8 +6,9 @@ import system
 import ./advice
 import ./chart { Chart, cells_are_in_place }
 import ./firmness
-import ./job { Job }
+import ./job { Job, Millimeters }
 import ./labeling
+import ./passes
 import ./plain
 import ./report
 import ./span
@@ -18,13 +19,14 @@ import ./text_chart
 // Charts the speeds and depths at which a milling cutter cuts without chatter.
 data Options {
   job: cli.File,
-  top: Top = 10,   // how many settings to list
-  svg: cli.File?,  // save the chart as an SVG picture
-  csv: cli.File?,  // save every cell's label as CSV
-  plain: Bool,     // simulate one cell at a time, without SIMD
+  top: Top = 10,        // how many settings to list
+  stock: Millimeters?,  // list the equal passes that take off this depth
+  svg: cli.File?,       // save the chart as an SVG picture
+  csv: cli.File?,       // save every cell's label as CSV
+  plain: Bool,          // simulate one cell at a time, without SIMD
 }
 
-Options is cli.Cli { job as "JOB", top as "-n --top" }
+Options is cli.Cli { job as "JOB", top as "-n --top", stock as "--stock MM" }
 
 type Top = Int where 1 <= it <= job.max_chart_side * job.max_chart_side
 
@@ -94,7 +96,7 @@ fn run(options: Options) {
   }
 
   // Those are the settings that are listed and drawn.
-  claim before report.recommendations(job, chart, picks) {
+  claim before report.recommendations(job, chart, picks, _) {
     last read_job returned read_one
       and identical(job, read_one)
       and last advice.recommend(job, chart) returned best
@@ -130,7 +132,8 @@ fn run(options: Options) {
   refuse_shared_output(options.svg, options.csv)
   if options.csv is some(file) { write(file, add => report.write_cells_csv(chart, add)) }
 
-  var text = "{text_chart.draw(chart)}\n{report.recommendations(job, chart, picks)}"
+  plans = options.stock.map(stock => passes.plan(job, chart, picks, stock, options.plain))
+  var text = "{text_chart.draw(chart)}\n{report.recommendations(job, chart, picks, plans)}"
   if job.tolerance is not none and advice.recommend(job.without_tolerance(), chart, 1) is [cell] {
     text.add(report.first_without_tolerance(job, chart, cell))
   }

@@ -588,3 +588,278 @@ test "a tolerance that's out of range, or that covers too many speeds, is refuse
     }
   })
 }
+
+// Runs the job with `options`, with and without SIMD.
+fn expect_passes(machine: Job, options: Str, expected: Str) {
+  scenarios.run(main, autostart: false, files: [("job.json", json.encode(machine))], () => {
+    expect run_command("job.json {options}") == CommandResult { stdout: expected }
+    expect run_command("job.json {options} --plain") == CommandResult { stdout: expected }
+  })
+}
+
+test "25 mm takes three passes at 10 mm, rounded up" with scenarios {
+  set_time_limit(120s)
+  var machine = samples.example()
+  machine.speeds_rpm = job.Speeds { from: 15000, to: 16000, step: 100 }
+  machine.depths_mm = job.Depths { from: 1, to: 10, step: 1 }
+  expect_passes(
+    machine,
+    "--stock 25 -n 3",
+    """
+            mm
+        10.000 |..........#
+         9.000 |...........
+         8.000 |...........
+         7.000 |...........
+         6.000 |...........
+         5.000 |...........
+         4.000 |...........
+         3.000 |...........
+         2.000 |...........
+         1.000 |...........
+                +---------+
+           rpm  15000     16000
+
+      . 109 stable   ? 0 unclear   # 1 unstable
+
+      The fastest settings that have only stable neighbors and need at most 7.5 kW:
+           rpm  depth mm  feed mm/min  cm3/min     kW  passes  pass mm
+      1  15600    10.000       5616.0   561.60  7.488       3    8.334  edge
+      2  15500    10.000       5580.0   558.00  7.440       3    8.334  edge
+      3  15400    10.000       5544.0   554.40  7.392       3    8.334  edge
+      edge: on the chart's edge, so chatter could start just beyond it
+
+      """,
+  )
+}
+
+test "each row has its own passes, before its edge mark" with scenarios {
+  set_time_limit(120s)
+  var machine = samples.example()
+  machine.speeds_rpm = job.Speeds { from: 15200, to: 15600, step: 200 }
+  machine.depths_mm = job.Depths { from: 4, to: 8, step: 0.5 }
+  expect_passes(
+    machine,
+    "--stock 16 -n 5",
+    """
+            mm
+         8.000 |...
+         7.500 |...
+         7.000 |...
+         6.500 |...
+         6.000 |...
+         5.500 |...
+         5.000 |...
+         4.500 |...
+         4.000 |...
+                +--
+           rpm  15200
+
+      . 27 stable   ? 0 unclear   # 0 unstable
+
+      The fastest settings that have only stable neighbors and need at most 7.5 kW:
+           rpm  depth mm  feed mm/min  cm3/min     kW  passes  pass mm
+      1  15600     8.000       5616.0   449.28  5.990       2    8.000  edge
+      2  15400     8.000       5544.0   443.52  5.914       2    8.000  edge
+      3  15200     8.000       5472.0   437.76  5.837       2    8.000  edge
+      4  15600     7.500       5616.0   421.20  5.616       3    5.334  edge
+      5  15400     7.500       5544.0   415.80  5.544       3    5.334
+      edge: on the chart's edge, so chatter could start just beyond it
+
+      """,
+  )
+}
+
+test "stock that's shallower than a row takes one pass" with scenarios {
+  set_time_limit(120s)
+  var machine = samples.example()
+  machine.speeds_rpm = job.Speeds { from: 15000, to: 16000, step: 100 }
+  machine.depths_mm = job.Depths { from: 1, to: 10, step: 1 }
+  expect_passes(
+    machine,
+    "--stock 4.25 -n 2",
+    """
+            mm
+        10.000 |..........#
+         9.000 |...........
+         8.000 |...........
+         7.000 |...........
+         6.000 |...........
+         5.000 |...........
+         4.000 |...........
+         3.000 |...........
+         2.000 |...........
+         1.000 |...........
+                +---------+
+           rpm  15000     16000
+
+      . 109 stable   ? 0 unclear   # 1 unstable
+
+      The fastest settings that have only stable neighbors and need at most 7.5 kW:
+           rpm  depth mm  feed mm/min  cm3/min     kW  passes  pass mm
+      1  15600    10.000       5616.0   561.60  7.488       1    4.250  edge
+      2  15500    10.000       5580.0   558.00  7.440       1    4.250  edge
+      edge: on the chart's edge, so chatter could start just beyond it
+
+      """,
+  )
+}
+
+test "passes work with a tolerance" with scenarios {
+  set_time_limit(120s)
+  var machine = samples.tolerant_example()
+  machine.speeds_rpm = job.Speeds { from: 15000, to: 16000, step: 100 }
+  machine.depths_mm = job.Depths { from: 4, to: 10, step: 0.5 }
+  expect_passes(
+    machine,
+    "--stock 17.001 -n 4",
+    """
+            mm
+        10.000 |::::::::::#
+         9.500 |::::::::::?
+         9.000 |:::...:::::
+         8.500 |:::...:::::
+         8.000 |:::....::::
+         7.500 |::.....::::
+         7.000 |:.......:::
+         6.500 |...........
+         6.000 |...........
+         5.500 |...........
+         5.000 |...........
+         4.500 |...........
+         4.000 |...........
+                +---------+
+           rpm  15000     16000
+
+      . 88 firm   : 53 marginal   ? 1 unclear   # 1 unstable
+
+      Tolerance: 2% in frequency, 10% in material
+      The fastest settings that are firm and need at most 7.5 kW:
+           rpm  depth mm  feed mm/min  cm3/min     kW  passes  pass mm
+      1  15500     9.000       5580.0   502.20  7.366       2    8.501
+      2  15400     9.000       5544.0   498.96  7.318       2    8.501
+      3  15300     9.000       5508.0   495.72  7.271       2    8.501
+      4  15500     8.500       5580.0   474.30  6.956       3    5.667
+      Without the tolerance: 15600 rpm, 10.000 mm, 561.60 cm3/min
+
+      """,
+  )
+}
+
+test "a row that needs more than 99 passes stays on the list" with scenarios {
+  set_time_limit(120s)
+  var machine = samples.example()
+  machine.speeds_rpm = job.Speeds { from: 15000, to: 15200, step: 100 }
+  machine.depths_mm = job.Depths { from: 0.7, to: 1, step: 0.1 }
+  expect_passes(
+    machine,
+    "--stock 99 -n 5",
+    """
+            mm
+         1.000 |...
+         0.900 |...
+         0.800 |...
+         0.700 |...
+                +--
+           rpm  15000
+
+      . 12 stable   ? 0 unclear   # 0 unstable
+
+      The fastest settings that have only stable neighbors and need at most 7.5 kW:
+           rpm  depth mm  feed mm/min  cm3/min     kW  passes  pass mm
+      1  15200     1.000       5472.0    54.72  0.730      99    1.000  edge
+      2  15100     1.000       5436.0    54.36  0.725      99    1.000  edge
+      3  15000     1.000       5400.0    54.00  0.720      99    1.000  edge
+      4  15200     0.900       5472.0    49.25  0.657       -        -  edge
+      5  15100     0.900       5436.0    48.92  0.652       -        -
+      edge: on the chart's edge, so chatter could start just beyond it
+
+      """,
+  )
+}
+
+test "with no rows, there are no passes" with scenarios {
+  set_time_limit(120s)
+  var machine = samples.example()
+  machine.spindle.power_limit_kw = 0.1
+  machine.speeds_rpm = job.Speeds { from: 15000, to: 15400, step: 100 }
+  machine.depths_mm = job.Depths { from: 1, to: 3, step: 1 }
+  expect_passes(
+    machine,
+    "--stock 1000 -n 3",
+    """
+            mm
+         3.000 |.....
+         2.000 |.....
+         1.000 |.....
+                +----
+           rpm  15000
+
+      . 15 stable   ? 0 unclear   # 0 unstable
+
+      No setting is stable, has only stable neighbors and needs at most 0.1 kW.
+
+      """,
+  )
+}
+
+test "stock that's out of range, too fine or not a number is refused" with scenarios {
+  with_tool(() => {
+    for stock in ["0", "-1", "1000.001"] {
+      expect run_command("job.json --stock {stock}") == CommandResult {
+        exit_code: 2,
+        stderr: "chatter: --stock must be 0.001 to 1000 (see --help)\n",
+      }
+    }
+
+    for stock in ["2.0005", "0.0009", "1,000", "5mm", "nan"] {
+      expect run_command("job.json --stock {stock}") == CommandResult {
+        exit_code: 2,
+        stderr: "chatter: --stock has to be a number with at most 3 decimal places (see --help)\n",
+      }
+    }
+  })
+}
+
+// Two passes of 23.5 mm would be next to chatter at every speed but the lowest.
+test "each row's passes keep clear of the chatter at its own speed" with scenarios {
+  set_time_limit(120s)
+  var machine = samples.pocket_above_chatter()
+  machine.speeds_rpm = job.Speeds { from: 19_300, to: 19_500, step: 50 }
+  machine.depths_mm = job.Depths { from: 22, to: 26, step: 1 }
+  expect_passes(
+    machine,
+    "--stock 47 -n 5",
+    """
+            mm
+        26.000 |.....
+        25.000 |.....
+        24.000 |.....
+        23.000 |..#.#
+        22.000 |.####
+                +----
+           rpm  19300
+
+      . 19 stable   ? 0 unclear   # 6 unstable
+
+      The fastest settings that have only stable neighbors and need at most 7.5 kW:
+           rpm  depth mm  feed mm/min  cm3/min     kW  passes  pass mm
+      1  19500    26.000       4680.0   121.68  1.622       3   15.667  edge
+      2  19450    26.000       4668.0   121.37  1.618       3   15.667  edge
+      3  19400    26.000       4656.0   121.06  1.614       3   15.667  edge
+      4  19350    26.000       4644.0   120.74  1.610       3   15.667  edge
+      5  19300    26.000       4632.0   120.43  1.606       2   23.500  edge
+      edge: on the chart's edge, so chatter could start just beyond it
+
+      """,
+  )
+}
+
+test "the stock changes neither the picture nor the CSV" with scenarios {
+  with_tool(() => {
+    expect run_command("job.json --svg a.svg --csv a.csv").exit_code == 0
+    expect run_command("--stock 0.001 job.json --svg b.svg --csv b.csv").exit_code == 0
+    expect read_file("a.svg") is some(picture) and read_file("b.svg") == picture
+    expect read_file("a.csv") is some(cells) and read_file("b.csv") == cells
+  })
+}

@@ -3,6 +3,7 @@ import unicode
 import ./advice
 import ./chart { Cell, Chart, Grade }
 import ./job { Job, Tolerance }
+import ./passes { Passes }
 
 pub fn tolerance_line(tolerance: Tolerance) -> Text {
   frequency = tolerance.frequency_percent.text().without_trailing_zeros()
@@ -31,12 +32,24 @@ fn needs_edge_mark(job: Job, chart: Chart, cell: Cell) -> Bool {
   job.tolerance is none and chart.is_on_edge(cell)
 }
 
-// `picks` are the recommended cells, best first.
-pub fn recommendations(job: Job, chart: Chart, picks: [Cell]) -> Text {
+fn pass_columns(plan: Passes?) -> List<Text> {
+  passes = plan else return ["-", "-"]
+  ["{passes.count}", passes.depth.text()]
+}
+
+// `picks` are the recommended cells, best first. If there's stock to take off, `plans` has the
+// passes for each.
+pub fn recommendations(
+  job: Job,
+  chart: Chart,
+  picks: [Cell],
+  plans: List<Passes?>? = none,
+) -> Text {
   var text = heading(job, has_picks: not picks.is_empty())
   if picks.is_empty() { return text }
 
   var rows: List<List<Text>> = [["", "rpm", "depth mm", "feed mm/min", "cm3/min", "kW"]]
+  if plans is not none { rows[0].append(["passes", "pass mm"]) }
   for i, cell in picks {
     setting = chart.setting(cell)
     feed = job.cut.feed_per_tooth_mm * (job.cutter.teeth * setting.rpm)
@@ -48,11 +61,12 @@ pub fn recommendations(job: Job, chart: Chart, picks: [Cell]) -> Text {
       advice.removal_cm3_per_minute(job, setting).to_fixed(2),
       advice.power_kw(job, setting).to_fixed(3),
     ]
+    if plans is some(all) { row.append(pass_columns(all[i])) }
     if needs_edge_mark(job, chart, cell) { row.push("edge") }
     rows.push(row)
   }
 
-  text.add(unicode.format_table(rows, List.filled(6, unicode.Align.right)))
+  text.add(unicode.format_table(rows, List.filled(rows[0].size, unicode.Align.right)))
   if picks.any(cell => needs_edge_mark(job, chart, cell)) {
     text.add("edge: on the chart's edge, so chatter could start just beyond it\n")
   }
