@@ -4,7 +4,7 @@ part proofs/firmness
 
 import parallel
 import ./chart { Cell, Chart }
-import ./job { Job, Speeds, Thousandths, Tolerance }
+import ./job { Job, Millimeters, Speeds, Thousandths, Tolerance }
 import ./labels { Labels }
 import ./mechanics { Setting }
 import ./span { Span }
@@ -32,10 +32,69 @@ pub spec fn is_firm(job: Job, tolerance: Tolerance, setting: Setting) -> Bool {
   }
 }
 
+// The same for a cut whose depth needn't be one of the chart's. Its span still keeps to their
+// steps.
+pub spec fn is_firm_cut(job: Job, tolerance: Tolerance, cut: Setting) -> Bool {
+  every right: Int {
+    every row: Int {
+      if span.has_speed(cut.rpm, job.speeds_rpm.step, tolerance, right)
+          and span.has_row(cut.depth, job.depths_mm, tolerance, row) {
+        is_stable_nearby(job, Setting { rpm: cut.rpm, depth: job.depths_mm.from }, right, row)
+      }
+    }
+  }
+}
+
+// At one of the chart's own depths, the two rules agree.
+pub proof fn cuts_on_a_step_agree(job: Job, tolerance: Tolerance, cut: Setting, row: Int) {
+  spec step = job.depths_mm.step.units
+
+  require cut.depth.units == job.depths_mm.from.units + row * step
+
+  claim is_firm_cut(job, tolerance, cut) == is_firm(job, tolerance, cut)
+
+  spec origin = Setting { rpm: cut.rpm, depth: job.depths_mm.from }
+  prove every above: Int {
+    span.has_row(cut.depth, job.depths_mm, tolerance, row + above)
+      == span.has_depth(cut.depth.units, step, tolerance, above)
+  }
+
+  prove every right: Int {
+    every above: Int {
+      is_stable_nearby(job, origin, right, row + above) == is_stable_nearby(job, cut, right, above)
+    }
+  }
+
+  prove every other: Int {
+    span.has_row(cut.depth, job.depths_mm, tolerance, other)
+      == span.has_depth(cut.depth.units, step, tolerance, other - row)
+  }
+
+  prove every right: Int {
+    every other: Int {
+      is_stable_nearby(job, origin, right, other) == is_stable_nearby(job, cut, right, other - row)
+    }
+  }
+}
+
 // `wide` has the speeds and depths that the job's spans cover, and each cell has its own label.
 pub spec fn is_wide_map(wide: Chart, job: Job, tolerance: Tolerance) -> Bool {
   span.speed_cover(job.speeds_rpm, tolerance).has_speeds(job.speeds_rpm, wide.speeds)
     and span.depth_cover(job.depths_mm, tolerance).has_depths(job.depths_mm, wide.depths)
+    and wide.has_labels_of(job)
+}
+
+// The same for the spans of one depth, at some of the job's speeds.
+pub spec fn is_strip_map(
+  wide: Chart,
+  job: Job,
+  tolerance: Tolerance,
+  speeds: Speeds,
+  depth: Millimeters,
+) -> Bool {
+  speeds.step == job.speeds_rpm.step
+    and span.speed_cover(speeds, tolerance).has_speeds(speeds, wide.speeds)
+    and span.rows_around(depth, job.depths_mm, tolerance).has_depths(job.depths_mm, wide.depths)
     and wide.has_labels_of(job)
 }
 
@@ -160,7 +219,39 @@ pub fn job_chart(job: Job, tolerance: Tolerance, wide: Chart) -> Chart {
 // For each of `speeds`, whether a cut of one depth is firm. `wide` has the speeds that their spans
 // cover, and just the depths in that cut's span.
 pub fn find_firm_speeds(speeds: Speeds, tolerance: Tolerance, wide: Chart) -> List<Bool> {
+  claim result.size == speeds.count()
+  claim every job: Job {
+    every depth: Millimeters {
+      if is_strip_map(wide, job, tolerance, speeds, depth) {
+        every i, firm in result {
+          firm == is_firm_cut(job, tolerance, Setting { rpm: speeds.from + i * speeds.step, depth })
+        }
+      }
+    }
+  }
+
   speed_spans = List.filled_by(speeds.count(), i => span.speed_span(speeds, tolerance, i))
   all_depths = Span { first: 0, last: wide.depths.size - 1 }
+  prove every job: Job {
+    every depth: Millimeters {
+      every i, across in speed_spans {
+        if is_strip_map(wide, job, tolerance, speeds, depth) {
+          is_stable_block(wide, across, all_depths)
+            == is_firm_cut(job, tolerance, Setting { rpm: speeds.from + i * speeds.step, depth })
+        }
+      }
+    }
+  } by {
+    strip_decides(
+      job,
+      tolerance,
+      wide,
+      speeds,
+      i,
+      Setting { rpm: speeds.from + i * speeds.step, depth },
+      across,
+    )
+  }
+
   find_firm(wide, speed_spans, [all_depths]).map(firm => firm[0])
 }

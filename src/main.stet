@@ -103,6 +103,15 @@ fn run(options: Options) {
       and picks == best
   }
 
+  // The passes that are listed are for those settings and the user's stock, if there is any.
+  claim before report.recommendations(job, chart, picks, plans) {
+    if options.stock is some(stock) {
+      last passes.plan(job, chart, picks, stock) returned planned and plans == planned
+    } else {
+      plans is none
+    }
+  }
+
   claim before svg_chart.draw(job, chart, picks, _) {
     last read_job returned read_one
       and identical(job, read_one)

@@ -1,27 +1,94 @@
 // Splits the stock into equal passes for each recommended setting. A smooth pocket can lie above
 // chatter, so a pass isn't safe just because it's shallower than its row. It's held to the same
 // rules as a row, at its own depth.
+import ./advice
 import ./chart { Cell, Chart }
 import ./firmness
 import ./job { Job, Millimeters, Speeds, Thousandths, Tolerance, max_covered_side }
 import ./labeling
+import ./mechanics { Setting }
+import ./plain
 import ./span
+import ./survey
+import ./vetting
 
 const max_passes = 99
 
 // `depth` is the one to cut at. The control trims the last pass.
 pub data Passes { count: Int, depth: Millimeters }
 
+// `depth` is the stock divided by `count`, rounded up to a micrometer.
+spec fn is_share(depth: Millimeters, stock: Millimeters, count: Int) -> Bool {
+  count * (depth.units - 1) < stock.units <= count * depth.units
+}
+
+// All the chart's cells within one step of the cut are stable.
+spec fn has_stable_neighbors(job: Job, chart: Chart, column: Int, depth: Millimeters) -> Bool {
+  every beside in 0..chart.speeds.size {
+    every row, other in chart.depths {
+      if -1 <= beside - column <= 1
+          and (other.units - depth.units).abs() <= job.depths_mm.step.units {
+        chart.label(beside, row) == :stable
+      }
+    }
+  }
+}
+
+// A cut of this depth, at the column's speed, is as clear of chatter as a row has to be.
+spec fn is_safe(job: Job, chart: Chart, column: Int, depth: Millimeters) -> Bool {
+  opaque
+  spec cut = Setting { rpm: chart.speeds[column], depth }
+  vetting.label(job, cut) == :stable
+    and has_stable_neighbors(job, chart, column, depth)
+    and if job.tolerance is some(tolerance) { firmness.is_firm_cut(job, tolerance, cut) }
+}
+
+// Equal passes of this depth may be recommended for the row.
+spec fn will_do(job: Job, chart: Chart, cell: Cell, depth: Millimeters) -> Bool {
+  depth <= chart.depths[cell.row] and is_safe(job, chart, cell.column, depth)
+}
+
+// `plan` has the fewest equal passes that will do, and is only none if it takes more than `limit`.
+spec fn is_fewest(
+  job: Job,
+  chart: Chart,
+  cell: Cell,
+  stock: Millimeters,
+  plan: Passes?,
+  limit: Int,
+) -> Bool {
+  (if plan is some(passes) {
+    1 <= passes.count <= limit
+      and is_share(passes.depth, stock, passes.count)
+      and will_do(job, chart, cell, passes.depth)
+  })
+    and every fewer in 1..(plan?.count else (limit + 1)) {
+      every depth: Millimeters {
+        if is_share(depth, stock, fewer) { not will_do(job, chart, cell, depth) }
+      }
+    }
+}
+
 fn split(stock: Millimeters, count: Int) -> Passes {
   require 1 <= count <= max_passes
+
+  claim never panics
+  claim result.count == count and is_share(result.depth, stock, count)
 
   Passes { count, depth: Millimeters(Thousandths.units(stock.units.ceil_div(count))) }
 }
 
-// Whether all the chart's cells within one step of this cut are stable.
 fn has_margin(job: Job, chart: Chart, column: Int, depth: Millimeters) -> Bool {
+  proved require chart.has_ranges_of(job), 0 <= column < chart.speeds.size
+
+  claim result == has_stable_neighbors(job, chart, column, depth)
+
   (above_first, step) = (depth.units - job.depths_mm.from.units, job.depths_mm.step.units)
   (lowest, highest) = (above_first.ceil_div(step) - 1, above_first.floor_div(step) + 1)
+  prove every row, other in chart.depths {
+    ((other.units - depth.units).abs() <= step) == (lowest <= row <= highest)
+  }
+
   for beside in max(column - 1, 0)..min(column + 2, chart.speeds.size) {
     for row in max(lowest, 0)..min(highest + 1, chart.depths.size) {
       if chart.label(beside, row) != :stable { return false }
@@ -39,8 +106,32 @@ fn find_firm(
   depth: Millimeters,
   is_plain: Bool,
 ) -> List<Bool> {
-  depths = span.depths_around(depth, job.depths_mm, tolerance)
-    else return List.filled(speeds.count(), false)
+  proved require speeds.step == job.speeds_rpm.step
+
+  claim result.size == speeds.count()
+  claim every i, firm in result {
+    firm
+      == firmness.is_firm_cut(job, tolerance, Setting { rpm: speeds.from + i * speeds.step, depth })
+  }
+
+  depths = span.depths_around(depth, job.depths_mm, tolerance) else {
+    // The top of the span is too deep to count as stable.
+    spec top = span.rows_around(depth, job.depths_mm, tolerance).last
+    prove span.has_row(depth, job.depths_mm, tolerance, top)
+    prove every i in 0..speeds.count() {
+      not firmness.is_firm_cut(job, tolerance, Setting {
+        rpm: speeds.from + i * speeds.step,
+        depth,
+      })
+    } by {
+      spec rpm = speeds.from + i * speeds.step
+      prove span.has_speed(rpm, speeds.step, tolerance, 0)
+      prove not firmness.is_stable_nearby(job, Setting { rpm, depth: job.depths_mm.from }, 0, top)
+    }
+
+    return List.filled(speeds.count(), false)
+  }
+
   covered = span.covered_speeds(speeds, tolerance)
   if covered.size > max_covered_side or depths.size > max_covered_side {
     panic("a pass's span is within the same limits as its row's")
@@ -59,6 +150,10 @@ fn find_safe(
   is_plain: Bool,
 ) -> List<Bool> {
   require 0 <= first <= last < chart.speeds.size
+  proved require chart.has_ranges_of(job)
+
+  claim result.size == last - first + 1
+  claim every i, safe in result { safe == is_safe(job, chart, first + i, depth) }
 
   speeds = Speeds { ..job.speeds_rpm, from: chart.speeds[first], to: chart.speeds[last] }
   own = labeling.chart_of(job, speeds.list(), [depth], is_plain)
@@ -73,6 +168,38 @@ fn find_safe(
   })
 }
 
+// The row has no passes yet, and ones of this depth wouldn't be too deep for it.
+fn is_waiting(chart: Chart, cell: Cell, plan: Passes?, depth: Millimeters) -> Bool {
+  plan is none and depth <= chart.depths[cell.row]
+}
+
+// The first and last columns that have such a row, if any does.
+fn waiting_columns(
+  chart: Chart,
+  picks: [Cell],
+  plans: [Passes?],
+  depth: Millimeters,
+) -> (Int, Int)? {
+  proved require plans.size == picks.size, every cell in picks { chart.has(cell) }
+
+  claim if result is some((first, last)) { 0 <= first <= last < chart.speeds.size }
+  claim every i, cell in picks {
+    if is_waiting(chart, cell, plans[i], depth) {
+      result is some((first, last)) and first <= cell.column <= last
+    }
+  }
+
+  var first = chart.speeds.size, last = -1
+  for i, cell in picks {
+    if is_waiting(chart, cell, plans[i], depth) {
+      first = min(first, cell.column)
+      last = max(last, cell.column)
+    }
+  }
+
+  if first <= last { (first, last) } else { none }
+}
+
 // Returns the fewest safe passes for each of `picks`, or none where that's more than `max_passes`.
 // Each count is tried for all the rows at once, so that they can share the lanes and their spans.
 pub fn plan(
@@ -82,22 +209,56 @@ pub fn plan(
   stock: Millimeters,
   is_plain: Bool,
 ) -> List<Passes?> {
-  var plans: List<Passes?> = List.filled(picks.size, none)
-  for count in 1..max_passes + 1 {
-    passes = split(stock, count)
-    var waiting = List<Int>(), first = chart.speeds.size, last = -1
-    for i, cell in picks {
-      if plans[i] is none and passes.depth <= chart.depths[cell.row] {
-        waiting.push(i)
-        first = min(first, cell.column)
-        last = max(last, cell.column)
-      }
+  proved require chart.has_ranges_of(job),
+    every cell in picks {
+      chart.has(cell) and advice.fits_power(job, chart.setting(cell))
     }
 
-    if waiting.is_empty() { continue }
-    is_safe = find_safe(job, chart, first, last, passes.depth, is_plain)
-    for i in waiting {
-      if is_safe[picks[i].column - first] { plans[i] = passes }
+  claim if is_plain { survey.label_all never called } else { plain.label_all never called }
+  claim result.size == picks.size
+
+  claim every i, cell in picks { is_fewest(job, chart, cell, stock, result[i], 99) }
+
+  // No stock is left on the part, no pass cuts air, and none is deeper than its row or needs more
+  // power.
+  claim every i, cell in picks {
+    if result[i] is some(passes) {
+      (passes.count - 1) * passes.depth.units < stock.units <= passes.count * passes.depth.units
+        and passes.depth <= chart.depths[cell.row]
+        and advice.fits_power(job, Setting { rpm: chart.speeds[cell.column], depth: passes.depth })
+    }
+  }
+
+  var plans: List<Passes?> = List.filled(picks.size, none)
+  for count in 1..max_passes + 1 {
+    invariant plans.size == picks.size
+    invariant every i, cell in picks { is_fewest(job, chart, cell, stock, plans[i], count - 1) }
+
+    passes = split(stock, count)
+    prove every depth: Millimeters {
+      if is_share(depth, stock, count) { depth == passes.depth }
+    }
+
+    (first, last) = waiting_columns(chart, picks, plans, passes.depth) else continue
+    is_safe_at = find_safe(job, chart, first, last, passes.depth, is_plain)
+    spec before = plans
+    for i, cell in picks {
+      invariant plans.size == picks.size
+      invariant every j in i..picks.size { plans[j] == before[j] }
+      invariant every j in 0..i { is_fewest(job, chart, picks[j], stock, plans[j], count) }
+
+      if is_waiting(chart, cell, plans[i], passes.depth) and is_safe_at[cell.column - first] {
+        plans[i] = passes
+      }
+    }
+  }
+
+  // If the last pass had nothing left to cut, one fewer would have had the same depth.
+  prove every i in 0..picks.size {
+    if plans[i] is some(passes) { (passes.count - 1) * passes.depth.units < stock.units }
+  } by {
+    if plans[i] is some(passes) {
+      prove if passes.count > 1 { not is_share(passes.depth, stock, passes.count - 1) }
     }
   }
 

@@ -207,21 +207,56 @@ pub fn depth_span(depths: Depths, tolerance: Tolerance, i: Int) -> Span {
   Span { first: max(middle - reach.down, 0), last: middle + reach.up }
 }
 
-// The depths in the span of one that may be between the chart's steps, or below them all. This
-// leaves out depths of zero or less, and is none if the span is too deep to be simulated.
+// Whether the depth that's `row` steps above the chart's first is in the span of `depth`, which
+// needn't be on a step. It is unless a step nearer is already a full step away, and far enough.
+pub spec fn has_row(depth: Millimeters, depths: Depths, tolerance: Tolerance, row: Int) -> Bool {
+  opaque
+  spec (off, step) = (tolerance.material_percent.units, depths.step.units)
+  spec other = depths.from.units + row * step
+  depth.units - 2 * step < other < depth.units + 2 * step
+    or ((other + step) * 100_000 > depth.units * (100_000 - off)
+      and (other - step) * 100_000 < depth.units * (100_000 + off))
+}
+
+// The ends of that span, in steps above the chart's first depth, apart from depths of zero or less.
+pub fn rows_around(depth: Millimeters, depths: Depths, tolerance: Tolerance) -> Span {
+  claim never panics
+  claim result.first <= result.last
+  claim every row: Int {
+    (has_row(depth, depths, tolerance, row) and depths.from.units + row * depths.step.units > 0)
+      == (result.first <= row <= result.last)
+  }
+
+  (from, step) = (depths.from.units, depths.step.units)
+  reach = max((depth.units * tolerance.material_percent.units).ceil_div(whole), step)
+  Span {
+    first: max((depth.units - reach - from).floor_div(step), (1 - from).ceil_div(step)),
+    last: (depth.units + reach - from).ceil_div(step),
+  }
+}
+
+pub spec fn Span.has_depths(self, depths: Depths, list: [Millimeters]) -> Bool {
+  list.size == @last - @first + 1 and every at, depth in list {
+    depth.units == depths.from.units + (@first + at) * depths.step.units
+  }
+}
+
+// The depths in the span of one that may be between the chart's steps, or below them all. This is
+// none if the span is too deep to be simulated.
 pub fn depths_around(
   depth: Millimeters,
   depths: Depths,
   tolerance: Tolerance,
 ) -> List<Millimeters>? {
-  (from, step) = (depths.from.units, depths.step.units)
-  reach = max((depth.units * tolerance.material_percent.units).ceil_div(whole), step)
-  first_row = max((depth.units - reach - from).floor_div(step), (1 - from).ceil_div(step))
-  last_row = (depth.units + reach - from).ceil_div(step)
-  if from + last_row * step > max_depth_um { return none }
+  spec ends = rows_around(depth, depths, tolerance)
+  claim (result is none) == (depths.from.units + ends.last * depths.step.units > 1_000_000)
+  claim if result is some(list) { ends.has_depths(depths, list) }
+
+  rows = rows_around(depth, depths, tolerance)
+  if depths.from.units + rows.last * depths.step.units > max_depth_um { return none }
 
   List.filled_by(
-    last_row - first_row + 1,
-    i => Millimeters(depths.from + depths.step * (first_row + i)),
+    rows.last - rows.first + 1,
+    i => Millimeters(depths.from + depths.step * (rows.first + i)),
   )
 }

@@ -55,6 +55,44 @@ proof fn block_decides(
   }
 }
 
+// The same for a cut at the `i`th of `speeds`, where `wide` has just the depths in its span.
+proof fn strip_decides(
+  job: Job,
+  tolerance: Tolerance,
+  wide: Chart,
+  speeds: Speeds,
+  i: Int,
+  cut: Setting,
+  across: Span,
+) {
+  spec cover = span.speed_cover(speeds, tolerance)
+  spec up = Span { first: 0, last: wide.depths.size - 1 }
+
+  require is_strip_map(wide, job, tolerance, speeds, cut.depth)
+  require 0 <= i < speeds.count(), cut.rpm == speeds.from + i * speeds.step
+  require across.is_of_speed(speeds, tolerance, cover, i)
+
+  claim is_stable_block(wide, across, up) == is_firm_cut(job, tolerance, cut)
+
+  // The chart's first depth, at the cut's speed, would be at (x, y) in `wide`.
+  spec (x, y) = (cover.before + i, -span.rows_around(cut.depth, job.depths_mm, tolerance).first)
+  spec origin = Setting { rpm: cut.rpm, depth: job.depths_mm.from }
+  prove every column in 0..wide.speeds.size {
+    every row in 0..wide.depths.size {
+      is_stable_nearby(job, origin, column - x, row - y) == (wide.label(column, row) == :stable)
+    }
+  }
+
+  if is_firm_cut(job, tolerance, cut) {
+    prove span.has_speed(cut.rpm, speeds.step, tolerance, across.first - x)
+    prove span.has_speed(cut.rpm, speeds.step, tolerance, across.last - x)
+    prove span.has_row(cut.depth, job.depths_mm, tolerance, -y)
+    prove is_stable_nearby(job, origin, across.first - x, -y)
+    prove is_stable_nearby(job, origin, across.last - x, -y)
+    prove across.is_within(wide.speeds.size)
+  }
+}
+
 // `line` is true all along `first..end`, and that run starts no sooner.
 spec fn is_run(line: [Bool], first: Int, end: Int) -> Bool {
   0 <= first <= end <= line.size
