@@ -53,27 +53,9 @@ pub proof fn cuts_on_a_step_agree(job: Job, tolerance: Tolerance, cut: Setting, 
 
   claim is_firm_cut(job, tolerance, cut) == is_firm(job, tolerance, cut)
 
-  spec origin = Setting { rpm: cut.rpm, depth: job.depths_mm.from }
   prove every above: Int {
     span.has_row(cut.depth, job.depths_mm, tolerance, row + above)
       == span.has_depth(cut.depth.units, step, tolerance, above)
-  }
-
-  prove every right: Int {
-    every above: Int {
-      is_stable_nearby(job, origin, right, row + above) == is_stable_nearby(job, cut, right, above)
-    }
-  }
-
-  prove every other: Int {
-    span.has_row(cut.depth, job.depths_mm, tolerance, other)
-      == span.has_depth(cut.depth.units, step, tolerance, other - row)
-  }
-
-  prove every right: Int {
-    every other: Int {
-      is_stable_nearby(job, origin, right, other) == is_stable_nearby(job, cut, right, other - row)
-    }
   }
 }
 

@@ -87,9 +87,6 @@ proof fn strip_decides(
     prove span.has_speed(cut.rpm, speeds.step, tolerance, across.first - x)
     prove span.has_speed(cut.rpm, speeds.step, tolerance, across.last - x)
     prove span.has_row(cut.depth, job.depths_mm, tolerance, -y)
-    prove is_stable_nearby(job, origin, across.first - x, -y)
-    prove is_stable_nearby(job, origin, across.last - x, -y)
-    prove across.is_within(wide.speeds.size)
   }
 }
 
