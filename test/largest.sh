@@ -35,3 +35,15 @@ grep -q ',stable,yes$' cells.csv
 grep -q ',stable,no$' cells.csv
 grep -q '^10  ' out
 tail -n 1 chart.svg | grep -q '</svg>'
+
+# Its passes, whose spans are simulated too.
+"$PROGRAM" wide.json --stock 200 > out
+grep -q '^ 1  48870     3.348 .*  60    3.334$' out
+
+# A pass that's between two steps can span one more depth than its row. Here that makes 4,000.
+sed 's/"stiffness_n_per_um": 1 /"stiffness_n_per_um": 1000 /
+  s/"from": 36000, "to": 55990, "step": 10/"from": 36000, "to": 36000, "step": 1000/
+  s/"from": 2, "to": 5.998/"from": 7.996, "to": 7.996/' wide.json > deep.json
+
+"$PROGRAM" deep.json --stock 7.995 > out
+grep -q '^1  36000     7.996 .*  1    7.995$' out

@@ -23,6 +23,7 @@ expect_text err 'no such file or folder'
 
 expect_exit 0 "$PROGRAM" --help
 expect_text out usage
+expect_text out '--stock MM'
 
 example=$(dirname "$0")/../examples/aluminum.json
 expect_exit 0 "$PROGRAM" "$example" --svg chart.svg
@@ -44,6 +45,13 @@ expect_text chart.svg '<title>1: 15500 rpm, 9.100 mm</title>'
 cmp plain.csv warm.csv
 expect_exit 0 "$PROGRAM" "$example" --csv cells.csv
 cut -d , -f 1-3 warm.csv | cmp - cells.csv
+
+# At this speed, 4.36 mm is smooth and 4 mm isn't, so 8 mm can't come off in two passes.
+sed 's/"speeds_rpm": .*/"speeds_rpm": { "from": 18980, "to": 18980, "step": 20 },/' \
+  "$(dirname "$example")/fine_aluminum.json" > pocket.json
+expect_exit 0 "$PROGRAM" --stock 8 pocket.json
+grep -q '^ 1  18980     4.360 .*  3    2.667  edge$' out
+"$PROGRAM" pocket.json --stock 8 --plain | cmp - out
 
 expect_exit 2 "$PROGRAM" "$example" --top 0
 expect_text err '1 to 4000000'
