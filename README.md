@@ -31,6 +31,26 @@ Here's part of what that prints:
 The two outputs and the job have to be different files. The exit code is 2 for a bad job or option,
 and 3 if an output can't be written.
 
+## Splitting the stock into passes
+`--stock MM` is the whole depth to take off, from 0.001 to 1,000, with up to three decimal places. It
+adds two columns to the list, as in `tmp/chatter examples/aluminum.json -n 3 --stock 25`:
+
+         rpm  depth mm  feed mm/min  cm3/min     kW  passes  pass mm
+    1  15600    10.000       5616.0   561.60  7.488       3    8.334  edge
+    2  15700     9.900       5652.0   559.55  7.461       3    8.334
+    3  15500    10.000       5580.0   558.00  7.440       3    8.334  edge
+
+`passes` is the fewest equal passes that will do at the row's speed and feed, with none deeper than
+the row. `pass mm` is the stock divided by that, rounded up, so the control has to trim the last
+pass. Both are `-` if it would take more than 99. The other columns are still for the row's own depth.
+
+**A row may take more passes than a calculator would give.** A smooth pocket can lie above chatter,
+so a shallower cut isn't always smooth. Each pass depth is simulated, even between the chart's depths
+or below them, and has to meet the same rules as a row: it's stable, so are the chart's cells within
+one step of it, and with a tolerance it's firm. If it doesn't, one more pass is tried. A pass that's
+more than a step below the chart has no neighbors there, so only a tolerance gives it a margin. The
+trimmed last pass, which is under 0.1 mm shallower, isn't simulated separately.
+
 ## The job file
 Start from [examples/aluminum.json](examples/aluminum.json). Every field but `tolerance` is required.
 Lengths, power and percentages may have three decimal places.
@@ -132,7 +152,8 @@ about twice as long. `--plain` takes 0.3 s on the first.
 
 A tolerance adds the time for the cells beyond the chart's edges. At 2% and 10%, the examples take
 about 5 to 20% longer. The largest spans, of 4,000 by 4,000 cells, take the last job about three times
-as long, and 24 MB.
+as long, and 24 MB. `--stock` adds little, unless a long list has a wide tolerance: with those largest
+spans, passes for all 750,000 firm settings take about 20 s.
 
 Time grows with how long the slowest mode rings, so a 10 Hz mode with hardly any damping can take
 minutes for one cell. On a chart of slow cuts, the check takes up to twice as long as the simulation,
@@ -146,8 +167,10 @@ or much longer with dozens of modes.
 | tooth, batch, survey | The same in SIMD lanes, on all cores |
 | model, proofs/ | The same as a formula, which both are proved to follow, and the proofs' lemmas |
 | vetting, linear, polynomial | Which stable labels the linear theory has to confirm, and its solver |
+| labeling | The chosen simulation and then the vetting, for any speeds and depths |
 | span, firmness | How far a tolerance's spans reach, and which settings are firm |
 | labels, chart, advice | The labels, four to a byte, and the choice of settings |
+| passes | The fewest safe passes for each setting |
 | text_chart, svg_chart, report | The output |
 
 ## What's proved
@@ -180,6 +203,12 @@ label, and whether a real cut would agree is only tested.
 - **A setting is firm just if every cell in its span is stable,** on the chart or off it. A span
   depends only on its setting, the tolerance and the steps, and takes in every speed and depth that
   the tolerance allows.
+- **A row's passes take off all of the stock, and none is deeper than the row** or over the power
+  limit. The last always has something left to cut.
+- **A pass's depth is stable at its row's speed,** as are the chart's cells within one step of it.
+  With a tolerance, so is every cell in its span. No fewer equal passes would meet these rules, and a
+  row only has none if no count up to 99 would. Those passes are the ones that are passed on to be
+  printed, and without `--stock` there are none.
 
 ## What's only tested
 - **The physics.** Both simulations take their numbers from src/mechanics.stet, so the proofs would
@@ -191,7 +220,8 @@ label, and whether a real cut would agree is only tested.
   which are accepted so that fast cuts take no longer. With fewer than ten vibrations from one tooth
   to the next, a search found such a cell at 9 of 86,000 random speeds. It's usually at the very
   bottom of a smooth pocket, or alone amid chatter, and the lone kind has also been seen once at 38
-  vibrations. Its neighbors keep it off the list, unless the chart's steps are under about 1%.
+  vibrations. Its neighbors keep it off the list, unless the chart's steps are under about 1%. With no
+  tolerance, a pass that's below the chart lacks that protection.
 - That a cell's label doesn't depend on the tolerance, or on where the chart starts or ends. That's
   what keeps a setting firm on any chart with the same steps.
 - That a job is refused just when its spans cover more than 4,000 speeds or depths.
@@ -201,9 +231,11 @@ label, and whether a real cut would agree is only tested.
 - That the processor's vector instructions do what the source says. A script compares the built
   program with `--plain`, cell for cell.
 - That cuts do get stopped early, which only affects the time.
-- Reading the job file, telling whether an output is the job file or the other output, and all
-  that's printed or saved.
+- That `--stock` changes nothing but its two columns.
+- Reading the job file and the options, telling whether an output is the job file or the other
+  output, and all that's printed or saved.
 
 ## What's checked as it runs
 A job's numbers are checked against their ranges as it's read. The force for each unit of chip is
-checked to be finite, which the proof about a tooth out of the metal relies on.
+checked to be finite, which the proof about a tooth out of the metal relies on. A pass's span is
+checked to cover at most 4,000 speeds and depths, which follows from the limit on its row's.
