@@ -174,41 +174,39 @@ or much longer with dozens of modes.
 | text_chart, svg_chart, report | The output |
 
 ## What's proved
-These cover every job. They say nothing about a run that panics. "Stable" here is the program's
-label, and whether a real cut would agree is only tested.
+These hold for every job, unless the run panics. "Stable" here is the program's label. Whether a real
+cut would agree is only tested, and so is printing or saving the answers.
 
-- **Every cell gets the label that `--plain` gives it,** in its own place on the chart.
-  Each lane has the plain simulation's numbers to the bit after every pass, and a restarted lane
-  keeps nothing of its last cut. Once a set of lanes has been set up, it finishes without a panic.
-- **Stopping a cut early never changes its label,** because the rest of a window can't lower its
-  ripple.
-- `--plain` runs the plain simulation and not the SIMD one. The limits in package.stet keep the
-  plain one from calling the lanes' code.
-- The chart has the job's speeds and depths, in order, from `from` to the last step that isn't past
-  `to`.
-- **A tooth that has left the metal** cuts nothing and leaves its chip for the next tooth, in both
-  simulations. It adds no force, unless the other teeth's force has already overflowed. With every
-  tooth clear of the metal, the force is exactly zero.
-- The simulation calls a cut stable just when its ripple is at most 0.01% in two windows in a row,
-  before it has had another label. It never does if the cut has overflowed.
-- **A slow or deep cut only stays stable if the program's solver finds it smooth,** or finds so one
-  at that speed that's at most 5% shallower. The check only ever changes stable to unclear, and never
-  for a cut that the solver finds smooth. That the solver is right, and which cuts count as slow or
-  deep, are only tested.
-- **Each recommended setting** is stable, has only stable neighbors on the job's chart, and is
-  within the power limit, with no rounding. With a tolerance, it's also firm, and its power is that
-  of the hardest material. None is listed twice. They come fastest first, with the shallower first in
-  a tie, and such a setting is only left out if the list is full of better ones. That list is the one
-  that's passed on to be printed and drawn.
-- **A setting is firm just if every cell in its span is stable,** on the chart or off it. A span
-  depends only on its setting, the tolerance and the steps, and takes in every speed and depth that
-  the tolerance allows.
+**The chart**
+- It has the job's speeds and depths, in order, from `from` to the last step that isn't past `to`.
+- **Every cell gets the label that `--plain` gives it,** even if its simulation is stopped early.
+  `--plain` never runs the SIMD simulation.
+- **A tooth that has left the metal** cuts nothing, and leaves its chip for the next tooth. It adds no
+  force, unless the other teeth's force has already overflowed.
+- A cut is only stable once its ripple is at most 0.01% at two checks in a row.
+- **A slow or deep cut is only stable if the program's solver of the linear theory finds it smooth,**
+  at that depth or one at most 5% shallower. This check only changes stable to unclear, and never for
+  a cut that the solver finds smooth. That the solver is right, and which cuts count as slow or deep,
+  are only tested.
+- **A setting is firm if every cell in its span is stable, and not otherwise.** That includes cells
+  off the chart. A span reaches at least as far as the tolerance, and depends only on the setting,
+  the tolerance and the steps. It holds only cells on the chart's steps, so **on a coarse chart, a
+  firm setting can still chatter within its tolerance.**
+
+**The list**
+- **Each row is stable, has only stable neighbors on the chart, and is within the power limit,** with
+  no rounding. With a tolerance, it's also firm, and its power is that of the hardest material.
+- The rows are the fastest such settings, in order, with the shallower first in a tie. None is listed
+  twice, and none is left out while the list has room.
+
+**The passes**
 - **A row's passes take off all of the stock, and none is deeper than the row** or over the power
   limit. The last always has something left to cut.
-- **A pass's depth is stable at its row's speed,** as are the chart's cells within one step of it.
-  With a tolerance, so is every cell in its span. No fewer equal passes would meet these rules, and a
-  row only has none if no count up to 99 would. Those passes are the ones that are passed on to be
-  printed, and without `--stock` there are none.
+- **The depth in `pass mm` is stable at the row's speed,** as are any of the chart's cells within one
+  step of it. With a tolerance, it's also firm. Without one, **a pass below the chart can be at the
+  very edge of chatter.** The trimmed last pass isn't proved to be stable.
+- No fewer equal passes would meet these rules, and a row only has `-` if no count up to 99 would.
+  Without `--stock`, there are no passes.
 
 ## What's only tested
 - **The physics.** Both simulations take their numbers from src/mechanics.stet, so the proofs would
