@@ -863,3 +863,68 @@ test "the stock changes neither the picture nor the CSV" with scenarios {
     expect read_file("a.csv") is some(cells) and read_file("b.csv") == cells
   })
 }
+
+test "a firm setting that chatters between the chart's speeds is marked" with scenarios {
+  set_time_limit(120s)
+  var machine = samples.fine_example()
+  machine.speeds_rpm = job.Speeds { from: 15_000, to: 16_000, step: 500 }
+  machine.depths_mm = job.Depths { from: 1.5, to: 2, step: 0.1 }
+  machine.tolerance = job.Tolerance { frequency_percent: 2, material_percent: 10 }
+  expect_report(machine, """
+          mm
+       2.000 |:::
+       1.900 |::.
+       1.800 |:..
+       1.700 |...
+       1.600 |...
+       1.500 |...
+              +--
+         rpm  15000
+
+    . 12 firm   : 6 marginal   ? 0 unclear   # 0 unstable
+
+    Tolerance: 2% in frequency, 10% in material
+    The fastest settings that are firm and need at most 15 kW:
+         rpm  depth mm  feed mm/min  cm3/min     kW
+    1  16000     1.900       6400.0   121.60  1.783  coarse
+    2  16000     1.800       6400.0   115.20  1.690  coarse
+    3  15500     1.800       6200.0   111.60  1.637  coarse
+    coarse: chatter could lie between the chart's speeds, so try steps of 155 rpm or less
+    Without the tolerance: 16000 rpm, 2.000 mm, 128.00 cm3/min
+
+    """)
+}
+
+test "a step of exactly 2% isn't coarse, and the mark follows the passes" with scenarios {
+  set_time_limit(120s)
+  var machine = samples.tolerant_example()
+  machine.speeds_rpm = job.Speeds { from: 14_880, to: 15_810, step: 310 }
+  machine.depths_mm = job.Depths { from: 4, to: 6, step: 0.5 }
+  expect_passes(
+    machine,
+    "-n 4 --stock 20",
+    """
+            mm
+         6.000 |:...
+         5.500 |....
+         5.000 |....
+         4.500 |....
+         4.000 |....
+                +---
+           rpm  14880
+
+      . 19 firm   : 1 marginal   ? 0 unclear   # 0 unstable
+
+      Tolerance: 2% in frequency, 10% in material
+      The fastest settings that are firm and need at most 7.5 kW:
+           rpm  depth mm  feed mm/min  cm3/min     kW  passes  pass mm
+      1  15810     6.000       5691.6   341.50  5.009       4    5.000
+      2  15500     6.000       5580.0   334.80  4.910       4    5.000
+      3  15190     6.000       5468.4   328.10  4.812       4    5.000  coarse
+      4  15810     5.500       5691.6   313.04  4.591       4    5.000
+      coarse: chatter could lie between the chart's speeds, so try steps of 151 rpm or less
+      Without the tolerance: 15810 rpm, 6.000 mm, 341.50 cm3/min
+
+      """,
+  )
+}

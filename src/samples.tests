@@ -9,10 +9,16 @@ import ./mechanics { Setting }
 import ./verdict { Label }
 
 pub const example_text: Str = embed "../examples/aluminum.json"
+const fine_example_text: Str = embed "../examples/fine_aluminum.json"
 
 // The example: three teeth, and two modes along each axis.
 pub fn example() -> Job {
   job.parse(example_text) catch _ { panic("the example is valid") }
+}
+
+// The fine chart in aluminum: four teeth, and four modes along each axis.
+pub fn fine_example() -> Job {
+  job.parse(fine_example_text) catch _ { panic("the example is valid") }
 }
 
 // The example, with measurements that may be 2% off in frequency and 10% in material.
