@@ -1,3 +1,5 @@
+import random
+import ./labels { Labels }
 import ./samples
 
 test "a setting on the chart's edge is marked" {
@@ -25,6 +27,39 @@ test "with a tolerance, the list says so, and no setting is marked" {
     1  3000     2.000       1080.0    21.60  0.317
 
     """
+}
+
+// The lines after the list's headings, if its rows have these speeds and the chart has this step.
+fn listed_lines(tolerance: Tolerance?, speeds: [job.Rpm], step: job.RpmStep) -> List<Text> {
+  speeds_rpm = job.Speeds { from: speeds[0], to: speeds[0], step }
+  chart = Chart { speeds, depths: [1], labels: Labels.of(List.filled(speeds.size, :stable)) }
+  picks = List.filled_by(speeds.size, column => Cell { column, row: 0 })
+  text = recommendations(Job { ..samples.example(), speeds_rpm, tolerance }, chart, picks)
+  text.lines()[if tolerance is none { 2 } else { 3 }..].map(line => "{line}")
+}
+
+test "a row is marked just if it can drift over 1% from every speed that was judged" (seed: u64) {
+  var rng = random.new(seed)
+  step = 3 + rng.below(2000)
+  spread = each(1, 10 * step)
+  speeds = List.filled_by(4, _ => job.Rpm(50 * step - spread + rng.below(2 * spread + 1)))
+  frequency_percent = job.FrequencyPercent(job.Thousandths.units(1 + rng.below(20_000)))
+  tolerance = Tolerance { frequency_percent, material_percent: 0 }
+  lines = listed_lines(tolerance, speeds, step)
+  exposed = speeds.filter(rpm => F64(step) / 2.0 > F64(rpm) / 100.0)
+  for i, rpm in speeds { expect lines[i].ends_with("  coarse") == exposed.has(rpm) }
+  expect lines.size == speeds.size + min(exposed.size, 1)
+
+  // Taking the advice clears every mark.
+  if exposed.min() is some(lowest) {
+    expect lines[speeds.size].ends_with("so try steps of {lowest / 100} rpm or less")
+    expect not listed_lines(tolerance, speeds, lowest / 100).any(line => line.contains("coarse"))
+  }
+}
+
+test "no step is coarse if the modes can't drift" {
+  tolerance: Tolerance? = each(none, Tolerance { frequency_percent: 0, material_percent: 50 })
+  expect not listed_lines(tolerance, [100], 500_000).any(line => line.contains("coarse"))
 }
 
 expect tolerance_line(Tolerance { frequency_percent: 0, material_percent: 10.25 })
