@@ -107,8 +107,12 @@ any other stable cell is **marginal**. Only firm settings are listed.
   less counts as stable. A cell below 100 rpm, above 500,000 rpm or deeper than 1,000 mm doesn't.
 - A job is refused if its spans together cover more than 4,000 speeds or 4,000 depths.
 
-**A tolerance doesn't cover** an error in damping, modes that drift apart, or chatter that lies
-between a coarse chart's steps.
+**Chatter can lie between the chart's speeds.** So if `frequency_percent` is above 0, a row is marked
+`coarse` when the step between speeds is more than 2% of its rpm. A line after the list then suggests
+a step of 1% of the lowest marked rpm, rounded down. The mark doesn't change what's firm, or the rows'
+order. **Unmarked rows, too, are only judged at the chart's steps.**
+
+**A tolerance doesn't cover** an error in damping, or modes that drift apart.
 
 ## How it works
 The teeth are straight and evenly spaced, and a tooth's force is in proportion to its chip. There's

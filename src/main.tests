@@ -424,10 +424,11 @@ test "the hardest material may need exactly the power limit" with scenarios {
       Tolerance: 2.5% in frequency, 25% in material
       The fastest settings that are firm and need at most 4.5 kW:
            rpm  depth mm  feed mm/min  cm3/min     kW
-      1  15000     5.000       5400.0   270.00  4.500
-      2  16000     4.500       5760.0   259.20  4.320
-      3  15500     4.500       5580.0   251.10  4.185
-      4  15000     4.500       5400.0   243.00  4.050
+      1  15000     5.000       5400.0   270.00  4.500  coarse
+      2  16000     4.500       5760.0   259.20  4.320  coarse
+      3  15500     4.500       5580.0   251.10  4.185  coarse
+      4  15000     4.500       5400.0   243.00  4.050  coarse
+      coarse: chatter could lie between the chart's speeds, so try steps of 150 rpm or less
       Without the tolerance: 16000 rpm, 5.500 mm, 316.80 cm3/min
 
       """,
@@ -542,10 +543,11 @@ test "a speed below 100 rpm isn't stable, but a depth of zero is" with scenarios
       Tolerance: 2% in frequency, 10% in material
       The fastest settings that are firm and need at most 7.5 kW:
          rpm  depth mm  feed mm/min  cm3/min     kW
-      1  300     0.200        108.0     0.22  0.003
-      2  200     0.200         72.0     0.14  0.002
-      3  300     0.100        108.0     0.11  0.002
-      4  200     0.100         72.0     0.07  0.001
+      1  300     0.200        108.0     0.22  0.003  coarse
+      2  200     0.200         72.0     0.14  0.002  coarse
+      3  300     0.100        108.0     0.11  0.002  coarse
+      4  200     0.100         72.0     0.07  0.001  coarse
+      coarse: chatter could lie between the chart's speeds, so try steps of 2 rpm or less
       Without the tolerance: 300 rpm, 0.200 mm, 0.22 cm3/min
 
       """,

@@ -2,8 +2,12 @@
 import unicode
 import ./advice
 import ./chart { Cell, Chart, Grade }
-import ./job { Job, Tolerance }
+import ./job { Job, Rpm, Tolerance }
 import ./passes { Passes }
+
+// These are steps between speeds, as shares of a row's speed.
+const max_fine_step_percent = 2
+const suggested_step_percent = 1
 
 pub fn tolerance_line(tolerance: Tolerance) -> Text {
   frequency = tolerance.frequency_percent.text().without_trailing_zeros()
@@ -30,6 +34,13 @@ fn heading(job: Job, has_picks: Bool) -> Text {
 // With a tolerance, the cells beyond the chart's edge have been simulated too.
 fn needs_edge_mark(job: Job, chart: Chart, cell: Cell) -> Bool {
   job.tolerance is none and chart.is_on_edge(cell)
+}
+
+// A span holds only the chart's steps, so wide ones can hide chatter that the modes drift into.
+fn needs_coarse_mark(job: Job, rpm: Rpm) -> Bool {
+  job.tolerance is some(tolerance)
+    and tolerance.frequency_percent > 0
+    and 100 * job.speeds_rpm.step > max_fine_step_percent * rpm
 }
 
 fn pass_columns(plan: Passes?) -> List<Text> {
@@ -63,12 +74,20 @@ pub fn recommendations(
     ]
     if plans is some(all) { row.append(pass_columns(all[i])) }
     if needs_edge_mark(job, chart, cell) { row.push("edge") }
+    if needs_coarse_mark(job, setting.rpm) { row.push("coarse") }
     rows.push(row)
   }
 
   text.add(unicode.format_table(rows, List.filled(rows[0].size, unicode.Align.right)))
   if picks.any(cell => needs_edge_mark(job, chart, cell)) {
     text.add("edge: on the chart's edge, so chatter could start just beyond it\n")
+  }
+
+  speeds = picks.map(cell => chart.speeds[cell.column])
+  if speeds.filter(rpm => needs_coarse_mark(job, rpm)).min() is some(lowest) {
+    step = lowest * suggested_step_percent / 100
+    text.add("coarse: chatter could lie between the chart's speeds, ")
+    text.add("so try steps of {step} rpm or less\n")
   }
 
   text

@@ -18,13 +18,14 @@ test "a setting on the chart's edge is marked" {
 expect recommendations(samples.example(), samples.chart_of(["#"]), [])
   == "No setting is stable, has only stable neighbors and needs at most 7.5 kW.\n"
 
-test "with a tolerance, the list says so, and no setting is marked" {
+test "with a tolerance, the list says so, and no setting is marked as on the edge" {
   chart = samples.firm_chart_of(["...", "...", "..."])
   expect recommendations(samples.tolerant_example(), chart, [Cell { column: 2, row: 1 }]) == """
     Tolerance: 2% in frequency, 10% in material
     The fastest settings that are firm and need at most 7.5 kW:
         rpm  depth mm  feed mm/min  cm3/min     kW
-    1  3000     2.000       1080.0    21.60  0.317
+    1  3000     2.000       1080.0    21.60  0.317  coarse
+    coarse: chatter could lie between the chart's speeds, so try steps of 30 rpm or less
 
     """
 }
