@@ -930,3 +930,76 @@ test "a step of exactly 2% isn't coarse, and the mark follows the passes" with s
       """,
   )
 }
+
+test "a robot's smooth cuts are all stable" with scenarios {
+  set_time_limit(120s)
+  expect_report(samples.robot(), """
+          mm
+       5.000 |.............
+       4.500 |.............
+       4.000 |.............
+       3.500 |.............
+       3.000 |.............
+       2.500 |.............
+       2.000 |.............
+       1.500 |.............
+       1.000 |.............
+       0.500 |.............
+              +---------+--
+         rpm  18000     23000
+
+    . 130 stable   ? 0 unclear   # 0 unstable
+
+    The fastest settings that have only stable neighbors and need at most 7.5 kW:
+         rpm  depth mm  feed mm/min  cm3/min     kW
+    1  24000     5.000       9600.0   240.00  3.200  edge
+    2  23500     5.000       9400.0   235.00  3.133  edge
+    3  23000     5.000       9200.0   230.00  3.067  edge
+    edge: on the chart's edge, so chatter could start just beyond it
+
+    """)
+}
+
+test "a dozen modes that are as good as rigid cost a tool none of its list" with scenarios {
+  set_time_limit(120s)
+  var modes: job.Modes = [
+    job.Mode { axis: :y, frequency_hz: 1062.7, damping_ratio: 0.047, stiffness_n_per_um: 58.78 },
+    job.Mode { axis: :y, frequency_hz: 1234.1, damping_ratio: 0.054, stiffness_n_per_um: 2.98 },
+  ]
+
+  for i in 0..12 {
+    (axis, frequency_hz) = (job.Axis.all[i % 2], F64(1000 + 10 * i))
+    modes.push(job.Mode { axis, frequency_hz, damping_ratio: 0.047, stiffness_n_per_um: 1e6 })
+  }
+
+  machine = Job {
+    spindle: job.Spindle { power_limit_kw: 30, modes },
+    cutter: job.Cutter { teeth: 8, diameter_mm: 12 },
+    material: job.Material { tangential_n_per_mm2: 2500, radial_n_per_mm2: 600 },
+    cut: job.Cut { milling: :down, width_mm: 12, feed_per_tooth_mm: 0.1 },
+    speeds_rpm: job.Speeds { from: 8000, to: 8100, step: 50 },
+    depths_mm: job.Depths { from: 0.2, to: 0.6, step: 0.2 },
+  }
+
+  expect_report(
+    machine,
+    """
+            mm
+         0.600 |...
+         0.400 |...
+         0.200 |...
+                +--
+           rpm  8000
+
+      . 9 stable   ? 0 unclear   # 0 unstable
+
+      The fastest settings that have only stable neighbors and need at most 30 kW:
+          rpm  depth mm  feed mm/min  cm3/min     kW
+      1  8100     0.600       6480.0    46.66  1.944  edge
+      2  8050     0.600       6440.0    46.37  1.932  edge
+      edge: on the chart's edge, so chatter could start just beyond it
+
+      """,
+    top: 2,
+  )
+}

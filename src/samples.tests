@@ -68,6 +68,27 @@ pub fn slender() -> Job {
   }
 }
 
+// A robot's arm, whose six modes each take dozens of teeth to vibrate once.
+pub fn robot() -> Job {
+  modes: job.Modes = [
+    Mode { axis: :x, frequency_hz: 12.0, damping_ratio: 0.05, stiffness_n_per_um: 0.5 },
+    Mode { axis: :y, frequency_hz: 15.0, damping_ratio: 0.05, stiffness_n_per_um: 0.5 },
+    Mode { axis: :x, frequency_hz: 20.0, damping_ratio: 0.05, stiffness_n_per_um: 1.0 },
+    Mode { axis: :y, frequency_hz: 24.0, damping_ratio: 0.05, stiffness_n_per_um: 1.0 },
+    Mode { axis: :x, frequency_hz: 30.0, damping_ratio: 0.05, stiffness_n_per_um: 2.0 },
+    Mode { axis: :y, frequency_hz: 35.0, damping_ratio: 0.05, stiffness_n_per_um: 2.0 },
+  ]
+
+  Job {
+    spindle: Spindle { power_limit_kw: 7.5, modes },
+    cutter: Cutter { teeth: 4, diameter_mm: 10 },
+    material: Material { tangential_n_per_mm2: 800, radial_n_per_mm2: 240 },
+    cut: Cut { milling: :down, width_mm: 5, feed_per_tooth_mm: 0.1 },
+    speeds_rpm: Speeds { from: 18_000, to: 24_000, step: 500 },
+    depths_mm: Depths { from: 0.5, to: 5, step: 0.5 },
+  }
+}
+
 pub fn random_mode(edit rng: random.Rng, axis: Axis) -> Mode {
   Mode {
     axis,
