@@ -55,6 +55,36 @@ test "a mode acts as its parts do, however many there are" {
   expect edge_mm(parts, 9000) == edge_mm(whole, 9000)
 }
 
+test "with many modes or slow ones, a plainly smooth cut is found so, and chatter isn't" (
+  seed: u64,
+) {
+  set_time_limit(120s)
+  var rng = random.new(seed)
+  mode_count = 1 + rng.below(24)
+  machine = samples.random_robot(edit rng, mode_count, least_damping: 0.04)
+  (rpm, micrometers) = (machine.speeds_rpm.from, 100 << rng.below(8))
+  is_stable = [0.8, 1.0, 1.25].map(share => {
+    theory.is_stable_with_slow_modes(machine, rpm, share * F64(micrometers) / 1000.0)
+  })
+
+  expect is_stable.has(is_smooth_at(machine, rpm, micrometers))
+}
+
+test "modes that are as good as rigid don't move the edge of chatter" {
+  set_time_limit(120s)
+  var machine = samples.slender()
+  edge = (1000.0 * edge_mm(machine, 9000)).to_int() else panic("it's finite")
+  hertz = each(10.0, 300.0, 2900.0)
+  for i in 0..12 {
+    (axis, frequency_hz) = (job.Axis.all[i % 2], hertz + F64(i / 4))
+    rigid = job.Mode { axis, frequency_hz, damping_ratio: 0.01, stiffness_n_per_um: 1e6 }
+    machine.spindle.modes.push(rigid)
+  }
+
+  expect is_smooth_at(machine, 9000, edge * 99 / 100)
+  expect not is_smooth_at(machine, 9000, edge * 103 / 100)
+}
+
 test "a cut that overflows isn't smooth" {
   var slot = samples.slender()
   slot.cut.width_mm = 10

@@ -114,6 +114,28 @@ pub fn random_job(edit rng: random.Rng) -> Job {
   }
 }
 
+// Any machine with this many modes, of which the first takes 6 to 200 teeth to vibrate once. The
+// others are up to four times as fast. Some are alike, and some are as good as rigid. The chart has
+// one speed.
+pub fn random_robot(edit rng: random.Rng, mode_count: Size, least_damping: F64) -> Job {
+  (teeth, rpm) = (1 + rng.below(12), 6000 + rng.below(24_001))
+  teeth_per_vibration = 6.01 * (200.0 / 6.0).pow(rng.float())
+  slowest = max(F64(teeth * rpm) / 60.0 / teeth_per_vibration, 10.0)
+  var machine = robot()
+  machine.spindle.modes = List.filled_by(mode_count, i => Mode {
+    axis: Axis.all[rng.below(2)],
+    frequency_hz: if i == 0 or rng.below(4) == 0 { slowest } else { slowest * (1.0 + 3.0 * rng.float()) },
+    damping_ratio: least_damping * F64(1 + rng.below(3)),
+    stiffness_n_per_um: if i > 0 and rng.below(4) == 0 { 1e6 } else { 0.5 + 4.5 * rng.float() },
+  })
+
+  machine.cutter.teeth = teeth
+  machine.cut.milling = Milling.all[rng.below(2)]
+  machine.cut.width_mm = job.Thousandths.units(1000 * (1 + rng.below(10)))
+  machine.speeds_rpm = Speeds { from: rpm, to: rpm, step: 1 }
+  machine
+}
+
 // Any slender tool in a hard metal. The chart has one speed, at which the tool vibrates up to this
 // many times from one tooth to the next.
 pub fn random_slender_job(edit rng: random.Rng, vibrations: Int) -> Job {

@@ -115,3 +115,17 @@ fn is_stable(job: Job, rpm: Int, depth_mm: F64) -> Bool {
 pub fn is_nearly_stable(job: Job, rpm: Int, depth_mm: F64) -> Bool {
   [0.95, 1.0, 0.96, 0.97, 0.98, 0.99].any(share => is_stable(job, rpm, share * depth_mm))
 }
+
+// Whether a small vibration dies out, where the modes are slower than the teeth. That takes few
+// steps, but passes enough for the modes to ring down many times over.
+pub fn is_stable_with_slow_modes(job: Job, rpm: Int, depth_mm: F64) -> Bool {
+  var steps = 96.0 / F64(job.cutter.teeth), passes = 0.0
+  for mode in job.spindle.modes {
+    vibrations = mode.frequency_hz * 60.0 / F64(rpm * job.cutter.teeth)
+    steps = max(steps, 64.0 * vibrations)
+    passes = max(passes, 16.0 / (tau * mode.damping_ratio * vibrations))
+  }
+
+  (some(step_count), some(pass_count)) = (steps.to_int(), passes.to_int()) else panic("too many")
+  growth_per_tooth(job, rpm, depth_mm, step_count, pass_count) < 1.0
+}
