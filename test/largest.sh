@@ -46,4 +46,4 @@ sed 's/"stiffness_n_per_um": 1 /"stiffness_n_per_um": 1000 /
   s/"from": 2, "to": 5.998/"from": 7.996, "to": 7.996/' wide.json > deep.json
 
 "$PROGRAM" deep.json --stock 7.995 > out
-grep -q '^1  36000     7.996 .*  1    7.995$' out
+grep -q '^1  36000     7.996 .*  1    7.995  coarse$' out
