@@ -34,6 +34,8 @@
 13. A row's pass depth, at the row's speed, is a recommended setting, so rules 4, 5 and 9 hold for it.
     The row gives the fewest passes that keep those and rule 12, or `-` if that's more than 99.
 14. `--stock` adds two columns to the list, and changes no other output.
+15. With many modes or slow ones, a cut whose ripple dies out and that's plainly smooth in the linear
+    theory is stable.
 
 ## Other rules
 - A setting on the chart's edge may be recommended. It's marked, unless the job has a tolerance.

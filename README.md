@@ -135,9 +135,10 @@ up to 4% shallower. `--plain` uses the same check.
 **That gives up about 1 to 2% of the smooth depth,** since the check leaves a margin. In a one-off
 search, it took the label from 1 smooth cell in 700 at low speeds, and 1 in 7,000 at high ones. At
 the worst speeds it cost some 15% of the depth, where a vibration barely fades, or swells enormously
-before it does. The examples lose no cells. The check also can't tell where many modes are far slower
-than the teeth, such as a dozen modes under eight teeth at 29,000 rpm, and then all deep cuts may be
-unclear.
+before it does. The examples lose no cells.
+
+**Many modes, or slow ones, don't cost a smooth cut its label.** The check has no limit on teeth or
+speed. It's tested with up to 60 modes, and past about 500 it can overflow, which leaves a cut unclear.
 
 The simulation steps by rotation angle, so cells at different speeds all meet the last tooth's
 surface the same number of steps later. That lets 32 of them run side by side in SIMD lanes, and a
@@ -170,7 +171,7 @@ or much longer with dozens of modes.
 | plain | The simulation of one cell, which defines its simulated label |
 | tooth, batch, survey | The same in SIMD lanes, on all cores |
 | model, proofs/ | The same as a formula, which both are proved to follow, and the proofs' lemmas |
-| vetting, linear, polynomial | Which stable labels the linear theory has to confirm, and its solver |
+| vetting, linear, polynomial, winding | Which stable labels the linear theory has to confirm, and its solver |
 | labeling | The chosen simulation and then the vetting, for any speeds and depths |
 | span, firmness | How far a tolerance's spans reach, and which settings are firm |
 | labels, chart, advice | The labels, four to a byte, and the choice of settings |

@@ -5,17 +5,22 @@
 // such a vibration wherever det(I - z M(z)) is zero, and it grows if that z is inside the unit
 // circle. So no vibration has to be waited for, and none is too faint to be found.
 import math { tau }
-import ./job { Job, Mode }
+import ./job { Job, Mode, Rpm }
 import ./mechanics { Setting, Sweep }
-import ./polynomial { Row, Values, points_per_row }
+import ./polynomial { Fit, Polar, Row, Values, points_per_row }
+import ./winding
 
 // Every vibration has to shrink by this power of e in a window, to cover the error of finite steps.
 const min_decay_per_window = 0.1
 
-// The determinant is fitted by a polynomial, on twice as many points each time, until the top
-// quarter of its coefficients add up to less than this.
-const max_tail = 1e-4
+// The determinant is fitted by a polynomial, on twice as many points each time, until it's
+// complete.
 const max_doublings = 6
+
+// By Jensen's formula, the logarithm of the determinant's size averages zero around the circle,
+// unless there's a root inside. An average above this is too much to put down to the choice of
+// points.
+const max_mean_log_size = 1.0
 
 const zero = Values.all(0.0)
 const one = Values.all(1.0)
@@ -27,14 +32,16 @@ data State { position: Values, motion: Values }
 // and shrinks as it does. A mechanics.Oscillator won't do, as its F32s can't hold a long fade.
 data Swing { push: F64, cosine: F64, sine: F64 }
 
+// The share of its natural frequency at which a damped mode vibrates.
+fn slowing(mode: Mode) -> F64 { (1.0 - mode.damping_ratio * mode.damping_ratio).sqrt() }
+
 fn Swing.new(mode: Mode, seconds: F64) -> Swing {
   natural_angle = tau * mode.frequency_hz * seconds
-  slowing = (1.0 - mode.damping_ratio * mode.damping_ratio).sqrt()
   shrink = (-mode.damping_ratio * natural_angle).exp()
   Swing {
-    push: natural_angle / (slowing * 1000.0 * mode.stiffness_n_per_um),
-    cosine: shrink * (slowing * natural_angle).cos(),
-    sine: shrink * (slowing * natural_angle).sin(),
+    push: natural_angle / (slowing(mode) * 1000.0 * mode.stiffness_n_per_um),
+    cosine: shrink * (slowing(mode) * natural_angle).cos(),
+    sine: shrink * (slowing(mode) * natural_angle).sin(),
   }
 }
 
@@ -66,20 +73,24 @@ type Pass {
   x_modes: Size,
   step: List<Swing>,
   coast: List<Swing>,  // through all of the idle steps at once
+  free_roots: List<Polar>,
 }
+
+fn modes_in_order(job: Job) -> List<Mode> { job.spindle.modes.sorted_by(mode => mode.axis == :y) }
 
 fn Pass.new(job: Job, setting: Setting) -> Pass {
   sweep = Sweep(job, mechanics.fine_pace_for(job, setting))
   steps = sweep.pace.steps_per_pass
   step_seconds = 1.0 / (mechanics.passes_per_second(job, setting.rpm) * F64(steps))
   idle_seconds = step_seconds * F64(steps - sweep.busy_steps())
-  modes = job.spindle.modes.sorted_by(mode => mode.axis == :y)
+  modes = modes_in_order(job)
   Pass {
     sweep,
     depth_mm: F64(setting.depth.units) / 1000.0,
     x_modes: modes.count(mode => mode.axis == :x),
     step: modes.map(mode => Swing(mode, step_seconds)),
     coast: modes.map(mode => Swing(mode, idle_seconds)),
+    free_roots: free_roots(job, setting.rpm),
   }
 }
 
@@ -107,8 +118,22 @@ simd fn Pass.run(self, z: Values, edit states: [State]) {
   _ = move_all(@coast, edit states, zero)
 }
 
-// Returns det(I - z M(z)). Each line of M comes from a pass that starts with one unit of state.
-fn Pass.determinant(self, z: Values) -> Values {
+// The roots of the determinant when nothing is cut. Each mode has two, which are mirror images.
+fn free_roots(job: Job, rpm: Rpm) -> List<Polar> {
+  var roots = List<Polar>()
+  for mode in modes_in_order(job) {
+    natural_angle = tau * mode.frequency_hz / mechanics.passes_per_second(job, rpm)
+    (log_size, angle) = (mode.damping_ratio * natural_angle, slowing(mode) * natural_angle)
+    roots.extend([Polar { log_size, angle }, Polar { log_size, angle: -angle }])
+  }
+
+  roots
+}
+
+// Returns det(I - z M(z)), divided by what it is when nothing is cut, so that a mode which hardly
+// moves drops out. Each line of M comes from a pass that starts with one unit of state. It's
+// divided a line at a time, as many slow modes would make either determinant underflow.
+fn Pass.relative_determinant(self, z: Values) -> Values {
   polynomial.determinant(List.filled_by(2 * @step.size, unit => {
     var states = List.filled_by(@step.size, i => State {
       position: Values.all(F64(Int(unit == 2 * i))),
@@ -116,25 +141,49 @@ fn Pass.determinant(self, z: Values) -> Values {
     })
 
     @run(z, edit states)
+    scale = polynomial.factor(@free_roots[unit], z).reciprocal()
+    factor = -z * scale
     var line = List<Values>()
-    for state in states { line.extend([-z * state.position, -z * state.motion]) }
-    line[unit] += one
+    for state in states {
+      line.extend([factor * state.position, factor * state.motion])
+    }
+
+    line[unit] += scale
     line
   }))
+}
+
+// Fits det(I - z M(z)) around a circle. This is none if that fails, or it plainly has a root
+// inside.
+fn Pass.fit(self, radius: F64) -> Fit? {
+  var rows = @free_roots.size.ceil_div(points_per_row)
+  for _ in 0..=max_doublings {
+    fit = Fit(rows, point => {
+      z = point * radius
+      @relative_determinant(z) * polynomial.with_roots(@free_roots, z)
+    })
+
+    if not (fit.mean_log_size < max_mean_log_size) { return none }
+    if fit.is_complete() { return fit }
+    rows *= 2
+  }
+
+  none
 }
 
 // This is false where it can't tell, as when a vibration overflows.
 pub fn is_smooth(job: Job, setting: Setting) -> Bool {
   pass = Pass(job, setting)
-  radius = (min_decay_per_window / F64(pass.sweep.pace.passes_per_window)).exp()
-  var rows = (2 * job.spindle.modes.size).ceil_div(points_per_row)
-  for _ in 0..=max_doublings {
-    points = polynomial.half_circle(rows)
-    fit = polynomial.through(points, points.map(point => pass.determinant(point * radius)))
-    if not polynomial.has_only_roots_outside(fit) { return false }
-    if fit.last_items(fit.size / 4).sum(term => term.abs()) < max_tail { return true }
-    rows *= 2
-  }
+  margin = min_decay_per_window / F64(pass.sweep.pace.passes_per_window)
+  radius = margin.exp()
+  fit = pass.fit(radius) else return false
 
-  false
+  // The fit serves most machines all the way around. Where many roots are close together, as slow
+  // modes' are, the determinant is too small for it.
+  poles = pass.free_roots.map(root => Polar { ..root, log_size: root.log_size - margin })
+  winding.has_only_roots_outside(fit.degree(), poles, point => {
+    z = point * radius
+    fitted = fit.at(point) else return pass.relative_determinant(z)
+    fitted * polynomial.with_roots(pass.free_roots, z).reciprocal()
+  })
 }

@@ -44,6 +44,21 @@ test "a cut that's only just found smooth is within 5% of it, on any machine" (s
   expect edge >= 0.005 and theory.is_nearly_stable(machine, rpm, edge)
 }
 
+// The determinant turns about 30 times around the circle, so 30 samples would all look alike.
+test "a slow cut isn't smooth when a whole row of roots has just come inside" {
+  set_time_limit(120s)
+  var machine = samples.slender()
+  machine.spindle.modes = [
+    job.Mode { axis: :x, frequency_hz: 1929.0, damping_ratio: 0.053, stiffness_n_per_um: 2.05 },
+    job.Mode { axis: :y, frequency_hz: 1903.0, damping_ratio: 0.053, stiffness_n_per_um: 2.05 },
+  ]
+
+  machine.material = job.Material { tangential_n_per_mm2: 800, radial_n_per_mm2: 307 }
+  machine.cut.milling = :up
+  expect theory.growth_per_tooth(machine, 617, 2.28, 6000, 300) > 1.0
+  expect is_smooth_at(machine, 617, 2100) and not is_smooth_at(machine, 617, 2280)
+}
+
 test "a mode acts as its parts do, however many there are" {
   set_time_limit(120s)
   whole = samples.slender()

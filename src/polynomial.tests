@@ -1,38 +1,35 @@
 import random
 
-test has_only_roots_outside {
-  [1.0]                 => true
-  [1.0, -0.99]          => true
-  [1.0, -1.0]           => false
-  [1.0, 0.0, 1.01]      => false
-  [1.0, -1.2, 0.11]     => false
-  [1.0, F64.nan(), 0.0] => false
+fn is_close(a: Values, b: Values) -> Bool {
+  error = a - b
+  error.real.all(it => it.abs() < 1e-12) and error.imaginary.all(it => it.abs() < 1e-12)
 }
 
-test "a polynomial's values show whether it has a root inside the circle" (seed: u64) {
-  var rng = random.new(seed), has_root_inside = false
-  points = half_circle(1 + rng.below(3))
-  var values = List.filled(points.size, Values.all(1.0))
+test "a fit has the polynomial's values between the points that it was given" (seed: u64) {
+  var rng = random.new(seed), roots = List<Polar>()
   for _ in 0..=rng.below(3) {
-    // This factor's two roots are 1 / growth from the center.
-    growth = 0.05 + 0.1 * F64(rng.below(13))
-    cosine = (pi * rng.float()).cos()
-    if growth > 1.0 { has_root_inside = true }
-    for row, z in points {
-      factor = Values.all(1.0) - z * (2.0 * growth * cosine) + z * z * (growth * growth)
-      values[row] = values[row] * factor
-    }
+    (log_size, angle) = (-(0.05 + 0.1 * F64(rng.below(13))).ln(), pi * rng.float())
+    roots.extend([Polar { log_size, angle }, Polar { log_size, angle: -angle }])
   }
 
-  fit = through(points, values)
-  expect fit[0].is_near(1.0, 1e-12)
-  expect has_only_roots_outside(fit) == not has_root_inside
+  fit = Fit(1 + rng.below(3), z => with_roots(roots, z))
+  expect fit.coefficients[0].is_near(1.0, 1e-12)
+  for z in half_circle(4) {
+    expect fit.at(z) is some(value) and is_close(value, with_roots(roots, z))
+  }
+}
+
+test "a fit gives no values near a crowd of roots, and isn't complete with too few points" {
+  crowd = List.filled(12, Polar { log_size: 0.01, angle: 0.0 })
+  points = half_circle(2)
+  fit = Fit(1, z => with_roots(crowd, z))
+  expect fit.at(points[0]) is none and fit.at(points[1]) is not none
+  expect not Fit(1, z => with_roots(crowd + crowd + crowd, z)).is_complete()
 }
 
 test "each point gets its own determinant" {
   z = half_circle(1)[0]
   (one, two) = (Values.all(1.0), Values.all(2.0))
   found = determinant([[z, one, two], [two, z, one], [one, two, z]])
-  error = found - (z * z * z - z * 6.0 + Values.all(9.0))
-  expect error.real.all(it => it.abs() < 1e-12) and error.imaginary.all(it => it.abs() < 1e-12)
+  expect is_close(found, z * z * z - z * 6.0 + Values.all(9.0))
 }

@@ -124,7 +124,11 @@ pub fn random_robot(edit rng: random.Rng, mode_count: Size, least_damping: F64) 
   var machine = robot()
   machine.spindle.modes = List.filled_by(mode_count, i => Mode {
     axis: Axis.all[rng.below(2)],
-    frequency_hz: if i == 0 or rng.below(4) == 0 { slowest } else { slowest * (1.0 + 3.0 * rng.float()) },
+    frequency_hz: if i == 0 or rng.below(4) == 0 {
+      slowest
+    } else {
+      slowest * (1.0 + 3.0 * rng.float())
+    },
     damping_ratio: least_damping * F64(1 + rng.below(3)),
     stiffness_n_per_um: if i > 0 and rng.below(4) == 0 { 1e6 } else { 0.5 + 4.5 * rng.float() },
   })
