@@ -70,6 +70,16 @@ pub proof fn stable_cuts_are_nearly_smooth(job: Job, rpm: Rpm, depth: Millimeter
   }
 }
 
+// Nor would one at any depth, if any mode takes more than six teeth to vibrate once.
+pub proof fn slow_modes_have_no_exception(job: Job, rpm: Rpm, depth: Millimeters) {
+  require label(job, Setting { rpm, depth }) == :stable,
+    any mode in job.spindle.modes { F64(rpm * job.cutter.teeth) / 60.0 > 6.0 * mode.frequency_hz }
+
+  claim any other: Millimeters {
+    95 * depth.units <= 100 * other.units and other <= depth and is_smooth(job, rpm, other)
+  }
+}
+
 // Vets one speed's labels, which start at the cell `first`. A cut above a rung that chatters gets
 // its own answer, since a smooth pocket can lie above chatter.
 fn vet_column(job: Job, rpm: Rpm, depths: [Millimeters], simulated: Labels, first: Int) -> Labels {

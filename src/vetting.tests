@@ -1,4 +1,6 @@
+import random
 import ./samples
+import ./theory
 
 test rung_below {
   0.001 => 0.001
@@ -33,4 +35,25 @@ test "a smooth cut stays stable above a rung that chatters" {
   expect F64(depth.units) > trusted_depth(narrow, rpm)
   expect not linear.is_smooth(narrow, Setting { rpm, depth: rung_below(depth) })
   expect vet_all(narrow, [rpm], [depth], Labels.of([:stable])) == Labels.of([:stable])
+}
+
+test "with a slow mode, no cut that's 5% too deep stays stable, even if all go quiet" (seed: u64) {
+  set_time_limit(120s)
+  var rng = random.new(seed)
+  mode_count = 1 + rng.below(3)
+  machine = samples.random_robot(edit rng, mode_count, least_damping: 0.005)
+  rpm = machine.speeds_rpm.from
+  var depths: List<Millimeters> = [0.001]
+  while depths.last() is some(last) and last < 50 {
+    depths.push(job.Thousandths.units(last.units + last.units.ceil_div(100)))
+  }
+
+  labels = vet_all(machine, [rpm], depths, Labels.of(List.filled(depths.size, :stable)))
+  var depth_mm = 0.0
+  for row, depth in depths {
+    if labels.get(row) == :stable { depth_mm = F64(depth.units) / 1000.0 }
+  }
+
+  expect depth_mm > 0.0
+  expect [0.95, 1.0].any(share => theory.is_stable_with_slow_modes(machine, rpm, share * depth_mm))
 }
