@@ -153,37 +153,33 @@ fn Pass.relative_determinant(self, z: Values) -> Values {
   }))
 }
 
-// Fits det(I - z M(z)) around a circle. This is none if that fails, or it plainly has a root
-// inside.
-fn Pass.fit(self, radius: F64) -> Fit? {
-  var rows = @free_roots.size.ceil_div(points_per_row)
-  for _ in 0..=max_doublings {
-    fit = Fit(rows, point => {
-      z = point * radius
-      @relative_determinant(z) * polynomial.with_roots(@free_roots, z)
-    })
-
-    if not (fit.mean_log_size < max_mean_log_size) { return none }
-    if fit.is_complete() { return fit }
-    rows *= 2
-  }
-
-  none
+// Whether the determinant has no root inside the circle of radius e^margin, on which it has this
+// fit. That serves most machines all the way around. But where many roots are close together, as
+// slow modes' are, the determinant is too small for it.
+fn Pass.has_only_roots_outside(self, margin: F64, fit: Fit) -> Bool {
+  poles = @free_roots.map(root => Polar { ..root, log_size: root.log_size - margin })
+  winding.has_only_roots_outside(fit.degree(), poles, point => {
+    z = point * margin.exp()
+    fitted = fit.at(point) else return @relative_determinant(z)
+    fitted * polynomial.with_roots(@free_roots, z).reciprocal()
+  })
 }
 
 // This is false where it can't tell, as when a vibration overflows.
 pub fn is_smooth(job: Job, setting: Setting) -> Bool {
   pass = Pass(job, setting)
   margin = min_decay_per_window / F64(pass.sweep.pace.passes_per_window)
-  radius = margin.exp()
-  fit = pass.fit(radius) else return false
+  var rows = (2 * job.spindle.modes.size).ceil_div(points_per_row)
+  for _ in 0..=max_doublings {
+    fit = Fit(rows, point => {
+      z = point * margin.exp()
+      pass.relative_determinant(z) * polynomial.with_roots(pass.free_roots, z)
+    })
 
-  // The fit serves most machines all the way around. Where many roots are close together, as slow
-  // modes' are, the determinant is too small for it.
-  poles = pass.free_roots.map(root => Polar { ..root, log_size: root.log_size - margin })
-  winding.has_only_roots_outside(fit.degree(), poles, point => {
-    z = point * radius
-    fitted = fit.at(point) else return pass.relative_determinant(z)
-    fitted * polynomial.with_roots(pass.free_roots, z).reciprocal()
-  })
+    if not (fit.mean_log_size < max_mean_log_size) { return false }
+    if fit.is_complete() { return pass.has_only_roots_outside(margin, fit) }
+    rows *= 2
+  }
+
+  false
 }
