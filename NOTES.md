@@ -21,7 +21,8 @@
 7. The chart has the job's speeds and depths, in order.
 8. `--plain` uses none of the SIMD simulation.
 9. No cut is called stable, or recommended, that would have to be more than 5% shallower to be smooth
-   in the linear theory. The owner accepts these rare exceptions, so that fast cuts take no longer:
+   in the linear theory. There's no exception where any mode takes more than six teeth to vibrate
+   once. Elsewhere the owner accepts these rare ones, so that fast cuts take no longer:
    - With fewer than ten vibrations from one tooth to the next, a search found such a cell at 9 of
      86,000 random speeds, among 22 million stable cells. It's usually at the very bottom of a smooth
      pocket, where a shallower cut is worse, or alone amid chatter, where the start happened not to

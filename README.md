@@ -122,8 +122,8 @@ far its chips' thickness is from nominal. It's **stable** once that ripple has d
 when time is up.
 
 A simulated cut can go quiet although it would chatter. So **where a cut is slow or deep for its
-tool, a stable label becomes unclear unless the linear theory confirms it,** at that depth or at one
-up to 4% shallower. `--plain` uses the same check.
+tool, or has a slow mode, a stable label becomes unclear unless the linear theory confirms it,** at
+that depth or at one up to 4% shallower. `--plain` uses the same check.
 
 - A cut is *slow* if any mode's free vibration shrinks by more than e^6, or about 400 times, from one
   tooth to the next. At a damping ratio of 0.05, that takes 19 vibrations. Chatter can then grow from
@@ -131,6 +131,8 @@ up to 4% shallower. `--plain` uses the same check.
 - It's *deep* if it's stiffer than the tool's softer axis. A cut's stiffness is its depth, times the
   material's tangential and radial stiffness combined, times the mean number of teeth in the metal if
   that's more than one. Its start can then leave a scratch that holds off chatter.
+- A *slow mode* takes more than six teeth to vibrate once, as a robot's or a fixture's may. A cut that
+  chatters can then go quiet, however light it is.
 
 **That gives up about 1 to 2% of the smooth depth,** since the check leaves a margin. In a one-off
 search, it took the label from 1 smooth cell in 700 at low speeds, and 1 in 7,000 at high ones. At
@@ -189,10 +191,10 @@ cut would agree is only tested, and so is printing or saving the answers.
 - **A tooth that has left the metal** cuts nothing, and leaves its chip for the next tooth. It adds no
   force, unless the other teeth's force has already overflowed.
 - A cut is only stable once its ripple is at most 0.01% at two checks in a row.
-- **A slow or deep cut is only stable if the program's solver of the linear theory finds it smooth,**
-  at that depth or one at most 5% shallower. This check only changes stable to unclear, and never for
-  a cut that the solver finds smooth. That the solver is right, and which cuts count as slow or deep,
-  are only tested.
+- **A slow or deep cut, or any cut with a slow mode, is only stable if the program's solver of the
+  linear theory finds it smooth,** at that depth or one at most 5% shallower. This check only changes
+  stable to unclear, and never for a cut that the solver finds smooth. That the solver is right, and
+  which cuts count as slow or deep, are only tested.
 - **A setting is firm if every cell in its span is stable, and not otherwise.** That includes cells
   off the chart. A span reaches at least as far as the tolerance, and depends only on the setting,
   the tolerance and the steps. It holds only cells on the chart's steps, so **on a coarse chart, a

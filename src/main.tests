@@ -1004,18 +1004,13 @@ test "a dozen modes that are as good as rigid cost a tool none of its list" with
   )
 }
 
-fn one_slow_mode(mode: job.Mode, teeth: job.Teeth) -> Job {
-  var machine = samples.robot()
-  machine.spindle.modes = [mode]
-  machine.cutter = job.Cutter { teeth, diameter_mm: 20 }
-  machine.cut.width_mm = 10
-  machine
-}
-
 test "a cut that's 11% too deep for a slow, lightly damped mode isn't listed" with scenarios {
   set_time_limit(120s)
   mode = job.Mode { axis: :x, frequency_hz: 25.0, damping_ratio: 0.005, stiffness_n_per_um: 2.0 }
-  var machine = one_slow_mode(mode, teeth: 6)
+  var machine = samples.robot()
+  machine.spindle.modes = [mode]
+  machine.cutter = job.Cutter { teeth: 6, diameter_mm: 20 }
+  machine.cut.width_mm = 10
   machine.speeds_rpm = job.Speeds { from: 10_000, to: 14_000, step: 250 }
   machine.depths_mm = job.Depths { from: 0.99, to: 0.99, step: 0.1 }
   expect_report(machine, """

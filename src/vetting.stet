@@ -16,9 +16,20 @@ const max_trusted_fade = 6.0
 // for longer than the simulation runs.
 const max_trusted_give = 1.0
 
+// If a mode takes more teeth than this to vibrate once, a cut that chatters can go quiet at any
+// depth.
+const max_trusted_teeth_per_vibration = 6.0
+
+fn has_slow_mode(job: Job, rpm: Rpm) -> Bool {
+  teeth_per_second = mechanics.passes_per_second(job, rpm)
+  job.spindle.modes.any(
+    mode => teeth_per_second > max_trusted_teeth_per_vibration * mode.frequency_hz
+  )
+}
+
 // The simulation is taken at its word up to this depth, in micrometers.
 fn trusted_depth(job: Job, rpm: Rpm) -> F64 {
-  if mechanics.fade_per_pass(job, rpm) > max_trusted_fade { return 0.0 }
+  if mechanics.fade_per_pass(job, rpm) > max_trusted_fade or has_slow_mode(job, rpm) { return 0.0 }
   max_trusted_give / mechanics.give_per_um(job)
 }
 
@@ -78,6 +89,11 @@ pub proof fn slow_modes_have_no_exception(job: Job, rpm: Rpm, depth: Millimeters
   claim any other: Millimeters {
     95 * depth.units <= 100 * other.units and other <= depth and is_smooth(job, rpm, other)
   }
+
+  prove has_slow_mode(job, rpm)
+  prove F64(depth.units) > trusted_depth(job, rpm)
+
+  stable_cuts_are_nearly_smooth(job, rpm, depth)
 }
 
 // Vets one speed's labels, which start at the cell `first`. A cut above a rung that chatters gets
@@ -94,6 +110,11 @@ fn vet_column(job: Job, rpm: Rpm, depths: [Millimeters], simulated: Labels, firs
   var labels = Labels(depths.size), rung: Millimeters? = none, is_rung_smooth = false
   for row, depth in depths {
     invariant if rung is some(known) { is_rung_smooth == is_smooth(job, rpm, known) }
+    invariant labels.size == depths.size
+    invariant every done in 0..row {
+      labels.get(done)
+        == vetted(job, Setting { rpm, depth: depths[done] }, simulated.get(first + done))
+    }
 
     var label = simulated.get(first + row)
     is_trusted = F64(depth.units) <= trusted
@@ -107,6 +128,7 @@ fn vet_column(job: Job, rpm: Rpm, depths: [Millimeters], simulated: Labels, firs
       if not (is_rung_smooth or linear.is_smooth(job, Setting { rpm, depth })) { label = :unclear }
     }
 
+    prove label == vetted(job, Setting { rpm, depth }, simulated.get(first + row))
     labels.set(row, label)
   }
 

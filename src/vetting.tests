@@ -22,6 +22,13 @@ test "the simulation is trusted until the tool fades between teeth, or the cut i
   expect trusted_depth(slot, 4682).is_near(1227.0, 0.5)
 }
 
+// At 27,900 rpm, four teeth come 1,860 times a second, and the slowest mode is at 310 Hz.
+test "the simulation isn't trusted once any mode takes more than six teeth to vibrate" {
+  var machine = samples.fine_example()
+  if each(false, true) { machine.spindle.modes.reverse() }
+  expect trusted_depth(machine, 27_900) > 0.0 and trusted_depth(machine, 27_901) == 0.0
+}
+
 test "only a stable label on a cut that chatters is changed" {
   simulated = each(Label.all)
   too_deep = if simulated == :stable { Label.unclear } else { simulated }
