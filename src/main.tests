@@ -1025,3 +1025,40 @@ test "a cut that's 11% too deep for a slow, lightly damped mode isn't listed" wi
 
     """)
 }
+
+test "a pass that's alone amid chatter below the chart isn't given" with scenarios {
+  set_time_limit(120s)
+  modes: job.Modes = [
+    job.Mode { axis: :x, frequency_hz: 708.0, damping_ratio: 0.066, stiffness_n_per_um: 70.6 },
+    job.Mode { axis: :x, frequency_hz: 483.0, damping_ratio: 0.006, stiffness_n_per_um: 1.9 },
+  ]
+
+  machine = Job {
+    spindle: job.Spindle { power_limit_kw: 22.2, modes },
+    cutter: job.Cutter { teeth: 3, diameter_mm: 25 },
+    material: job.Material { tangential_n_per_mm2: 800, radial_n_per_mm2: 320 },
+    cut: job.Cut { milling: :up, width_mm: 18.75, feed_per_tooth_mm: 0.1 },
+    speeds_rpm: job.Speeds { from: 20_100, to: 20_400, step: 300 },
+    depths_mm: job.Depths { from: 0.58, to: 0.58, step: 0.01 },
+  }
+
+  expect_passes(
+    machine,
+    "-n 2 --stock 2.8",
+    """
+            mm
+         0.580 |..
+                +-
+           rpm  20100
+
+      . 2 stable   ? 0 unclear   # 0 unstable
+
+      The fastest settings that have only stable neighbors and need at most 22.2 kW:
+           rpm  depth mm  feed mm/min  cm3/min     kW  passes  pass mm
+      1  20400     0.580       6120.0    66.56  0.887      18    0.156  edge
+      2  20100     0.580       6030.0    65.58  0.874      18    0.156  edge
+      edge: on the chart's edge, so chatter could start just beyond it
+
+      """,
+  )
+}
