@@ -22,13 +22,16 @@ spec fn is_share(depth: Millimeters, stock: Millimeters, count: Int) -> Bool {
   count * (depth.units - 1) < stock.units <= count * depth.units
 }
 
-// All the chart's cells within one step of the cut are stable.
+// All the cells within one step of the cut are stable. They have the chart's speeds, and its depths
+// go on downward without end, so it doesn't matter where they start.
 spec fn has_stable_neighbors(job: Job, chart: Chart, column: Int, depth: Millimeters) -> Bool {
-  every beside in 0..chart.speeds.size {
-    every row, other in chart.depths {
+  spec (from, step) = (job.depths_mm.from, job.depths_mm.step.units)
+  every beside, rpm in chart.speeds {
+    every row: Int {
       if -1 <= beside - column <= 1
-          and (other.units - depth.units).abs() <= job.depths_mm.step.units {
-        chart.label(beside, row) == :stable
+          and row < chart.depths.size
+          and (from.units + row * step - depth.units).abs() <= step {
+        firmness.is_stable_nearby(job, Setting { rpm, depth: from }, 0, row)
       }
     }
   }
@@ -79,7 +82,7 @@ fn split(stock: Millimeters, count: Int) -> Passes {
 }
 
 fn has_margin(job: Job, chart: Chart, column: Int, depth: Millimeters) -> Bool {
-  proved require chart.has_ranges_of(job), 0 <= column < chart.speeds.size
+  proved require chart.has_ranges_of(job), chart.has_labels_of(job), 0 <= column < chart.speeds.size
 
   claim result == has_stable_neighbors(job, chart, column, depth)
 
@@ -150,7 +153,7 @@ fn find_safe(
   is_plain: Bool,
 ) -> List<Bool> {
   require 0 <= first <= last < chart.speeds.size
-  proved require chart.has_ranges_of(job)
+  proved require chart.has_ranges_of(job), chart.has_labels_of(job)
 
   claim result.size == last - first + 1
   claim every i, safe in result { safe == is_safe(job, chart, first + i, depth) }
@@ -210,6 +213,7 @@ pub fn plan(
   is_plain: Bool,
 ) -> List<Passes?> {
   proved require chart.has_ranges_of(job),
+    chart.has_labels_of(job),
     every cell in picks {
       chart.has(cell) and advice.fits_power(job, chart.setting(cell))
     }

@@ -1,3 +1,4 @@
+import random
 import ./job { Depths }
 import ./labels { Labels }
 import ./samples
@@ -80,4 +81,24 @@ test "there are no passes if more than 99 would be needed to keep clear of chatt
   // But for the chatter, these would take 96 and 98 passes of 0.103 mm.
   expect plan(machine, chart, picks, 9.888, false) == [Passes { count: 99, depth: 0.1 }]
   expect plan(machine, chart, picks, 10.094, false) == [none]
+}
+
+test "a row's passes don't depend on where the chart's depths start" (seed: u64) {
+  set_time_limit(120s)
+  var rng = random.new(seed), machine = samples.pocket_above_chatter()
+  machine.speeds_rpm.from = 19_450
+  if rng.below(4) == 0 {
+    machine.tolerance = Tolerance { frequency_percent: 0, material_percent: 5 }
+  }
+
+  // Two passes would be near the top or the bottom of the chatter.
+  near_um = [18_000, 23_400][rng.below(2)]
+  stock = Millimeters(Thousandths.units(2 * near_um - 1000 + rng.below(2000)))
+  step = Millimeters(Thousandths.units(1000 + rng.below(1000)))
+  plans = [0, rng.below(14), 14].map(steps => {
+    machine.depths_mm = Depths { from: 29 - step * steps, to: 29, step }
+    top_passes(machine, stock)
+  })
+
+  expect plans[0] == plans[2] and plans[1] == plans[2]
 }
