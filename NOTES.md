@@ -37,6 +37,7 @@
 14. `--stock` adds two columns to the list, and changes no other output.
 15. With many modes or slow ones, a cut whose ripple dies out and that's plainly smooth in the linear
     theory is stable.
+16. A row's passes don't depend on where the chart's depths start, given the same steps.
 
 ## Other rules
 - A setting on the chart's edge may be recommended. It's marked, unless the job has a tolerance.
@@ -62,8 +63,8 @@
 - The setting that would come first without the tolerance is judged as in a job that has none: by its
   neighbors on the chart, and its power in the material as given.
 - A pass is simulated at its own depth, which may be between the chart's depths or below them all.
-  Its neighbors are the chart's cells within one step of it, so far below the chart it has none. With
-  a tolerance, its span is rounded outward to the chart's steps, and goes at least a full step each way.
+  Its neighbors go on below the chart, but not above it or past its speeds. With a tolerance, its
+  span is rounded outward to the chart's steps, and goes at least a full step each way.
 - The last pass, which the control trims by less than 0.001 mm for each pass, isn't judged separately.
 - The `edge` mark is about the row's own depth, and not its passes.
 - `--stock` is judged by its value, as a job's lengths are, so `2.5000` and `25e-1` both mean 2.5.

@@ -46,9 +46,10 @@ pass. Both are `-` if it would take more than 99. The other columns are still fo
 
 **A row may take more passes than a calculator would give.** A smooth pocket can lie above chatter,
 so a shallower cut isn't always smooth. Each pass depth is simulated, even between the chart's depths
-or below them, and has to meet the same rules as a row: it's stable, so are the chart's cells within
-one step of it, and with a tolerance it's firm. If it doesn't, one more pass is tried. A pass that's
-more than a step below the chart has no neighbors there, so only a tolerance gives it a margin. The
+or below them, and has to meet the same rules as a row: it's stable, so are the cells within one step
+of it, and with a tolerance it's firm. If it doesn't, one more pass is tried. Those cells go on below
+the chart, on its steps and at its speeds, so the passes don't depend on where its depths start. They
+are never shown or counted, and a depth of zero or less counts as stable. The
 trimmed last pass, which is under 0.1 mm shallower, isn't simulated separately.
 
 ## The job file
@@ -209,9 +210,9 @@ cut would agree is only tested, and so is printing or saving the answers.
 **The passes**
 - **A row's passes take off all of the stock, and none is deeper than the row** or over the power
   limit. The last always has something left to cut.
-- **The depth in `pass mm` is stable at the row's speed,** as are any of the chart's cells within one
-  step of it. With a tolerance, it's also firm. Without one, **a pass below the chart can be at the
-  very edge of chatter.** The trimmed last pass isn't proved to be stable.
+- **The depth in `pass mm` is stable at the row's speed,** as are the cells within one step of it,
+  on the chart or below it. With a tolerance, it's also firm.
+  The trimmed last pass isn't proved to be stable.
 - No fewer equal passes would meet these rules, and a row only has `-` if no count up to 99 would.
   Without `--stock`, there are no passes.
 

@@ -1,14 +1,16 @@
 // Splits the stock into equal passes for each recommended setting. A smooth pocket can lie above
 // chatter, so a pass isn't safe just because it's shallower than its row. It's held to the same
 // rules as a row, at its own depth.
+part proofs/passes
+
 import ./advice
 import ./chart { Cell, Chart }
 import ./firmness
-import ./job { Job, Millimeters, Speeds, Thousandths, Tolerance, max_covered_side }
+import ./job { Depths, Job, Millimeters, Speeds, Thousandths, Tolerance, max_covered_side }
 import ./labeling
 import ./mechanics { Setting }
 import ./plain
-import ./span
+import ./span { Span }
 import ./survey
 import ./vetting
 
@@ -81,24 +83,79 @@ fn split(stock: Millimeters, count: Int) -> Passes {
   Passes { count, depth: Millimeters(Thousandths.units(stock.units.ceil_div(count))) }
 }
 
-fn has_margin(job: Job, chart: Chart, column: Int, depth: Millimeters) -> Bool {
-  proved require chart.has_ranges_of(job), chart.has_labels_of(job), 0 <= column < chart.speeds.size
-
-  claim result == has_stable_neighbors(job, chart, column, depth)
-
-  (above_first, step) = (depth.units - job.depths_mm.from.units, job.depths_mm.step.units)
-  (lowest, highest) = (above_first.ceil_div(step) - 1, above_first.floor_div(step) + 1)
-  prove every row, other in chart.depths {
-    ((other.units - depth.units).abs() <= step) == (lowest <= row <= highest)
+// The rows within one step of this depth. A row below the chart is negative, and one whose depth
+// would be zero or less is left out.
+fn rows_near(depths: Depths, depth: Millimeters) -> Span {
+  claim never panics
+  claim result.last - result.first <= 2
+  claim every row: Int {
+    spec other = depths.from.units + row * depths.step.units
+    (other > 0 and (other - depth.units).abs() <= depths.step.units)
+      == (result.first <= row <= result.last)
   }
 
+  (from, step) = (depths.from.units, depths.step.units)
+  Span {
+    first: (max(depth.units - step, 1) - from).ceil_div(step),
+    last: (depth.units + step - from).floor_div(step),
+  }
+}
+
+// Whether the chart is stable in these rows, at this column and the two beside it, as far as it
+// goes.
+fn is_stable_around(chart: Chart, column: Int, rows: Span) -> Bool {
+  require 0 <= column < chart.speeds.size
+
+  claim result == is_stable_patch(chart, column, rows)
+
   for beside in max(column - 1, 0)..min(column + 2, chart.speeds.size) {
-    for row in max(lowest, 0)..min(highest + 1, chart.depths.size) {
+    for row in max(rows.first, 0)..min(rows.last + 1, chart.depths.size) {
       if chart.label(beside, row) != :stable { return false }
     }
   }
 
   true
+}
+
+// For each of the chart's columns `first..=last`, whether a cut of this depth has stable neighbors.
+fn find_margins(
+  job: Job,
+  chart: Chart,
+  first: Int,
+  last: Int,
+  depth: Millimeters,
+  is_plain: Bool,
+) -> List<Bool> {
+  require 0 <= first <= last < chart.speeds.size
+  proved require chart.has_ranges_of(job), chart.has_labels_of(job)
+
+  claim result.size == last - first + 1
+  claim every i, has_margin in result {
+    has_margin == has_stable_neighbors(job, chart, first + i, depth)
+  }
+
+  rows = rows_near(job.depths_mm, depth)
+  on_chart = List.filled_by(last - first + 1, i => is_stable_around(chart, first + i, rows))
+  proof {
+    neighbors_are_on_or_below(job, chart, depth, rows)
+    piece_decides(job, chart, chart, 0, 0, rows)
+  }
+
+  count_below = min(rows.last + 1, 0) - rows.first
+  if count_below <= 0 { return on_chart }
+
+  depths = List.filled_by(count_below, i => {
+    Millimeters(job.depths_mm.from + job.depths_mm.step * (rows.first + i))
+  })
+
+  (left, end) = (max(first - 1, 0), min(last + 2, chart.speeds.size))
+  below = labeling.chart_of(job, chart.speeds[left..end], depths, is_plain)
+  all_rows = Span { first: 0, last: count_below - 1 }
+  proof piece_decides(job, chart, below, left, rows.first, all_rows)
+  List.filled_by(
+    on_chart.size,
+    i => on_chart[i] and is_stable_around(below, first + i - left, all_rows),
+  )
 }
 
 // For each of `speeds`, whether a cut of this depth is firm.
@@ -160,15 +217,14 @@ fn find_safe(
 
   speeds = Speeds { ..job.speeds_rpm, from: chart.speeds[first], to: chart.speeds[last] }
   own = labeling.chart_of(job, speeds.list(), [depth], is_plain)
+  margins = find_margins(job, chart, first, last, depth, is_plain)
   firm = if job.tolerance is some(tolerance) {
     find_firm(job, tolerance, speeds, depth, is_plain)
   } else {
     List.filled(speeds.count(), true)
   }
 
-  List.filled_by(speeds.count(), i => {
-    own.label(i, 0) == :stable and has_margin(job, chart, first + i, depth) and firm[i]
-  })
+  List.filled_by(speeds.count(), i => own.label(i, 0) == :stable and margins[i] and firm[i])
 }
 
 // The row has no passes yet, and ones of this depth wouldn't be too deep for it.
