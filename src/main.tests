@@ -1062,3 +1062,31 @@ test "a pass that's alone amid chatter below the chart isn't given" with scenari
       """,
   )
 }
+
+test "passes whose trimmed last one would chatter aren't given" with scenarios {
+  set_time_limit(120s)
+  var machine = samples.pocket_above_chatter()
+  machine.speeds_rpm = job.Speeds { from: 19_400, to: 19_400, step: 50 }
+  machine.depths_mm = job.Depths { from: 25, to: 25.002, step: 0.001 }
+  expect_passes(
+    machine,
+    "-n 2 --stock 92.997",
+    """
+            mm
+        25.002 |.
+        25.001 |.
+        25.000 |.
+                +
+           rpm  19400
+
+      . 3 stable   ? 0 unclear   # 0 unstable
+
+      The fastest settings that have only stable neighbors and need at most 7.5 kW:
+           rpm  depth mm  feed mm/min  cm3/min     kW  passes  pass mm
+      1  19400    25.002       4656.0   116.41  1.552       6   15.500  edge
+      2  19400    25.001       4656.0   116.40  1.552       6   15.500  edge
+      edge: on the chart's edge, so chatter could start just beyond it
+
+      """,
+  )
+}
