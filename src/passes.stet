@@ -6,7 +6,7 @@ part proofs/passes
 import ./advice
 import ./chart { Cell, Chart }
 import ./firmness
-import ./job { Depths, Job, Millimeters, Speeds, Thousandths, Tolerance, max_covered_side }
+import ./job { Depths, Job, Millimeters, Rpm, Speeds, Thousandths, Tolerance, max_covered_side }
 import ./labeling
 import ./mechanics { Setting }
 import ./plain
@@ -22,6 +22,12 @@ pub data Passes { count: Int, depth: Millimeters }
 // `depth` is the stock divided by `count`, rounded up to a micrometer.
 spec fn is_share(depth: Millimeters, stock: Millimeters, count: Int) -> Bool {
   count * (depth.units - 1) < stock.units <= count * depth.units
+}
+
+// There's something to cut at this depth, and it's stable.
+spec fn is_stable_cut(job: Job, rpm: Rpm, micrometers: Int) -> Bool {
+  1 <= micrometers <= 1_000_000
+    and vetting.label(job, Setting { rpm, depth: Thousandths.units(micrometers) }) == :stable
 }
 
 // All the cells within one step of the cut are stable. They have the chart's speeds, and its depths
@@ -286,6 +292,16 @@ pub fn plan(
       (passes.count - 1) * passes.depth.units < stock.units <= passes.count * passes.depth.units
         and passes.depth <= chart.depths[cell.row]
         and advice.fits_power(job, Setting { rpm: chart.speeds[cell.column], depth: passes.depth })
+    }
+  }
+
+  // Whatever the control has left to cut when it comes to a pass, the cut that it makes is stable.
+  claim every i, cell in picks {
+    if result[i] is some(passes) {
+      every done in 0..passes.count {
+        spec left = stock.units - done * passes.depth.units
+        is_stable_cut(job, chart.speeds[cell.column], min(passes.depth.units, left))
+      }
     }
   }
 
