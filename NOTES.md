@@ -33,7 +33,8 @@
     listed as rows.
 12. The passes that a row gives take off all of the stock, and none is deeper than the row's depth.
 13. A row's pass depth, at the row's speed, is a recommended setting, so rules 4, 5 and 9 hold for it.
-    The row gives the fewest passes that keep those and rule 12, or `-` if that's more than 99.
+    The trimmed last pass has something to cut, and is stable. The row gives the fewest passes that
+    keep all that and rule 12, or `-` if that's more than 99.
 14. `--stock` adds two columns to the list, and changes no other output.
 15. With many modes or slow ones, a cut whose ripple dies out and that's plainly smooth in the linear
     theory is stable.
@@ -65,7 +66,6 @@
 - A pass is simulated at its own depth, which may be between the chart's depths or below them all.
   Its neighbors go on below the chart, but not above it or past its speeds. With a tolerance, its
   span is rounded outward to the chart's steps, and goes at least a full step each way.
-- The last pass, which the control trims by less than 0.001 mm for each pass, isn't judged separately.
 - The `edge` mark is about the row's own depth, and not its passes.
 - `--stock` is judged by its value, as a job's lengths are, so `2.5000` and `25e-1` both mean 2.5.
 - Where the terminal's chart has several cells to a character, it shows the worst of them. Marginal

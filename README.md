@@ -49,8 +49,10 @@ so a shallower cut isn't always smooth. Each pass depth is simulated, even betwe
 or below them, and has to meet the same rules as a row: it's stable, so are the cells within one step
 of it, and with a tolerance it's firm. If it doesn't, one more pass is tried. Those cells go on below
 the chart, on its steps and at its speeds, so the passes don't depend on where its depths start. They
-are never shown or counted, and a depth of zero or less counts as stable. The
-trimmed last pass, which is under 0.1 mm shallower, isn't simulated separately.
+are never shown or counted, and a depth of zero or less counts as stable.
+
+The trimmed last pass is simulated too. It has to have something to cut and be stable, or one more
+pass is tried. It needs no margin of its own.
 
 ## The job file
 Start from [examples/aluminum.json](examples/aluminum.json). Every field but `tolerance` is required.
@@ -212,7 +214,7 @@ cut would agree is only tested, and so is printing or saving the answers.
   limit. The last always has something left to cut.
 - **The depth in `pass mm` is stable at the row's speed,** as are the cells within one step of it,
   on the chart or below it. With a tolerance, it's also firm.
-  The trimmed last pass isn't proved to be stable.
+- **Every pass is stable, including the trimmed last one.**
 - No fewer equal passes would meet these rules, and a row only has `-` if no count up to 99 would.
   Without `--stock`, there are no passes.
 

@@ -54,9 +54,18 @@ spec fn is_safe(job: Job, chart: Chart, column: Int, depth: Millimeters) -> Bool
     and if job.tolerance is some(tolerance) { firmness.is_firm_cut(job, tolerance, cut) }
 }
 
-// Equal passes of this depth may be recommended for the row.
-spec fn will_do(job: Job, chart: Chart, cell: Cell, depth: Millimeters) -> Bool {
-  depth <= chart.depths[cell.row] and is_safe(job, chart, cell.column, depth)
+// This many passes of this depth may be recommended for the row. The last needs no margin.
+spec fn will_do(
+  job: Job,
+  chart: Chart,
+  cell: Cell,
+  stock: Millimeters,
+  count: Int,
+  depth: Millimeters,
+) -> Bool {
+  depth <= chart.depths[cell.row]
+    and is_safe(job, chart, cell.column, depth)
+    and is_stable_cut(job, chart.speeds[cell.column], stock.units - (count - 1) * depth.units)
 }
 
 // `plan` has the fewest equal passes that will do, and is only none if it takes more than `limit`.
@@ -71,11 +80,11 @@ spec fn is_fewest(
   (if plan is some(passes) {
     1 <= passes.count <= limit
       and is_share(passes.depth, stock, passes.count)
-      and will_do(job, chart, cell, passes.depth)
+      and will_do(job, chart, cell, stock, passes.count, passes.depth)
   })
     and every fewer in 1..(plan?.count else (limit + 1)) {
       every depth: Millimeters {
-        if is_share(depth, stock, fewer) { not will_do(job, chart, cell, depth) }
+        if is_share(depth, stock, fewer) { not will_do(job, chart, cell, stock, fewer, depth) }
       }
     }
 }
@@ -87,6 +96,11 @@ fn split(stock: Millimeters, count: Int) -> Passes {
   claim result.count == count and is_share(result.depth, stock, count)
 
   Passes { count, depth: Millimeters(Thousandths.units(stock.units.ceil_div(count))) }
+}
+
+// This is none if the other passes leave nothing to cut.
+fn last_depth(stock: Millimeters, passes: Passes) -> Millimeters? {
+  Millimeters.of(stock - passes.depth * (passes.count - 1))
 }
 
 // The rows within one step of this depth. A row below the chart is negative, and one whose depth
@@ -206,23 +220,29 @@ fn find_firm(
   firmness.find_firm_speeds(speeds, tolerance, labeling.chart_of(job, covered, depths, is_plain))
 }
 
-// For each of the chart's columns `first..=last`, whether a cut of this depth may be recommended.
+// For each of the chart's columns `first..=last`, whether passes of this depth may be recommended,
+// when the last of them is `trimmed` deep.
 fn find_safe(
   job: Job,
   chart: Chart,
   first: Int,
   last: Int,
   depth: Millimeters,
+  trimmed: Millimeters,
   is_plain: Bool,
 ) -> List<Bool> {
   require 0 <= first <= last < chart.speeds.size
   proved require chart.has_ranges_of(job), chart.has_labels_of(job)
 
   claim result.size == last - first + 1
-  claim every i, safe in result { safe == is_safe(job, chart, first + i, depth) }
+  claim every i, safe in result {
+    safe
+      == (is_safe(job, chart, first + i, depth)
+        and is_stable_cut(job, chart.speeds[first + i], trimmed.units))
+  }
 
   speeds = Speeds { ..job.speeds_rpm, from: chart.speeds[first], to: chart.speeds[last] }
-  own = labeling.chart_of(job, speeds.list(), [depth], is_plain)
+  own = labeling.chart_of(job, speeds.list(), [depth, trimmed], is_plain)
   margins = find_margins(job, chart, first, last, depth, is_plain)
   firm = if job.tolerance is some(tolerance) {
     find_firm(job, tolerance, speeds, depth, is_plain)
@@ -230,7 +250,9 @@ fn find_safe(
     List.filled(speeds.count(), true)
   }
 
-  List.filled_by(speeds.count(), i => own.label(i, 0) == :stable and margins[i] and firm[i])
+  List.filled_by(speeds.count(), i => {
+    own.label(i, 0) == :stable and own.label(i, 1) == :stable and margins[i] and firm[i]
+  })
 }
 
 // The row has no passes yet, and ones of this depth wouldn't be too deep for it.
@@ -315,8 +337,9 @@ pub fn plan(
       if is_share(depth, stock, count) { depth == passes.depth }
     }
 
+    trimmed = last_depth(stock, passes) else continue
     (first, last) = waiting_columns(chart, picks, plans, passes.depth) else continue
-    is_safe_at = find_safe(job, chart, first, last, passes.depth, is_plain)
+    is_safe_at = find_safe(job, chart, first, last, passes.depth, trimmed, is_plain)
     spec before = plans
     for i, cell in picks {
       invariant plans.size == picks.size
@@ -326,15 +349,6 @@ pub fn plan(
       if is_waiting(chart, cell, plans[i], passes.depth) and is_safe_at[cell.column - first] {
         plans[i] = passes
       }
-    }
-  }
-
-  // If the last pass had nothing left to cut, one fewer would have had the same depth.
-  prove every i in 0..picks.size {
-    if plans[i] is some(passes) { (passes.count - 1) * passes.depth.units < stock.units }
-  } by {
-    if plans[i] is some(passes) {
-      prove if passes.count > 1 { not is_share(passes.depth, stock, passes.count - 1) }
     }
   }
 

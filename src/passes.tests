@@ -7,6 +7,9 @@ expect split(25, 3) == Passes { count: 3, depth: 8.334 }
 expect split(20, 2) == Passes { count: 2, depth: 10 }
 expect split(0.001, 99) == Passes { count: 99, depth: 0.001 }
 
+expect last_depth(25, split(25, 3)) == 8.332
+expect last_depth(0.004, split(0.004, 3)) is none
+
 test "a cut's neighbors are the chart's cells within one step of it" {
   var machine = samples.example()
   machine.depths_mm = Depths { from: 1, to: 5, step: 1 }
@@ -88,6 +91,23 @@ test "there are no passes if more than 99 would be needed to keep clear of chatt
   // But for the chatter, these would take 96 and 98 passes of 0.103 mm.
   expect plan(machine, chart, picks, 9.888, false) == [Passes { count: 99, depth: 0.1 }]
   expect plan(machine, chart, picks, 10.094, false) == [none]
+}
+
+// With a spindle that's 1,000 times as soft, 0.019 to 0.023 mm chatter.
+test "the last pass has something to cut and is stable, but needs no margin" {
+  set_time_limit(120s)
+  var machine = samples.pocket_above_chatter()
+  for edit mode in machine.spindle.modes { mode.stiffness_n_per_um /= 1000.0 }
+  machine.speeds_rpm.from = 19_500
+  machine.depths_mm = Depths { from: 0.028, to: 0.028, step: 0.001 }
+  machine.tolerance = each(none, Tolerance { frequency_percent: 0, material_percent: 0 })
+
+  // These leave 0.024 mm and 0.001 mm for the last.
+  expect top_passes(machine, 1.676) == Passes { count: 60, depth: 0.028 }
+  expect top_passes(machine, 1.653) == Passes { count: 60, depth: 0.028 }
+
+  // Here 60 would leave 0.023 mm, and 61 or 62 would leave nothing.
+  expect top_passes(machine, 1.675) == Passes { count: 63, depth: 0.027 }
 }
 
 test "a row's passes don't depend on where the chart's depths start" (seed: u64) {
