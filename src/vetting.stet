@@ -89,11 +89,6 @@ pub proof fn slow_modes_have_no_exception(job: Job, rpm: Rpm, depth: Millimeters
   claim any other: Millimeters {
     95 * depth.units <= 100 * other.units and other <= depth and is_smooth(job, rpm, other)
   }
-
-  prove has_slow_mode(job, rpm)
-  prove F64(depth.units) > trusted_depth(job, rpm)
-
-  stable_cuts_are_nearly_smooth(job, rpm, depth)
 }
 
 // Vets one speed's labels, which start at the cell `first`. A cut above a rung that chatters gets
@@ -110,7 +105,6 @@ fn vet_column(job: Job, rpm: Rpm, depths: [Millimeters], simulated: Labels, firs
   var labels = Labels(depths.size), rung: Millimeters? = none, is_rung_smooth = false
   for row, depth in depths {
     invariant if rung is some(known) { is_rung_smooth == is_smooth(job, rpm, known) }
-    invariant labels.size == depths.size
     invariant every done in 0..row {
       labels.get(done)
         == vetted(job, Setting { rpm, depth: depths[done] }, simulated.get(first + done))

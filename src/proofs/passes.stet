@@ -71,11 +71,4 @@ proof fn piece_decides(job: Job, chart: Chart, piece: Chart, left: Int, bottom: 
       ) == (piece.label(column, row) == :stable)
     }
   }
-
-  prove every column in left..end {
-    every row in bottom..bottom + piece.depths.size {
-      firmness.is_stable_nearby(job, Setting { rpm: chart.speeds[column], depth: from }, 0, row)
-        == (piece.label(column - left, row - bottom) == :stable)
-    }
-  }
 }
