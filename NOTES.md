@@ -1,12 +1,11 @@
 # Notes
 
 ## Open questions
-- **Is it right to take more passes where the fewest would chatter?** The ticket for `--stock` asks for
-  "as few as will do, with none deeper than the row's depth". But a smooth pocket can lie above
-  chatter, so a shallower cut isn't always smooth. With the example's spindle, two teeth and a 1 mm
-  wide cut at 19,500 rpm, 29 mm is stable and 21 mm chatters, so 42 mm can't come off in 2 passes.
-  A pass is a recommended setting, so rules 5 and 9 win, and that row gives 3 of 14.000. The other
-  choice would be to give such a row `-`.
+- **May a cut that's some 100 times stiffer than its machine stay unclear, though it's smooth in
+  theory?** Its steady force could bend the machine by 100 feeds, or 10 mm at 0.1 mm a tooth. The
+  scratch from its start may then outlast the simulation, and further on, rounding holds its ripple
+  just above 0.01%. That can happen within 24 modes, 12 teeth and 30,000 rpm, where the owner wants
+  no limit. The ripple hasn't died out, so rule 2 wins over rule 15, and the cell is unclear.
 
 ## Rules that must always hold
 1. Every cell of the chart has the label that `--plain` would give that cell alone.
@@ -28,6 +27,7 @@
      pocket, where a shallower cut is worse, or alone amid chatter, where the start happened not to
      set it off. The lone kind has also been seen once at 38 vibrations.
    - Its neighbors keep such a cell off the list, unless the chart's steps are under about 1%.
+     A row on the chart's edge may lack those neighbors.
 10. Whether a setting is firm doesn't depend on where the chart starts or ends, given the same steps.
 11. A tolerance changes no label, and cells beyond the chart's edges are never shown, counted or
     listed as rows.
@@ -41,7 +41,9 @@
 16. A row's passes don't depend on where the chart's depths start, given the same steps.
 
 ## Other rules
-- A setting on the chart's edge may be recommended. It's marked, unless the job has a tolerance.
+- A setting on the chart's edge may be recommended. It's marked `edge`, unless the job has a
+  tolerance.
+- Only the rows that are listed count toward the step that the `coarse` line suggests.
 - The limit is on mean cutting power at the tool, and is the same at all speeds.
 - Near the edge of chatter, a stable label may be out by the 5% of rule 9.
 - A ripple that stalls above 1% for four windows is unstable, even if it would die out later.

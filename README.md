@@ -29,7 +29,8 @@ Here's part of what that prints:
 `-n` is how many settings to list. `--svg` saves a picture that also shows the power limit, and
 `--csv` saves every cell's label. `--plain` simulates without SIMD, which gives the same answers.
 The two outputs and the job have to be different files. The exit code is 2 for a bad job or option,
-and 3 if an output can't be written.
+and 3 if an output can't be written. Don't send the printed report to an output's file: `--csv f > f`
+saves the cells and loses the report, with no error.
 
 ## Splitting the stock into passes
 `--stock MM` is the whole depth to take off, from 0.001 to 1,000, with up to three decimal places. It
@@ -122,7 +123,8 @@ The teeth are straight and evenly spaced, and a tooth's force is in proportion t
 no helix, runout, edge force or process damping. A cut starts with a small tap, and is judged by how
 far its chips' thickness is from nominal. It's **stable** once that ripple has died out,
 **unstable** if it's above 1% and grows or stops shrinking, and **unclear** if it's still undecided
-when time is up.
+when time is up. The tap moves every mode, so it grows with each one, even one that's as good as
+rigid. With many modes it can throw a cut into chatter that a gentler start would leave smooth.
 
 A simulated cut can go quiet although it would chatter. So **where a cut is slow or deep for its
 tool, or has a slow mode, a stable label becomes unclear unless the linear theory confirms it,** at
@@ -142,8 +144,10 @@ search, it took the label from 1 smooth cell in 700 at low speeds, and 1 in 7,00
 the worst speeds it cost some 15% of the depth, where a vibration barely fades, or swells enormously
 before it does. The examples lose no cells.
 
-**Many modes, or slow ones, don't cost a smooth cut its label.** The check has no limit on teeth or
-speed. It's tested with up to 60 modes, and past about 500 it can overflow, which leaves a cut unclear.
+**Many modes, or slow ones, don't cost a plainly smooth cut its label,** once its ripple has died out.
+The check has no limit on teeth or speed. It's tested with up to 60 modes, and past about 500 it can
+overflow, which leaves a cut unclear. The simulation has a limit of its own. If a cut is some 100
+times stiffer than the machine, a scratch or rounding may keep its ripple from dying out in time.
 
 The simulation steps by rotation angle, so cells at different speeds all meet the last tooth's
 surface the same number of steps later. That lets 32 of them run side by side in SIMD lanes, and a
@@ -167,7 +171,8 @@ spans, passes for all 750,000 firm settings take about 20 s.
 
 Time grows with how long the slowest mode rings, so a 10 Hz mode with hardly any damping can take
 minutes for one cell. On a chart of slow cuts, the check takes up to twice as long as the simulation,
-or much longer with dozens of modes.
+or much longer with dozens of modes. With slow modes, a chart of 20,100 cells takes about 2 s for six
+of them, and a minute for 24 under twelve teeth.
 
 | In src/ | What it has |
 |-|-|
@@ -224,14 +229,19 @@ cut would agree is only tested, and so is printing or saving the answers.
   exact solution, and with a separate solver of the linear theory.
 - **That no stable cut is more than 5% too deep** in that theory. The tests draw slender tools with
   up to 250 vibrations from one tooth to the next. In a one-off search along the edges of chatter, on
-  27,000 random machines at low speeds, none was more than 3% too deep. **There are rare exceptions,**
-  which are accepted so that fast cuts take no longer. With fewer than ten vibrations from one tooth
-  to the next, a search found such a cell at 9 of 86,000 random speeds. It's usually at the very
-  bottom of a smooth pocket, or alone amid chatter, and the lone kind has also been seen once at 38
-  vibrations. Its neighbors keep it off the list, unless the chart's steps are under about 1%. With no
-  tolerance, a pass that's below the chart lacks that protection.
+  27,000 random machines at low speeds, none was more than 3% too deep. With a slow mode there's no
+  exception, and the tests draw such machines too. **Elsewhere there are rare exceptions,** which are
+  accepted so that fast cuts take no longer. With fewer than ten vibrations from one tooth to the
+  next, a search found such a cell at 9 of 86,000 random speeds. It's usually at the very bottom of a
+  smooth pocket, or alone amid chatter, and the lone kind has also been seen once at 38 vibrations.
+  Its neighbors keep it off the list, unless the chart's steps are under about 1%. **A row on the
+  chart's edge may lack the neighbors that would keep it off.**
+- That the solver finds a plainly smooth cut to be so. The tests draw machines with up to 24 modes,
+  12 teeth and 30,000 rpm.
 - That a cell's label doesn't depend on the tolerance, or on where the chart starts or ends. That's
-  what keeps a setting firm on any chart with the same steps.
+  what keeps a setting firm on any chart with the same steps, and a row's passes the same wherever
+  the depths start.
+- Which rows are marked `coarse`, and the step that's suggested.
 - That a job is refused just when its spans cover more than 4,000 speeds or depths.
 - That the ripple is a fair measure of vibration, and when a cut that isn't stable is unstable or
   unclear.
