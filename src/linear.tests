@@ -100,6 +100,16 @@ test "modes that are as good as rigid don't move the edge of chatter" {
   expect not is_smooth_at(machine, 9000, edge * 103 / 100)
 }
 
+test "both solvers find a cut smooth when all that's left of its vibration cancels at the tip" {
+  var machine = samples.robot()
+  mode = job.Mode { axis: :x, frequency_hz: 104.8, damping_ratio: 0.015, stiffness_n_per_um: 4.2 }
+  machine.spindle.modes = [mode, job.Mode { ..mode, stiffness_n_per_um: 2.3 }]
+  (machine.cutter.teeth, machine.cut.width_mm) = (5, 3)
+  machine.cut.milling = :up
+  expect theory.is_stable_with_slow_modes(machine, 24_961, 50.0)
+  expect is_smooth_at(machine, 24_961, 50_000)
+}
+
 test "a cut that overflows isn't smooth" {
   var slot = samples.slender()
   slot.cut.width_mm = 10

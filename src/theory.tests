@@ -85,7 +85,9 @@ pub fn growth_per_tooth(job: Job, rpm: Int, depth_mm: F64, steps: Int, passes: I
     }
 
     // The equation is linear, so it can be scaled back to size 1, to keep it from overflowing.
-    size = path.sum(at => at.x * at.x + at.y * at.y).sqrt()
+    // The modes count too, since two that are alike can cancel at the tip.
+    squares = path.sum(at => at.x * at.x + at.y * at.y) + state.sum(it => it.position * it.position)
+    size = squares.sqrt()
     last_path = path.map(at => Pair { x: at.x / size, y: at.y / size })
     state = state.map(it => Modal { position: it.position / size, velocity: it.velocity / size })
     log_scale += size.ln()
