@@ -1,8 +1,8 @@
 import random
 
-fn is_close(a: Values, b: Values) -> Bool {
+fn is_close(a: Values, b: Values, limit: F64 = 1e-12) -> Bool {
   error = a - b
-  error.real.all(it => it.abs() < 1e-12) and error.imaginary.all(it => it.abs() < 1e-12)
+  error.real.all(it => it.abs() < limit) and error.imaginary.all(it => it.abs() < limit)
 }
 
 test "a fit has the polynomial's values between the points that it was given" (seed: u64) {
@@ -14,8 +14,9 @@ test "a fit has the polynomial's values between the points that it was given" (s
 
   fit = Fit(1 + rng.below(3), z => with_roots(roots, z))
   expect fit.coefficients[0].is_near(1.0, 1e-12)
+  rounding = 1e-13 * fit.coefficients.sum(term => term.abs())
   for z in half_circle(4) {
-    expect fit.at(z) is some(value) and is_close(value, with_roots(roots, z))
+    expect fit.at(z) is some(value) and is_close(value, with_roots(roots, z), rounding)
   }
 }
 
