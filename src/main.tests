@@ -113,17 +113,23 @@ test "an output in a folder that's closed to the user isn't taken for a bad job"
   })
 }
 
-fn expect_report(machine: Job, expected: Str, top: Int = 3) {
+// What the command prints for this job. It has to succeed, and to print the same with `--plain`.
+pub fn report_of(machine: Job, options: Str) -> Text {
+  var printed = ""
   scenarios.run(main, autostart: false, files: [("job.json", json.encode(machine))], () => {
-    expect run_command("job.json -n {top}") == CommandResult { stdout: expected }
-    expect run_command("job.json -n {top} --plain") == CommandResult { stdout: expected }
+    outcome = run_command("job.json {options}")
+    printed = outcome.stdout
+    expect outcome == CommandResult { stdout: printed }
+    expect run_command("job.json {options} --plain") == outcome
   })
+
+  printed
 }
 
 test "a slow cut that's three times too deep isn't stable or recommended" with scenarios {
   var machine = samples.slender()
   machine.depths_mm = job.Depths { from: 10.2, to: 10.2, step: 0.2 }
-  expect_report(machine, """
+  expect report_of(machine, "-n 3") == """
           mm
       10.200 |?
               +
@@ -133,14 +139,14 @@ test "a slow cut that's three times too deep isn't stable or recommended" with s
 
     No setting is stable, has only stable neighbors and needs at most 7.5 kW.
 
-    """)
+    """
 }
 
 test "at a low speed, only the cuts that go quiet although they chatter are unclear"
     with scenarios {
   var machine = samples.slender()
   machine.depths_mm = job.Depths { from: 1, to: 14.8, step: 4.6 }
-  expect_report(machine, """
+  expect report_of(machine, "-n 3") == """
           mm
       14.800 |#
       10.200 |?
@@ -153,14 +159,14 @@ test "at a low speed, only the cuts that go quiet although they chatter are uncl
 
     No setting is stable, has only stable neighbors and needs at most 7.5 kW.
 
-    """)
+    """
 }
 
 test "light cuts with a slender tool stay stable, and are recommended" with scenarios {
   var machine = samples.slender()
   machine.speeds_rpm = job.Speeds { from: 770, to: 790, step: 10 }
   machine.depths_mm = job.Depths { from: 0.5, to: 1.5, step: 0.5 }
-  expect_report(machine, """
+  expect report_of(machine, "-n 3") == """
           mm
        1.500 |...
        1.000 |...
@@ -177,7 +183,7 @@ test "light cuts with a slender tool stay stable, and are recommended" with scen
     3  770     1.500         77.0     0.29  0.009  edge
     edge: on the chart's edge, so chatter could start just beyond it
 
-    """)
+    """
 }
 
 fn one_toothed_tool() -> Job {
@@ -197,7 +203,7 @@ test "a slow cut that chatters lightly isn't stable" with scenarios {
   var machine = one_toothed_tool()
   machine.speeds_rpm = job.Speeds { from: 2060, to: 2060, step: 10 }
   machine.depths_mm = job.Depths { from: 0.5, to: 2.92, step: 2.42 }
-  expect_report(machine, """
+  expect report_of(machine, "-n 3") == """
           mm
        2.920 |?
        0.500 |.
@@ -208,14 +214,14 @@ test "a slow cut that chatters lightly isn't stable" with scenarios {
 
     No setting is stable, has only stable neighbors and needs at most 7.5 kW.
 
-    """)
+    """
 }
 
 test "a slow cut with one tooth that's 40% too deep isn't stable" with scenarios {
   var machine = one_toothed_tool()
   machine.speeds_rpm = job.Speeds { from: 1500, to: 1500, step: 10 }
   machine.depths_mm = job.Depths { from: 3.94, to: 3.94, step: 0.02 }
-  expect_report(machine, """
+  expect report_of(machine, "-n 3") == """
           mm
        3.940 |?
               +
@@ -225,7 +231,7 @@ test "a slow cut with one tooth that's 40% too deep isn't stable" with scenarios
 
     No setting is stable, has only stable neighbors and needs at most 7.5 kW.
 
-    """)
+    """
 }
 
 test "a slow cut isn't stable if even 64-bit floats would hide its chatter" with scenarios {
@@ -240,7 +246,7 @@ test "a slow cut isn't stable if even 64-bit floats would hide its chatter" with
   machine.cut.width_mm = 6
   machine.speeds_rpm = job.Speeds { from: 792, to: 792, step: 6 }
   machine.depths_mm = job.Depths { from: 2.6, to: 2.6, step: 0.05 }
-  expect_report(machine, """
+  expect report_of(machine, "-n 3") == """
           mm
        2.600 |?
               +
@@ -250,7 +256,7 @@ test "a slow cut isn't stable if even 64-bit floats would hide its chatter" with
 
     No setting is stable, has only stable neighbors and needs at most 7.5 kW.
 
-    """)
+    """
 }
 
 test "a slow, narrow cut with a 4 mm tool is only stable where it's light" with scenarios {
@@ -265,7 +271,7 @@ test "a slow, narrow cut with a 4 mm tool is only stable where it's light" with 
   machine.cut.width_mm = 0.4
   machine.speeds_rpm = job.Speeds { from: 1740, to: 1740, step: 20 }
   machine.depths_mm = job.Depths { from: 0.4, to: 2.2, step: 1.8 }
-  expect_report(machine, """
+  expect report_of(machine, "-n 3") == """
           mm
        2.200 |?
        0.400 |.
@@ -276,14 +282,14 @@ test "a slow, narrow cut with a 4 mm tool is only stable where it's light" with 
 
     No setting is stable, has only stable neighbors and needs at most 7.5 kW.
 
-    """)
+    """
 }
 
 test "the example keeps its best pocket, and its settings there" with scenarios {
   var machine = samples.example()
   machine.speeds_rpm = job.Speeds { from: 14000, to: 17000, step: 500 }
   machine.depths_mm = job.Depths { from: 2, to: 10, step: 2 }
-  expect_report(machine, """
+  expect report_of(machine, "-n 3") == """
           mm
       10.000 |##..###
        8.000 |##...##
@@ -302,7 +308,7 @@ test "the example keeps its best pocket, and its settings there" with scenarios 
     3  16500     4.000       5940.0   237.60  3.168
     edge: on the chart's edge, so chatter could start just beyond it
 
-    """)
+    """
 }
 
 // The deepest cut that a chart of one speed calls stable, in millimeters.
@@ -371,7 +377,7 @@ test "a tolerance changes no label, and a chart of one cell agrees on whether th
 
 test "a pocket's firm settings are listed, and its rim is marginal" with scenarios {
   set_time_limit(120s)
-  expect_report(pocket(2, 10), """
+  expect report_of(pocket(2, 10), "-n 3") == """
           mm
       10.000 |####::::#####
        9.500 |####::::?####
@@ -399,7 +405,7 @@ test "a pocket's firm settings are listed, and its rim is marginal" with scenari
     3  15500     7.000       5580.0   390.60  5.729
     Without the tolerance: 15500 rpm, 10.000 mm, 558.00 cm3/min
 
-    """)
+    """
 }
 
 test "the hardest material may need exactly the power limit" with scenarios {
@@ -408,32 +414,28 @@ test "the hardest material may need exactly the power limit" with scenarios {
   machine.spindle.power_limit_kw = 4.5
   machine.speeds_rpm = job.Speeds { from: 15000, to: 16000, step: 500 }
   machine.depths_mm = job.Depths { from: 4, to: 5.5, step: 0.5 }
-  expect_report(
-    machine,
+  expect report_of(machine, "-n 4") == """
+          mm
+       5.500 |:..
+       5.000 |...
+       4.500 |...
+       4.000 |...
+              +--
+         rpm  15000
+
+    . 11 firm   : 1 marginal   ? 0 unclear   # 0 unstable
+
+    Tolerance: 2.5% in frequency, 25% in material
+    The fastest settings that are firm and need at most 4.5 kW:
+         rpm  depth mm  feed mm/min  cm3/min     kW
+    1  15000     5.000       5400.0   270.00  4.500  coarse
+    2  16000     4.500       5760.0   259.20  4.320  coarse
+    3  15500     4.500       5580.0   251.10  4.185  coarse
+    4  15000     4.500       5400.0   243.00  4.050  coarse
+    coarse: chatter could lie between the chart's speeds, so try steps of 150 rpm or less
+    Without the tolerance: 16000 rpm, 5.500 mm, 316.80 cm3/min
+
     """
-            mm
-         5.500 |:..
-         5.000 |...
-         4.500 |...
-         4.000 |...
-                +--
-           rpm  15000
-
-      . 11 firm   : 1 marginal   ? 0 unclear   # 0 unstable
-
-      Tolerance: 2.5% in frequency, 25% in material
-      The fastest settings that are firm and need at most 4.5 kW:
-           rpm  depth mm  feed mm/min  cm3/min     kW
-      1  15000     5.000       5400.0   270.00  4.500  coarse
-      2  16000     4.500       5760.0   259.20  4.320  coarse
-      3  15500     4.500       5580.0   251.10  4.185  coarse
-      4  15000     4.500       5400.0   243.00  4.050  coarse
-      coarse: chatter could lie between the chart's speeds, so try steps of 150 rpm or less
-      Without the tolerance: 16000 rpm, 5.500 mm, 316.80 cm3/min
-
-      """,
-    top: 4,
-  )
 }
 
 test "a chart of one speed is judged by the speeds beside it" with scenarios {
@@ -441,35 +443,31 @@ test "a chart of one speed is judged by the speeds beside it" with scenarios {
   var machine = pocket(4, 0)
   machine.speeds_rpm = job.Speeds { from: 15600, to: 15600, step: 50 }
   machine.depths_mm = job.Depths { from: 7, to: 8, step: 0.1 }
-  expect_report(
-    machine,
+  expect report_of(machine, "-n 1") == """
+          mm
+       8.000 |:
+       7.900 |:
+       7.800 |:
+       7.700 |:
+       7.600 |.
+       7.500 |.
+       7.400 |.
+       7.300 |.
+       7.200 |.
+       7.100 |.
+       7.000 |.
+              +
+         rpm  15600
+
+    . 7 firm   : 4 marginal   ? 0 unclear   # 0 unstable
+
+    Tolerance: 4% in frequency, 0% in material
+    The fastest settings that are firm and need at most 7.5 kW:
+         rpm  depth mm  feed mm/min  cm3/min     kW
+    1  15600     7.600       5616.0   426.82  5.691
+    Without the tolerance: 15600 rpm, 8.000 mm, 449.28 cm3/min
+
     """
-            mm
-         8.000 |:
-         7.900 |:
-         7.800 |:
-         7.700 |:
-         7.600 |.
-         7.500 |.
-         7.400 |.
-         7.300 |.
-         7.200 |.
-         7.100 |.
-         7.000 |.
-                +
-           rpm  15600
-
-      . 7 firm   : 4 marginal   ? 0 unclear   # 0 unstable
-
-      Tolerance: 4% in frequency, 0% in material
-      The fastest settings that are firm and need at most 7.5 kW:
-           rpm  depth mm  feed mm/min  cm3/min     kW
-      1  15600     7.600       5616.0   426.82  5.691
-      Without the tolerance: 15600 rpm, 8.000 mm, 449.28 cm3/min
-
-      """,
-    top: 1,
-  )
 }
 
 test "a tolerance of nothing still looks a step past the chart's edges" with scenarios {
@@ -477,7 +475,7 @@ test "a tolerance of nothing still looks a step past the chart's edges" with sce
   var machine = pocket(0, 0)
   machine.speeds_rpm = job.Speeds { from: 14000, to: 17000, step: 500 }
   machine.depths_mm = job.Depths { from: 2, to: 10, step: 2 }
-  expect_report(machine, """
+  expect report_of(machine, "-n 3") == """
           mm
       10.000 |##::###
        8.000 |##:::##
@@ -497,7 +495,7 @@ test "a tolerance of nothing still looks a step past the chart's edges" with sce
     3  16000     4.000       5760.0   230.40  3.072
     Without the tolerance: 15500 rpm, 6.000 mm, 334.80 cm3/min
 
-    """)
+    """
 }
 
 test "with no firm setting, the first without the tolerance is still given" with scenarios {
@@ -505,23 +503,19 @@ test "with no firm setting, the first without the tolerance is still given" with
   var machine = pocket(10, 2)
   machine.speeds_rpm = job.Speeds { from: 1780, to: 1780, step: 20 }
   machine.depths_mm = job.Depths { from: 1.8, to: 1.8, step: 0.05 }
-  expect_report(
-    machine,
+  expect report_of(machine, "-n 10") == """
+          mm
+       1.800 |:
+              +
+         rpm  1780
+
+    . 0 firm   : 1 marginal   ? 0 unclear   # 0 unstable
+
+    Tolerance: 10% in frequency, 2% in material
+    No setting is firm and needs at most 7.5 kW.
+    Without the tolerance: 1780 rpm, 1.800 mm, 11.53 cm3/min
+
     """
-            mm
-         1.800 |:
-                +
-           rpm  1780
-
-      . 0 firm   : 1 marginal   ? 0 unclear   # 0 unstable
-
-      Tolerance: 10% in frequency, 2% in material
-      No setting is firm and needs at most 7.5 kW.
-      Without the tolerance: 1780 rpm, 1.800 mm, 11.53 cm3/min
-
-      """,
-    top: 10,
-  )
 }
 
 test "a speed below 100 rpm isn't stable, but a depth of zero is" with scenarios {
@@ -529,37 +523,33 @@ test "a speed below 100 rpm isn't stable, but a depth of zero is" with scenarios
   var machine = pocket(2, 10)
   machine.speeds_rpm = job.Speeds { from: 100, to: 300, step: 100 }
   machine.depths_mm = job.Depths { from: 0.1, to: 0.2, step: 0.1 }
-  expect_report(
-    machine,
+  expect report_of(machine, "-n 5") == """
+          mm
+       0.200 |:..
+       0.100 |:..
+              +--
+         rpm  100
+
+    . 4 firm   : 2 marginal   ? 0 unclear   # 0 unstable
+
+    Tolerance: 2% in frequency, 10% in material
+    The fastest settings that are firm and need at most 7.5 kW:
+       rpm  depth mm  feed mm/min  cm3/min     kW
+    1  300     0.200        108.0     0.22  0.003  coarse
+    2  200     0.200         72.0     0.14  0.002  coarse
+    3  300     0.100        108.0     0.11  0.002  coarse
+    4  200     0.100         72.0     0.07  0.001  coarse
+    coarse: chatter could lie between the chart's speeds, so try steps of 2 rpm or less
+    Without the tolerance: 300 rpm, 0.200 mm, 0.22 cm3/min
+
     """
-            mm
-         0.200 |:..
-         0.100 |:..
-                +--
-           rpm  100
-
-      . 4 firm   : 2 marginal   ? 0 unclear   # 0 unstable
-
-      Tolerance: 2% in frequency, 10% in material
-      The fastest settings that are firm and need at most 7.5 kW:
-         rpm  depth mm  feed mm/min  cm3/min     kW
-      1  300     0.200        108.0     0.22  0.003  coarse
-      2  200     0.200         72.0     0.14  0.002  coarse
-      3  300     0.100        108.0     0.11  0.002  coarse
-      4  200     0.100         72.0     0.07  0.001  coarse
-      coarse: chatter could lie between the chart's speeds, so try steps of 2 rpm or less
-      Without the tolerance: 300 rpm, 0.200 mm, 0.22 cm3/min
-
-      """,
-    top: 5,
-  )
 }
 
 test "there's no last line if no setting would be listed without the tolerance" with scenarios {
   var machine = pocket(2, 10)
   machine.speeds_rpm = job.Speeds { from: 14000, to: 14000, step: 250 }
   machine.depths_mm = job.Depths { from: 10, to: 10, step: 0.5 }
-  expect_report(machine, """
+  expect report_of(machine, "-n 3") == """
           mm
       10.000 |#
               +
@@ -570,7 +560,7 @@ test "there's no last line if no setting would be listed without the tolerance" 
     Tolerance: 2% in frequency, 10% in material
     No setting is firm and needs at most 7.5 kW.
 
-    """)
+    """
 }
 
 test "a tolerance that's out of range, or that covers too many speeds, is refused" with scenarios {
@@ -591,48 +581,36 @@ test "a tolerance that's out of range, or that covers too many speeds, is refuse
   })
 }
 
-// Runs the job with `options`, with and without SIMD.
-fn expect_passes(machine: Job, options: Str, expected: Str) {
-  scenarios.run(main, autostart: false, files: [("job.json", json.encode(machine))], () => {
-    expect run_command("job.json {options}") == CommandResult { stdout: expected }
-    expect run_command("job.json {options} --plain") == CommandResult { stdout: expected }
-  })
-}
-
 test "25 mm takes three passes at 10 mm, rounded up" with scenarios {
   set_time_limit(120s)
   var machine = samples.example()
   machine.speeds_rpm = job.Speeds { from: 15000, to: 16000, step: 100 }
   machine.depths_mm = job.Depths { from: 1, to: 10, step: 1 }
-  expect_passes(
-    machine,
-    "--stock 25 -n 3",
+  expect report_of(machine, "--stock 25 -n 3") == """
+          mm
+      10.000 |..........#
+       9.000 |...........
+       8.000 |...........
+       7.000 |...........
+       6.000 |...........
+       5.000 |...........
+       4.000 |...........
+       3.000 |...........
+       2.000 |...........
+       1.000 |...........
+              +---------+
+         rpm  15000     16000
+
+    . 109 stable   ? 0 unclear   # 1 unstable
+
+    The fastest settings that have only stable neighbors and need at most 7.5 kW:
+         rpm  depth mm  feed mm/min  cm3/min     kW  passes  pass mm
+    1  15600    10.000       5616.0   561.60  7.488       3    8.334  edge
+    2  15500    10.000       5580.0   558.00  7.440       3    8.334  edge
+    3  15400    10.000       5544.0   554.40  7.392       3    8.334  edge
+    edge: on the chart's edge, so chatter could start just beyond it
+
     """
-            mm
-        10.000 |..........#
-         9.000 |...........
-         8.000 |...........
-         7.000 |...........
-         6.000 |...........
-         5.000 |...........
-         4.000 |...........
-         3.000 |...........
-         2.000 |...........
-         1.000 |...........
-                +---------+
-           rpm  15000     16000
-
-      . 109 stable   ? 0 unclear   # 1 unstable
-
-      The fastest settings that have only stable neighbors and need at most 7.5 kW:
-           rpm  depth mm  feed mm/min  cm3/min     kW  passes  pass mm
-      1  15600    10.000       5616.0   561.60  7.488       3    8.334  edge
-      2  15500    10.000       5580.0   558.00  7.440       3    8.334  edge
-      3  15400    10.000       5544.0   554.40  7.392       3    8.334  edge
-      edge: on the chart's edge, so chatter could start just beyond it
-
-      """,
-  )
 }
 
 test "each row has its own passes, before its edge mark" with scenarios {
@@ -640,36 +618,32 @@ test "each row has its own passes, before its edge mark" with scenarios {
   var machine = samples.example()
   machine.speeds_rpm = job.Speeds { from: 15200, to: 15600, step: 200 }
   machine.depths_mm = job.Depths { from: 4, to: 8, step: 0.5 }
-  expect_passes(
-    machine,
-    "--stock 16 -n 5",
+  expect report_of(machine, "--stock 16 -n 5") == """
+          mm
+       8.000 |...
+       7.500 |...
+       7.000 |...
+       6.500 |...
+       6.000 |...
+       5.500 |...
+       5.000 |...
+       4.500 |...
+       4.000 |...
+              +--
+         rpm  15200
+
+    . 27 stable   ? 0 unclear   # 0 unstable
+
+    The fastest settings that have only stable neighbors and need at most 7.5 kW:
+         rpm  depth mm  feed mm/min  cm3/min     kW  passes  pass mm
+    1  15600     8.000       5616.0   449.28  5.990       2    8.000  edge
+    2  15400     8.000       5544.0   443.52  5.914       2    8.000  edge
+    3  15200     8.000       5472.0   437.76  5.837       2    8.000  edge
+    4  15600     7.500       5616.0   421.20  5.616       3    5.334  edge
+    5  15400     7.500       5544.0   415.80  5.544       3    5.334
+    edge: on the chart's edge, so chatter could start just beyond it
+
     """
-            mm
-         8.000 |...
-         7.500 |...
-         7.000 |...
-         6.500 |...
-         6.000 |...
-         5.500 |...
-         5.000 |...
-         4.500 |...
-         4.000 |...
-                +--
-           rpm  15200
-
-      . 27 stable   ? 0 unclear   # 0 unstable
-
-      The fastest settings that have only stable neighbors and need at most 7.5 kW:
-           rpm  depth mm  feed mm/min  cm3/min     kW  passes  pass mm
-      1  15600     8.000       5616.0   449.28  5.990       2    8.000  edge
-      2  15400     8.000       5544.0   443.52  5.914       2    8.000  edge
-      3  15200     8.000       5472.0   437.76  5.837       2    8.000  edge
-      4  15600     7.500       5616.0   421.20  5.616       3    5.334  edge
-      5  15400     7.500       5544.0   415.80  5.544       3    5.334
-      edge: on the chart's edge, so chatter could start just beyond it
-
-      """,
-  )
 }
 
 test "stock that's shallower than a row takes one pass" with scenarios {
@@ -677,34 +651,30 @@ test "stock that's shallower than a row takes one pass" with scenarios {
   var machine = samples.example()
   machine.speeds_rpm = job.Speeds { from: 15000, to: 16000, step: 100 }
   machine.depths_mm = job.Depths { from: 1, to: 10, step: 1 }
-  expect_passes(
-    machine,
-    "--stock 4.25 -n 2",
+  expect report_of(machine, "--stock 4.25 -n 2") == """
+          mm
+      10.000 |..........#
+       9.000 |...........
+       8.000 |...........
+       7.000 |...........
+       6.000 |...........
+       5.000 |...........
+       4.000 |...........
+       3.000 |...........
+       2.000 |...........
+       1.000 |...........
+              +---------+
+         rpm  15000     16000
+
+    . 109 stable   ? 0 unclear   # 1 unstable
+
+    The fastest settings that have only stable neighbors and need at most 7.5 kW:
+         rpm  depth mm  feed mm/min  cm3/min     kW  passes  pass mm
+    1  15600    10.000       5616.0   561.60  7.488       1    4.250  edge
+    2  15500    10.000       5580.0   558.00  7.440       1    4.250  edge
+    edge: on the chart's edge, so chatter could start just beyond it
+
     """
-            mm
-        10.000 |..........#
-         9.000 |...........
-         8.000 |...........
-         7.000 |...........
-         6.000 |...........
-         5.000 |...........
-         4.000 |...........
-         3.000 |...........
-         2.000 |...........
-         1.000 |...........
-                +---------+
-           rpm  15000     16000
-
-      . 109 stable   ? 0 unclear   # 1 unstable
-
-      The fastest settings that have only stable neighbors and need at most 7.5 kW:
-           rpm  depth mm  feed mm/min  cm3/min     kW  passes  pass mm
-      1  15600    10.000       5616.0   561.60  7.488       1    4.250  edge
-      2  15500    10.000       5580.0   558.00  7.440       1    4.250  edge
-      edge: on the chart's edge, so chatter could start just beyond it
-
-      """,
-  )
 }
 
 test "passes work with a tolerance" with scenarios {
@@ -712,40 +682,36 @@ test "passes work with a tolerance" with scenarios {
   var machine = samples.tolerant_example()
   machine.speeds_rpm = job.Speeds { from: 15000, to: 16000, step: 100 }
   machine.depths_mm = job.Depths { from: 4, to: 10, step: 0.5 }
-  expect_passes(
-    machine,
-    "--stock 17.001 -n 4",
+  expect report_of(machine, "--stock 17.001 -n 4") == """
+          mm
+      10.000 |::::::::::#
+       9.500 |::::::::::?
+       9.000 |:::...:::::
+       8.500 |:::...:::::
+       8.000 |:::....::::
+       7.500 |::.....::::
+       7.000 |:.......:::
+       6.500 |...........
+       6.000 |...........
+       5.500 |...........
+       5.000 |...........
+       4.500 |...........
+       4.000 |...........
+              +---------+
+         rpm  15000     16000
+
+    . 88 firm   : 53 marginal   ? 1 unclear   # 1 unstable
+
+    Tolerance: 2% in frequency, 10% in material
+    The fastest settings that are firm and need at most 7.5 kW:
+         rpm  depth mm  feed mm/min  cm3/min     kW  passes  pass mm
+    1  15500     9.000       5580.0   502.20  7.366       2    8.501
+    2  15400     9.000       5544.0   498.96  7.318       2    8.501
+    3  15300     9.000       5508.0   495.72  7.271       2    8.501
+    4  15500     8.500       5580.0   474.30  6.956       3    5.667
+    Without the tolerance: 15600 rpm, 10.000 mm, 561.60 cm3/min
+
     """
-            mm
-        10.000 |::::::::::#
-         9.500 |::::::::::?
-         9.000 |:::...:::::
-         8.500 |:::...:::::
-         8.000 |:::....::::
-         7.500 |::.....::::
-         7.000 |:.......:::
-         6.500 |...........
-         6.000 |...........
-         5.500 |...........
-         5.000 |...........
-         4.500 |...........
-         4.000 |...........
-                +---------+
-           rpm  15000     16000
-
-      . 88 firm   : 53 marginal   ? 1 unclear   # 1 unstable
-
-      Tolerance: 2% in frequency, 10% in material
-      The fastest settings that are firm and need at most 7.5 kW:
-           rpm  depth mm  feed mm/min  cm3/min     kW  passes  pass mm
-      1  15500     9.000       5580.0   502.20  7.366       2    8.501
-      2  15400     9.000       5544.0   498.96  7.318       2    8.501
-      3  15300     9.000       5508.0   495.72  7.271       2    8.501
-      4  15500     8.500       5580.0   474.30  6.956       3    5.667
-      Without the tolerance: 15600 rpm, 10.000 mm, 561.60 cm3/min
-
-      """,
-  )
 }
 
 test "a row that needs more than 99 passes stays on the list" with scenarios {
@@ -753,31 +719,27 @@ test "a row that needs more than 99 passes stays on the list" with scenarios {
   var machine = samples.example()
   machine.speeds_rpm = job.Speeds { from: 15000, to: 15200, step: 100 }
   machine.depths_mm = job.Depths { from: 0.7, to: 1, step: 0.1 }
-  expect_passes(
-    machine,
-    "--stock 99 -n 5",
+  expect report_of(machine, "--stock 99 -n 5") == """
+          mm
+       1.000 |...
+       0.900 |...
+       0.800 |...
+       0.700 |...
+              +--
+         rpm  15000
+
+    . 12 stable   ? 0 unclear   # 0 unstable
+
+    The fastest settings that have only stable neighbors and need at most 7.5 kW:
+         rpm  depth mm  feed mm/min  cm3/min     kW  passes  pass mm
+    1  15200     1.000       5472.0    54.72  0.730      99    1.000  edge
+    2  15100     1.000       5436.0    54.36  0.725      99    1.000  edge
+    3  15000     1.000       5400.0    54.00  0.720      99    1.000  edge
+    4  15200     0.900       5472.0    49.25  0.657       -        -  edge
+    5  15100     0.900       5436.0    48.92  0.652       -        -
+    edge: on the chart's edge, so chatter could start just beyond it
+
     """
-            mm
-         1.000 |...
-         0.900 |...
-         0.800 |...
-         0.700 |...
-                +--
-           rpm  15000
-
-      . 12 stable   ? 0 unclear   # 0 unstable
-
-      The fastest settings that have only stable neighbors and need at most 7.5 kW:
-           rpm  depth mm  feed mm/min  cm3/min     kW  passes  pass mm
-      1  15200     1.000       5472.0    54.72  0.730      99    1.000  edge
-      2  15100     1.000       5436.0    54.36  0.725      99    1.000  edge
-      3  15000     1.000       5400.0    54.00  0.720      99    1.000  edge
-      4  15200     0.900       5472.0    49.25  0.657       -        -  edge
-      5  15100     0.900       5436.0    48.92  0.652       -        -
-      edge: on the chart's edge, so chatter could start just beyond it
-
-      """,
-  )
 }
 
 test "with no rows, there are no passes" with scenarios {
@@ -786,23 +748,19 @@ test "with no rows, there are no passes" with scenarios {
   machine.spindle.power_limit_kw = 0.1
   machine.speeds_rpm = job.Speeds { from: 15000, to: 15400, step: 100 }
   machine.depths_mm = job.Depths { from: 1, to: 3, step: 1 }
-  expect_passes(
-    machine,
-    "--stock 1000 -n 3",
+  expect report_of(machine, "--stock 1000 -n 3") == """
+          mm
+       3.000 |.....
+       2.000 |.....
+       1.000 |.....
+              +----
+         rpm  15000
+
+    . 15 stable   ? 0 unclear   # 0 unstable
+
+    No setting is stable, has only stable neighbors and needs at most 0.1 kW.
+
     """
-            mm
-         3.000 |.....
-         2.000 |.....
-         1.000 |.....
-                +----
-           rpm  15000
-
-      . 15 stable   ? 0 unclear   # 0 unstable
-
-      No setting is stable, has only stable neighbors and needs at most 0.1 kW.
-
-      """,
-  )
 }
 
 test "stock that's out of range, too fine or not a number is refused" with scenarios {
@@ -829,32 +787,28 @@ test "each row's passes keep clear of the chatter at its own speed" with scenari
   var machine = samples.pocket_above_chatter()
   machine.speeds_rpm = job.Speeds { from: 19_300, to: 19_500, step: 50 }
   machine.depths_mm = job.Depths { from: 22, to: 26, step: 1 }
-  expect_passes(
-    machine,
-    "--stock 47 -n 5",
+  expect report_of(machine, "--stock 47 -n 5") == """
+          mm
+      26.000 |.....
+      25.000 |.....
+      24.000 |.....
+      23.000 |..#.#
+      22.000 |.####
+              +----
+         rpm  19300
+
+    . 19 stable   ? 0 unclear   # 6 unstable
+
+    The fastest settings that have only stable neighbors and need at most 7.5 kW:
+         rpm  depth mm  feed mm/min  cm3/min     kW  passes  pass mm
+    1  19500    26.000       4680.0   121.68  1.622       3   15.667  edge
+    2  19450    26.000       4668.0   121.37  1.618       3   15.667  edge
+    3  19400    26.000       4656.0   121.06  1.614       3   15.667  edge
+    4  19350    26.000       4644.0   120.74  1.610       3   15.667  edge
+    5  19300    26.000       4632.0   120.43  1.606       2   23.500  edge
+    edge: on the chart's edge, so chatter could start just beyond it
+
     """
-            mm
-        26.000 |.....
-        25.000 |.....
-        24.000 |.....
-        23.000 |..#.#
-        22.000 |.####
-                +----
-           rpm  19300
-
-      . 19 stable   ? 0 unclear   # 6 unstable
-
-      The fastest settings that have only stable neighbors and need at most 7.5 kW:
-           rpm  depth mm  feed mm/min  cm3/min     kW  passes  pass mm
-      1  19500    26.000       4680.0   121.68  1.622       3   15.667  edge
-      2  19450    26.000       4668.0   121.37  1.618       3   15.667  edge
-      3  19400    26.000       4656.0   121.06  1.614       3   15.667  edge
-      4  19350    26.000       4644.0   120.74  1.610       3   15.667  edge
-      5  19300    26.000       4632.0   120.43  1.606       2   23.500  edge
-      edge: on the chart's edge, so chatter could start just beyond it
-
-      """,
-  )
 }
 
 test "the stock changes neither the picture nor the CSV" with scenarios {
@@ -872,7 +826,7 @@ test "a firm setting that chatters between the chart's speeds is marked" with sc
   machine.speeds_rpm = job.Speeds { from: 15_000, to: 16_000, step: 500 }
   machine.depths_mm = job.Depths { from: 1.5, to: 2, step: 0.1 }
   machine.tolerance = job.Tolerance { frequency_percent: 2, material_percent: 10 }
-  expect_report(machine, """
+  expect report_of(machine, "-n 3") == """
           mm
        2.000 |:::
        1.900 |::.
@@ -894,7 +848,7 @@ test "a firm setting that chatters between the chart's speeds is marked" with sc
     coarse: chatter could lie between the chart's speeds, so try steps of 155 rpm or less
     Without the tolerance: 16000 rpm, 2.000 mm, 128.00 cm3/min
 
-    """)
+    """
 }
 
 test "a step of exactly 2% isn't coarse, and the mark follows the passes" with scenarios {
@@ -902,38 +856,34 @@ test "a step of exactly 2% isn't coarse, and the mark follows the passes" with s
   var machine = samples.tolerant_example()
   machine.speeds_rpm = job.Speeds { from: 14_880, to: 15_810, step: 310 }
   machine.depths_mm = job.Depths { from: 4, to: 6, step: 0.5 }
-  expect_passes(
-    machine,
-    "-n 4 --stock 20",
+  expect report_of(machine, "-n 4 --stock 20") == """
+          mm
+       6.000 |:...
+       5.500 |....
+       5.000 |....
+       4.500 |....
+       4.000 |....
+              +---
+         rpm  14880
+
+    . 19 firm   : 1 marginal   ? 0 unclear   # 0 unstable
+
+    Tolerance: 2% in frequency, 10% in material
+    The fastest settings that are firm and need at most 7.5 kW:
+         rpm  depth mm  feed mm/min  cm3/min     kW  passes  pass mm
+    1  15810     6.000       5691.6   341.50  5.009       4    5.000
+    2  15500     6.000       5580.0   334.80  4.910       4    5.000
+    3  15190     6.000       5468.4   328.10  4.812       4    5.000  coarse
+    4  15810     5.500       5691.6   313.04  4.591       4    5.000
+    coarse: chatter could lie between the chart's speeds, so try steps of 151 rpm or less
+    Without the tolerance: 15810 rpm, 6.000 mm, 341.50 cm3/min
+
     """
-            mm
-         6.000 |:...
-         5.500 |....
-         5.000 |....
-         4.500 |....
-         4.000 |....
-                +---
-           rpm  14880
-
-      . 19 firm   : 1 marginal   ? 0 unclear   # 0 unstable
-
-      Tolerance: 2% in frequency, 10% in material
-      The fastest settings that are firm and need at most 7.5 kW:
-           rpm  depth mm  feed mm/min  cm3/min     kW  passes  pass mm
-      1  15810     6.000       5691.6   341.50  5.009       4    5.000
-      2  15500     6.000       5580.0   334.80  4.910       4    5.000
-      3  15190     6.000       5468.4   328.10  4.812       4    5.000  coarse
-      4  15810     5.500       5691.6   313.04  4.591       4    5.000
-      coarse: chatter could lie between the chart's speeds, so try steps of 151 rpm or less
-      Without the tolerance: 15810 rpm, 6.000 mm, 341.50 cm3/min
-
-      """,
-  )
 }
 
 test "a robot's smooth cuts are all stable" with scenarios {
   set_time_limit(120s)
-  expect_report(samples.robot(), """
+  expect report_of(samples.robot(), "-n 3") == """
           mm
        5.000 |.............
        4.500 |.............
@@ -957,7 +907,7 @@ test "a robot's smooth cuts are all stable" with scenarios {
     3  23000     5.000       9200.0   230.00  3.067  edge
     edge: on the chart's edge, so chatter could start just beyond it
 
-    """)
+    """
 }
 
 test "a dozen modes that are as good as rigid cost a tool none of its list" with scenarios {
@@ -981,27 +931,23 @@ test "a dozen modes that are as good as rigid cost a tool none of its list" with
     depths_mm: job.Depths { from: 0.2, to: 0.6, step: 0.2 },
   }
 
-  expect_report(
-    machine,
+  expect report_of(machine, "-n 2") == """
+          mm
+       0.600 |...
+       0.400 |...
+       0.200 |...
+              +--
+         rpm  8000
+
+    . 9 stable   ? 0 unclear   # 0 unstable
+
+    The fastest settings that have only stable neighbors and need at most 30 kW:
+        rpm  depth mm  feed mm/min  cm3/min     kW
+    1  8100     0.600       6480.0    46.66  1.944  edge
+    2  8050     0.600       6440.0    46.37  1.932  edge
+    edge: on the chart's edge, so chatter could start just beyond it
+
     """
-            mm
-         0.600 |...
-         0.400 |...
-         0.200 |...
-                +--
-           rpm  8000
-
-      . 9 stable   ? 0 unclear   # 0 unstable
-
-      The fastest settings that have only stable neighbors and need at most 30 kW:
-          rpm  depth mm  feed mm/min  cm3/min     kW
-      1  8100     0.600       6480.0    46.66  1.944  edge
-      2  8050     0.600       6440.0    46.37  1.932  edge
-      edge: on the chart's edge, so chatter could start just beyond it
-
-      """,
-    top: 2,
-  )
 }
 
 test "a cut that's 11% too deep for a slow, lightly damped mode isn't listed" with scenarios {
@@ -1013,7 +959,7 @@ test "a cut that's 11% too deep for a slow, lightly damped mode isn't listed" wi
   machine.cut.width_mm = 10
   machine.speeds_rpm = job.Speeds { from: 10_000, to: 14_000, step: 250 }
   machine.depths_mm = job.Depths { from: 0.99, to: 0.99, step: 0.1 }
-  expect_report(machine, """
+  expect report_of(machine, "-n 3") == """
           mm
        0.990 |#############????
               +---------+------
@@ -1023,7 +969,7 @@ test "a cut that's 11% too deep for a slow, lightly damped mode isn't listed" wi
 
     No setting is stable, has only stable neighbors and needs at most 7.5 kW.
 
-    """)
+    """
 }
 
 test "a pass that's alone amid chatter below the chart isn't given" with scenarios {
@@ -1042,25 +988,21 @@ test "a pass that's alone amid chatter below the chart isn't given" with scenari
     depths_mm: job.Depths { from: 0.58, to: 0.58, step: 0.01 },
   }
 
-  expect_passes(
-    machine,
-    "-n 2 --stock 2.8",
+  expect report_of(machine, "-n 2 --stock 2.8") == """
+          mm
+       0.580 |..
+              +-
+         rpm  20100
+
+    . 2 stable   ? 0 unclear   # 0 unstable
+
+    The fastest settings that have only stable neighbors and need at most 22.2 kW:
+         rpm  depth mm  feed mm/min  cm3/min     kW  passes  pass mm
+    1  20400     0.580       6120.0    66.56  0.887      18    0.156  edge
+    2  20100     0.580       6030.0    65.58  0.874      18    0.156  edge
+    edge: on the chart's edge, so chatter could start just beyond it
+
     """
-            mm
-         0.580 |..
-                +-
-           rpm  20100
-
-      . 2 stable   ? 0 unclear   # 0 unstable
-
-      The fastest settings that have only stable neighbors and need at most 22.2 kW:
-           rpm  depth mm  feed mm/min  cm3/min     kW  passes  pass mm
-      1  20400     0.580       6120.0    66.56  0.887      18    0.156  edge
-      2  20100     0.580       6030.0    65.58  0.874      18    0.156  edge
-      edge: on the chart's edge, so chatter could start just beyond it
-
-      """,
-  )
 }
 
 test "passes whose trimmed last one would chatter aren't given" with scenarios {
@@ -1068,25 +1010,21 @@ test "passes whose trimmed last one would chatter aren't given" with scenarios {
   var machine = samples.pocket_above_chatter()
   machine.speeds_rpm = job.Speeds { from: 19_400, to: 19_400, step: 50 }
   machine.depths_mm = job.Depths { from: 25, to: 25.002, step: 0.001 }
-  expect_passes(
-    machine,
-    "-n 2 --stock 92.997",
+  expect report_of(machine, "-n 2 --stock 92.997") == """
+          mm
+      25.002 |.
+      25.001 |.
+      25.000 |.
+              +
+         rpm  19400
+
+    . 3 stable   ? 0 unclear   # 0 unstable
+
+    The fastest settings that have only stable neighbors and need at most 7.5 kW:
+         rpm  depth mm  feed mm/min  cm3/min     kW  passes  pass mm
+    1  19400    25.002       4656.0   116.41  1.552       6   15.500  edge
+    2  19400    25.001       4656.0   116.40  1.552       6   15.500  edge
+    edge: on the chart's edge, so chatter could start just beyond it
+
     """
-            mm
-        25.002 |.
-        25.001 |.
-        25.000 |.
-                +
-           rpm  19400
-
-      . 3 stable   ? 0 unclear   # 0 unstable
-
-      The fastest settings that have only stable neighbors and need at most 7.5 kW:
-           rpm  depth mm  feed mm/min  cm3/min     kW  passes  pass mm
-      1  19400    25.002       4656.0   116.41  1.552       6   15.500  edge
-      2  19400    25.001       4656.0   116.40  1.552       6   15.500  edge
-      edge: on the chart's edge, so chatter could start just beyond it
-
-      """,
-  )
 }
