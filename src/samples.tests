@@ -26,6 +26,19 @@ pub fn tolerant_example() -> Job {
   Job { ..example(), tolerance: Tolerance { frequency_percent: 2, material_percent: 10 } }
 }
 
+// The example around its best pocket, with this tolerance.
+pub fn best_pocket(
+  frequency_percent: job.FrequencyPercent,
+  material_percent: job.MaterialPercent,
+) -> Job {
+  Job {
+    ..example(),
+    speeds_rpm: Speeds { from: 14000, to: 17000, step: 250 },
+    depths_mm: Depths { from: 4, to: 10, step: 0.5 },
+    tolerance: Tolerance { frequency_percent, material_percent },
+  }
+}
+
 // A narrow cut with the example's spindle. At 19,500 rpm it's smooth up to 18 mm and from 24 mm to
 // 31 mm, and chatters in between.
 pub fn pocket_above_chatter() -> Job {
