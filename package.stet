@@ -5,8 +5,8 @@ limits src/main.stet
   may read $1
   may edit $--svg, $--csv
   // The plain simulation is the judge of the SIMD one, so it mustn't borrow that one's code.
-  only src/main may use src/labeling.label_all
-  only src/main, src/passes may use src/labeling.chart_of
+  only src/main may use src/labeling.make_chart
+  only src/passes may use src/labeling.chart_of
   only src/labeling may use src/survey.label_all
   only src/survey may use src/batch.Batch.run_pass
   only src/batch may use src/tooth.bite

@@ -3,7 +3,6 @@ import ./firmness
 import ./job { Job, Millimeters, Rpm }
 import ./labels { Labels }
 import ./mechanics { Setting }
-import ./model
 import ./verdict { Label }
 import ./vetting
 
@@ -61,25 +60,6 @@ pub spec fn Chart.has_firmness_of(self, job: Job) -> Bool {
 // The chart has the job's speeds and depths, and what it says of each cell is true of that setting.
 pub spec fn Chart.is_map_of(self, job: Job) -> Bool {
   @has_ranges_of(job) and @has_labels_of(job) and @has_firmness_of(job)
-}
-
-// A chart finds a label where the simulations put it.
-pub proof fn cells_are_in_place(chart: Chart, job: Job) {
-  require every cell in 0..chart.labels.size {
-    chart.labels.get(cell) == vetting.label(job, model.setting_at(chart.speeds, chart.depths, cell))
-  }
-
-  claim chart.has_labels_of(job)
-}
-
-// Makes the job's chart. `label_all` returns a label for each speed and depth, a speed at a time.
-pub fn Chart.new(job: Job, label_all: fn([Rpm], [Millimeters]) -> Labels) -> Chart {
-  claim result.has_ranges_of(job) and result.is_in_order()
-
-  speeds = job.speeds_rpm.list()
-  depths = job.depths_mm.list()
-  labels = label_all(speeds, depths)
-  Chart { speeds, depths, labels }
 }
 
 pub fn Chart.label(self, column: Int, row: Int) -> Label {

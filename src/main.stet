@@ -4,14 +4,11 @@ import cli
 import io
 import system
 import ./advice
-import ./chart { Chart, cells_are_in_place }
-import ./firmness
 import ./job { Job, Millimeters }
 import ./labeling
 import ./passes
 import ./plain
 import ./report
-import ./span
 import ./survey
 import ./svg_chart
 import ./text_chart
@@ -62,20 +59,6 @@ fn refuse_shared_output(svg_file: cli.File?, csv_file: cli.File?) {
 // With no file, this writes to standard output.
 fn write(file: cli.File?, fill: fn(fn([u8]) fails io.Error) fails io.Error) {
   io.save_or_print(file?.path(), fill) catch e { fail Failure.write_failed("{e}") }
-}
-
-fn make_chart(job: Job, is_plain: Bool) -> Chart {
-  claim result.is_map_of(job) and result.is_in_order()
-
-  if job.tolerance is some(tolerance) {
-    speeds = span.covered_speeds(job.speeds_rpm, tolerance)
-    depths = span.covered_depths(job.depths_mm, tolerance)
-    return firmness.job_chart(job, tolerance, labeling.chart_of(job, speeds, depths, is_plain))
-  }
-
-  chart = Chart(job, (speeds, depths) => labeling.label_all(job, speeds, depths, is_plain))
-  proof cells_are_in_place(chart, job)
-  chart
 }
 
 fn run(options: Options) {
@@ -133,7 +116,7 @@ fn run(options: Options) {
   if options.csv is some(file) { refuse_to_overwrite(options.job, file) }
   refuse_shared_output(options.svg, options.csv)
 
-  chart = make_chart(job, options.plain)
+  chart = labeling.make_chart(job, options.plain)
   picks = advice.recommend(job, chart, options.top)
   if options.svg is some(file) { write(file, add => svg_chart.draw(job, chart, picks, add)) }
 
