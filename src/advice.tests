@@ -99,12 +99,18 @@ test "with a tolerance, power is that of the hardest material, and removal is th
   expect not fits_power(tolerant_limited_to(2.639), setting)
 }
 
-test "the heaviest cut's power doesn't overflow in the hardest material" {
+// Everything that adds to the power is at the top of its range.
+fn heaviest_cut() -> Job {
   var heavy = samples.example()
   heavy.cutter = job.Cutter { teeth: 100, diameter_mm: 1000 }
   heavy.cut = job.Cut { milling: :up, width_mm: 1000, feed_per_tooth_mm: 10 }
   heavy.material.tangential_n_per_mm2 = 100_000
   heavy.tolerance = job.Tolerance { frequency_percent: 0, material_percent: 50 }
+  heavy
+}
+
+test "the heaviest cut's power doesn't overflow in the hardest material" {
+  heavy = heaviest_cut()
   setting = Setting { rpm: 500_000, depth: 1000 }
   expect power_kw(heavy, setting).is_near(1.25e12, 1.0) and not fits_power(heavy, setting)
 }

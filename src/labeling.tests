@@ -22,8 +22,9 @@ test "a slender tool's deepest stable cut is within 5% of smooth, at any speed" 
   }
 }
 
-// The tool only vibrates ten times from one tooth to the next, so no trace is lost to rounding.
-test "a scratch doesn't hide a slender tool's chatter at a higher speed" {
+// A soft tool in a narrow cut. At 9,882 rpm it only vibrates ten times from one tooth to the next,
+// so no trace is lost to rounding.
+fn scratching_tool() -> Job {
   var machine = samples.slender()
   machine.spindle.modes = [
     job.Mode { axis: :x, frequency_hz: 3486.0, damping_ratio: 0.043, stiffness_n_per_um: 0.72 },
@@ -32,6 +33,11 @@ test "a scratch doesn't hide a slender tool's chatter at a higher speed" {
 
   machine.material = job.Material { tangential_n_per_mm2: 2035, radial_n_per_mm2: 275 }
   machine.cut.width_mm = 0.2
+  machine
+}
+
+test "a scratch doesn't hide a slender tool's chatter at a higher speed" {
+  var machine = scratching_tool()
   machine.speeds_rpm = job.Speeds { from: 9882, to: 9882, step: 1 }
   machine.depths_mm = job.Depths { from: 2.5, to: 3.2, step: 0.01 }
   expect theory.is_nearly_stable(machine, 9882, deepest_stable(machine))

@@ -2,9 +2,8 @@ import random
 import ./samples
 import ./theory
 
-// plain.tests has the exact solution for this cut, which is 0.149 mm.
 test "the lobes bottom out just short of the exact solution" {
-  slot = Job { ..samples.benchmark(:up, 10), cutter: job.Cutter { teeth: 4, diameter_mm: 10 } }
+  slot = samples.solved_slot()
   rpm: job.Rpm = each(7981, 18_599)
   expect is_smooth(slot, Setting { rpm, depth: 0.142 })
   expect not is_smooth(slot, Setting { rpm, depth: 0.149 })
@@ -44,9 +43,8 @@ test "a cut that's only just found smooth is within 5% of it, on any machine" (s
   expect edge >= 0.005 and theory.is_nearly_stable(machine, rpm, edge)
 }
 
-// The determinant turns about 30 times around the circle, so 30 samples would all look alike.
-test "a slow cut isn't smooth when a whole row of roots has just come inside" {
-  set_time_limit(120s)
+// A slender tool, up milling in aluminum.
+fn slender_in_aluminum() -> Job {
   var machine = samples.slender()
   machine.spindle.modes = [
     job.Mode { axis: :x, frequency_hz: 1929.0, damping_ratio: 0.053, stiffness_n_per_um: 2.05 },
@@ -55,6 +53,13 @@ test "a slow cut isn't smooth when a whole row of roots has just come inside" {
 
   machine.material = job.Material { tangential_n_per_mm2: 800, radial_n_per_mm2: 307 }
   machine.cut.milling = :up
+  machine
+}
+
+// The determinant turns about 30 times around the circle, so 30 samples would all look alike.
+test "a slow cut isn't smooth when a whole row of roots has just come inside" {
+  set_time_limit(120s)
+  machine = slender_in_aluminum()
   expect theory.growth_per_tooth(machine, 617, 2.28, 6000, 300) > 1.0
   expect is_smooth_at(machine, 617, 2100) and not is_smooth_at(machine, 617, 2280)
 }
@@ -100,12 +105,18 @@ test "modes that are as good as rigid don't move the edge of chatter" {
   expect not is_smooth_at(machine, 9000, edge * 103 / 100)
 }
 
-test "both solvers find a cut smooth when all that's left of its vibration cancels at the tip" {
+// Two modes on one axis that differ only in stiffness, so that they can cancel at the tip.
+fn twin_modes() -> Job {
   var machine = samples.robot()
   mode = job.Mode { axis: :x, frequency_hz: 104.8, damping_ratio: 0.015, stiffness_n_per_um: 4.2 }
   machine.spindle.modes = [mode, job.Mode { ..mode, stiffness_n_per_um: 2.3 }]
   (machine.cutter.teeth, machine.cut.width_mm) = (5, 3)
   machine.cut.milling = :up
+  machine
+}
+
+test "both solvers find a cut smooth when all that's left of its vibration cancels at the tip" {
+  machine = twin_modes()
   expect theory.is_stable_with_slow_modes(machine, 24_961, 50.0)
   expect is_smooth_at(machine, 24_961, 50_000)
 }

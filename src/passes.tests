@@ -93,13 +93,9 @@ test "there are no passes if more than 99 would be needed to keep clear of chatt
   expect plan(machine, chart, picks, 10.094, false) == [none]
 }
 
-// With a spindle that's 1,000 times as soft, 0.019 to 0.023 mm chatter.
 test "the last pass has something to cut and is stable, but needs no margin" {
   set_time_limit(120s)
-  var machine = samples.pocket_above_chatter()
-  for edit mode in machine.spindle.modes { mode.stiffness_n_per_um /= 1000.0 }
-  machine.speeds_rpm.from = 19_500
-  machine.depths_mm = Depths { from: 0.028, to: 0.028, step: 0.001 }
+  var machine = samples.tiny_pocket_above_chatter()
   machine.tolerance = each(none, Tolerance { frequency_percent: 0, material_percent: 0 })
 
   // These leave 0.024 mm and 0.001 mm for the last.

@@ -111,11 +111,8 @@ test "the benchmark's labels agree with the theory, in a slot and in narrow cuts
   expect_theory_agrees(cut, Setting { rpm: each(12_000, 18_000, 22_000), depth: each(0.3, 1.5, 5) })
 }
 
-// In a slot, four teeth push along the feed with the radial stiffness at every angle, so this case
-// has an exact answer. The lobes' lowest depth is 2 k z (1 + z) / radial, which is 0.149 mm, for a
-// mode of stiffness k and damping ratio z. One lobe has it at 7,981 rpm, and the next at 18,599.
 test "the lobes bottom out where the exact solution says" {
-  slot = Job { ..samples.benchmark(:up, 10), cutter: job.Cutter { teeth: 4, diameter_mm: 10 } }
+  slot = samples.solved_slot()
   rpm: job.Rpm = each(7981, 18_599)
   expect label(slot, Setting { rpm, depth: 0.135 }) == :stable
   expect label(slot, Setting { rpm, depth: 0.147 }) == :unclear
@@ -131,7 +128,7 @@ test "a cut that's called stable doesn't chatter in theory, on any machine" (see
 }
 
 // The theory's steps don't divide this cut's arc, and half a step more would make it chatter.
-test "a narrow cut that's just short of chatter agrees with the theory" {
+fn narrow_cut() -> Job {
   var machine = samples.benchmark(:up, 2)
   machine.cutter.teeth = 1
   machine.spindle.modes = [
@@ -143,6 +140,11 @@ test "a narrow cut that's just short of chatter agrees with the theory" {
     },
   ]
 
+  machine
+}
+
+test "a narrow cut that's just short of chatter agrees with the theory" {
+  machine = narrow_cut()
   setting = Setting { rpm: 25_787, depth: 5.458 }
   expect label(machine, setting) == :stable
   expect growth_per_window(machine, setting).is_near(0.85, 0.01)

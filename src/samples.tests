@@ -50,6 +50,16 @@ pub fn pocket_above_chatter() -> Job {
   machine
 }
 
+// The same with a spindle that's 1,000 times as soft, so that 0.019 to 0.023 mm chatter. The chart
+// has one cell, in the pocket.
+pub fn tiny_pocket_above_chatter() -> Job {
+  var machine = pocket_above_chatter()
+  for edit mode in machine.spindle.modes { mode.stiffness_n_per_um /= 1000.0 }
+  machine.speeds_rpm.from = 19_500
+  machine.depths_mm = Depths { from: 0.028, to: 0.028, step: 0.001 }
+  machine
+}
+
 // The usual benchmark of the milling literature (Insperger and Stépán, 2004): two teeth, and one
 // lightly damped mode along the feed. The cutter is 10 mm across.
 pub fn benchmark(milling: Milling, width_mm: Millimeters) -> Job {
@@ -62,6 +72,13 @@ pub fn benchmark(milling: Milling, width_mm: Millimeters) -> Job {
     speeds_rpm: Speeds { from: 5000, to: 25_000, step: 100 },
     depths_mm: Depths { from: 0.1, to: 10, step: 0.1 },
   }
+}
+
+// In a slot, four teeth push along the feed with the radial stiffness at every angle, so this case
+// has an exact answer. The lobes' lowest depth is 2 k z (1 + z) / radial, which is 0.149 mm, for a
+// mode of stiffness k and damping ratio z. One lobe has it at 7,981 rpm, and the next at 18,599.
+pub fn solved_slot() -> Job {
+  Job { ..benchmark(:up, 10), cutter: Cutter { teeth: 4, diameter_mm: 10 } }
 }
 
 // A slender cutter in a hard metal. At 780 rpm it vibrates 115 times from one tooth to the next.

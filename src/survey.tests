@@ -63,8 +63,7 @@ test "a machine with any number of modes gets its plain labels, with several tee
   set_time_limit(120s)
   per_axis = each(1, 3, 4, 5)
   var rng = random.new(u64(per_axis))
-  var slot = samples.benchmark(:up, 10)
-  slot.cutter.teeth = 4
+  var slot = samples.solved_slot()
   slot.spindle.modes = List.filled_by(2 * per_axis, i => {
     samples.random_mode(edit rng, if i % 2 == 0 { :x } else { :y })
   })
@@ -114,7 +113,7 @@ test "an alarm that rounding sets off too soon doesn't stop the cut" {
 // Judges a cut after every pass, as if each had set off its alarm. Also says if it was stopped
 // early.
 fn judged_at_every_pass(depth: Millimeters) -> (Label, Bool) {
-  slot = Job { ..samples.benchmark(:up, 10), cutter: job.Cutter { teeth: 4, diameter_mm: 10 } }
+  slot = samples.solved_slot()
   sweep = Sweep(slot, mechanics.pace_for(slot, 18_599))
   var trial = Trial { cell: 0, watch: Watch() }
   var batch = started(slot, sweep, Setting { rpm: 18_599, depth }, 0.0)
@@ -124,7 +123,6 @@ fn judged_at_every_pass(depth: Millimeters) -> (Label, Bool) {
   }
 }
 
-// plain.tests has the exact solution for this cut.
 test "false alarms don't change a label, and true ones save part of a window" {
   set_time_limit(120s)
   expect judged_at_every_pass(0.135) == (:stable, false)

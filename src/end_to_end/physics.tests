@@ -64,6 +64,7 @@ test "light cuts with a slender tool stay stable, and are recommended" with scen
     """
 }
 
+// A soft 8 mm tool in a hard metal.
 fn one_toothed_tool() -> Job {
   var machine = samples.slender()
   machine.spindle.modes = [
@@ -112,7 +113,8 @@ test "a slow cut with one tooth that's 40% too deep isn't stable" with scenarios
     """
 }
 
-test "a slow cut isn't stable if even 64-bit floats would hide its chatter" with scenarios {
+// At 792 rpm, this tool's vibration shrinks by over e^60 before its one tooth comes around.
+fn fast_fading_tool() -> Job {
   var machine = samples.slender()
   machine.spindle.modes = [
     job.Mode { axis: :x, frequency_hz: 3152.0, damping_ratio: 0.041, stiffness_n_per_um: 1.75 },
@@ -122,6 +124,11 @@ test "a slow cut isn't stable if even 64-bit floats would hide its chatter" with
   machine.cutter = job.Cutter { teeth: 1, diameter_mm: 12 }
   machine.material = job.Material { tangential_n_per_mm2: 2000, radial_n_per_mm2: 350 }
   machine.cut.width_mm = 6
+  machine
+}
+
+test "a slow cut isn't stable if even 64-bit floats would hide its chatter" with scenarios {
+  var machine = fast_fading_tool()
   machine.speeds_rpm = job.Speeds { from: 792, to: 792, step: 6 }
   machine.depths_mm = job.Depths { from: 2.6, to: 2.6, step: 0.05 }
   expect report_of(machine, "-n 3") == """
@@ -137,7 +144,8 @@ test "a slow cut isn't stable if even 64-bit floats would hide its chatter" with
     """
 }
 
-test "a slow, narrow cut with a 4 mm tool is only stable where it's light" with scenarios {
+// A 4 mm tool in a hard metal, cutting a tenth of its width.
+fn small_tool() -> Job {
   var machine = samples.slender()
   machine.spindle.modes = [
     job.Mode { axis: :x, frequency_hz: 4385.0, damping_ratio: 0.059, stiffness_n_per_um: 1.26 },
@@ -147,6 +155,11 @@ test "a slow, narrow cut with a 4 mm tool is only stable where it's light" with 
   machine.cutter = job.Cutter { teeth: 2, diameter_mm: 4 }
   machine.material = job.Material { tangential_n_per_mm2: 2000, radial_n_per_mm2: 600 }
   machine.cut.width_mm = 0.4
+  machine
+}
+
+test "a slow, narrow cut with a 4 mm tool is only stable where it's light" with scenarios {
+  var machine = small_tool()
   machine.speeds_rpm = job.Speeds { from: 1740, to: 1740, step: 20 }
   machine.depths_mm = job.Depths { from: 0.4, to: 2.2, step: 1.8 }
   expect report_of(machine, "-n 3") == """
@@ -192,8 +205,8 @@ test "a robot's smooth cuts are all stable" with scenarios {
     """
 }
 
-test "a dozen modes that are as good as rigid cost a tool none of its list" with scenarios {
-  set_time_limit(120s)
+// Eight teeth in a slot, with two modes that matter and a dozen that hardly move.
+fn tool_with_rigid_modes() -> Job {
   var modes: job.Modes = [
     job.Mode { axis: :y, frequency_hz: 1062.7, damping_ratio: 0.047, stiffness_n_per_um: 58.78 },
     job.Mode { axis: :y, frequency_hz: 1234.1, damping_ratio: 0.054, stiffness_n_per_um: 2.98 },
@@ -213,7 +226,12 @@ test "a dozen modes that are as good as rigid cost a tool none of its list" with
     depths_mm: job.Depths { from: 0.2, to: 0.6, step: 0.2 },
   }
 
-  expect report_of(machine, "-n 2") == """
+  machine
+}
+
+test "a dozen modes that are as good as rigid cost a tool none of its list" with scenarios {
+  set_time_limit(120s)
+  expect report_of(tool_with_rigid_modes(), "-n 2") == """
           mm
        0.600 |...
        0.400 |...
@@ -232,13 +250,19 @@ test "a dozen modes that are as good as rigid cost a tool none of its list" with
     """
 }
 
-test "a cut that's 11% too deep for a slow, lightly damped mode isn't listed" with scenarios {
-  set_time_limit(120s)
+// One slow, lightly damped mode, under six teeth.
+fn ringing_fixture() -> Job {
   mode = job.Mode { axis: :x, frequency_hz: 25.0, damping_ratio: 0.005, stiffness_n_per_um: 2.0 }
   var machine = samples.robot()
   machine.spindle.modes = [mode]
   machine.cutter = job.Cutter { teeth: 6, diameter_mm: 20 }
   machine.cut.width_mm = 10
+  machine
+}
+
+test "a cut that's 11% too deep for a slow, lightly damped mode isn't listed" with scenarios {
+  set_time_limit(120s)
+  var machine = ringing_fixture()
   machine.speeds_rpm = job.Speeds { from: 10_000, to: 14_000, step: 250 }
   machine.depths_mm = job.Depths { from: 0.99, to: 0.99, step: 0.1 }
   expect report_of(machine, "-n 3") == """

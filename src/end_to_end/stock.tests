@@ -179,8 +179,8 @@ test "each row's passes keep clear of the chatter at its own speed" with scenari
     """
 }
 
-test "a pass that's alone amid chatter below the chart isn't given" with scenarios {
-  set_time_limit(120s)
+// The chart has just 0.58 mm. At 20,400 rpm, 0.56 mm goes quiet too, but amid chatter.
+fn lone_cell_below_chart() -> Job {
   modes: job.Modes = [
     job.Mode { axis: :x, frequency_hz: 708.0, damping_ratio: 0.066, stiffness_n_per_um: 70.6 },
     job.Mode { axis: :x, frequency_hz: 483.0, damping_ratio: 0.006, stiffness_n_per_um: 1.9 },
@@ -195,7 +195,12 @@ test "a pass that's alone amid chatter below the chart isn't given" with scenari
     depths_mm: job.Depths { from: 0.58, to: 0.58, step: 0.01 },
   }
 
-  expect report_of(machine, "-n 2 --stock 2.8") == """
+  machine
+}
+
+test "a pass that's alone amid chatter below the chart isn't given" with scenarios {
+  set_time_limit(120s)
+  expect report_of(lone_cell_below_chart(), "-n 2 --stock 2.8") == """
           mm
        0.580 |..
               +-
