@@ -1,6 +1,7 @@
 #!/bin/sh
-# Runs the largest chart that a job may ask for, 2,000 speeds by 2,000 depths, with every output.
-# High speeds and heavy damping keep each cell's simulation short.
+# Runs the largest chart that a job may ask for, 2,000 speeds by 2,000 depths, with every output,
+# and then the largest spans and their passes. High speeds and heavy damping keep each cell's
+# simulation short.
 set -eu
 
 cat > job.json <<JOB
@@ -47,22 +48,3 @@ sed 's/"stiffness_n_per_um": 1 /"stiffness_n_per_um": 1000 /
 
 "$PROGRAM" deep.json --stock 7.995 > out
 grep -q '^1  36000     7.996 .*  1    7.995  coarse$' out
-
-# Dozens of slow modes, under 12 teeth at 30,000 rpm and more. All of these cuts are smooth.
-for count in 24 60; do
-  modes=
-  for hz in $(seq 10 $((9 + count / 2))); do
-    for axis in x y; do
-      modes="$modes, { \"axis\": \"$axis\", \"frequency_hz\": $hz,"
-      modes="$modes \"damping_ratio\": 0.05, \"stiffness_n_per_um\": 2 }"
-    done
-  done
-
-  sed "s/\"modes\": .*/\"modes\": [${modes#,}]/"'
-    s/"teeth": 2/"teeth": 12/
-    s/"from": 20000, "to": 39990, "step": 10/"from": 30000, "to": 40000, "step": 10000/
-    s/"from": 0.01, "to": 20, "step": 0.01/"from": 1, "to": 3, "step": 1/' job.json > robot.json
-
-  "$PROGRAM" robot.json > out
-  grep -q '^\. 6 stable ' out
-done

@@ -2,6 +2,7 @@
 # Saves the picture and the CSV under every pair of a few names, some of which lead to one file. A
 # run has to leave each file holding what was asked for, or else refuse and replace nothing.
 set -eu
+. "$(dirname "$0")/helpers.sh"
 
 sed 's/"step": 100/"step": 5000/; s/"step": 0.1/"step": 2/' \
   "$(dirname "$0")/../examples/aluminum.json" > original.json
@@ -23,12 +24,8 @@ set_up() {
 
 contents() { (cd work && cksum a b sub/a job 2> /dev/null) || true; }
 
-# Saves under these two names, and checks the exit code.
-expect_exit() {
-  code=0
-  (cd work && "$PROGRAM" job --svg "$2" --csv "$3") > out 2> err || code=$?
-  test "$code" = "$1" || { echo "--svg $2 --csv $3: exit code $code, not $1: $(cat err)"; exit 1; }
-}
+# Saves the picture and the CSV under these two names.
+save_as() { (cd work && "$PROGRAM" job --svg "$1" --csv "$2"); }
 
 for outputs in new old; do
   for svg in $names; do
@@ -37,7 +34,7 @@ for outputs in new old; do
       svg_file=${svg#*:} csv_file=${csv#*:}
       if [ "$svg_file" = "$csv_file" ] || [ "$svg_file" = job ] || [ "$csv_file" = job ]; then
         before=$(contents)
-        expect_exit 2 "${svg%:*}" "${csv%:*}"
+        expect_exit 2 save_as "${svg%:*}" "${csv%:*}"
 
         # A link that led nowhere only shows its clash once the picture is saved.
         case "$outputs $svg_file $csv_file $svg $csv" in
@@ -47,7 +44,7 @@ for outputs in new old; do
 
         test "$(contents)" = "$before" || { echo "$svg and $csv: a file changed"; exit 1; }
       else
-        expect_exit 0 "${svg%:*}" "${csv%:*}"
+        expect_exit 0 save_as "${svg%:*}" "${csv%:*}"
         cmp right.svg "work/$svg_file"
         cmp right.csv "work/$csv_file"
         cmp original.json work/job
@@ -57,7 +54,7 @@ for outputs in new old; do
 done
 
 # A device or a pipe loses nothing by taking both.
-expect_exit 0 /dev/null /dev/null
+expect_exit 0 save_as /dev/null /dev/null
 "$PROGRAM" original.json --svg /dev/stdout --csv /dev/stdout | cat > piped
 cat right.svg right.csv out | cmp - piped
 
@@ -65,6 +62,6 @@ cat right.svg right.csv out | cmp - piped
 set_up new
 ln -s loop work/loop
 for unwritable in sub missing/a job/a loop loop/a "$(printf '%0300d' 0)"; do
-  expect_exit 3 "$unwritable" b
-  expect_exit 3 a "$unwritable"
+  expect_exit 3 save_as "$unwritable" b
+  expect_exit 3 save_as a "$unwritable"
 done

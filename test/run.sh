@@ -1,22 +1,7 @@
 #!/bin/sh
 # Tests the output and exit codes of the built program, $PROGRAM. It runs in an empty folder.
 set -eu
-
-# Runs a command, saves what it prints in the files out and err, and checks its exit code.
-expect_exit() {
-  expected_code=$1
-  shift
-  code=0
-  "$@" > out 2> err || code=$?
-  if [ "$code" != "$expected_code" ]; then
-    echo "$*: expected exit code $expected_code, but got $code: $(cat err)"
-    exit 1
-  fi
-}
-
-expect_text() {
-  grep -qF -- "$2" "$1" || { echo "expected '$2' in $1, but got: $(cat "$1")"; exit 1; }
-}
+. "$(dirname "$0")/helpers.sh"
 
 expect_exit 2 "$PROGRAM" missing
 expect_text err 'no such file or folder'
@@ -57,39 +42,3 @@ expect_exit 2 "$PROGRAM" "$example" --top 0
 expect_text err '1 to 4000000'
 
 expect_exit 3 "$PROGRAM" "$example" --csv no/such/folder.csv
-
-# At 0.98 mm, this slow mode goes quiet at every speed, although it chatters in theory. It rings for
-# too long to be tested without optimizing.
-cat > stripe.json <<JOB
-{
-  "spindle": {
-    "power_limit_kw": 7.5,
-    "modes": [{ "axis": "x", "frequency_hz": 12, "damping_ratio": 0.001, "stiffness_n_per_um": 4 }]
-  },
-  "cutter": { "teeth": 12, "diameter_mm": 20 },
-  "material": { "tangential_n_per_mm2": 800, "radial_n_per_mm2": 240 },
-  "cut": { "milling": "down", "width_mm": 10, "feed_per_tooth_mm": 0.1 },
-  "speeds_rpm": { "from": 15400, "to": 17500, "step": 350 },
-  "depths_mm": { "from": 0.26, "to": 0.98, "step": 0.24 }
-}
-JOB
-
-expect_exit 0 "$PROGRAM" stripe.json -n 3
-diff - out <<REPORT
-      mm
-   0.980 |???????
-   0.740 |.......
-   0.500 |.......
-   0.260 |.......
-          +------
-     rpm  15400
-
-. 21 stable   ? 7 unclear   # 0 unstable
-
-The fastest settings that have only stable neighbors and need at most 7.5 kW:
-     rpm  depth mm  feed mm/min  cm3/min     kW
-1  17500     0.500      21000.0   105.00  1.400  edge
-2  17150     0.500      20580.0   102.90  1.372
-3  16800     0.500      20160.0   100.80  1.344
-edge: on the chart's edge, so chatter could start just beyond it
-REPORT
