@@ -26,6 +26,7 @@ test refusal {
   `0.035`, `3.5`                         => `"spindle.modes[0].damping_ratio": must be 0.001 to 0.5`
   `880`, `1e999`                         => `"spindle.modes[0].frequency_hz": is out of range`
   `"width_mm": 10`, `"width_mm": 16`     => "accepted"
+  `"width_mm": 10`, `"width_mm": "16"`   => "accepted"
   `"width_mm": 10`, `"width_mm": 16.001` => "the cut is wider than the cutter"
   `0.12`, `0.1205`                       => `"cut.feed_per_tooth_mm": must have at most 3 digits after the point`
   `"to": 24000`, `"to": 3999`            => `"speeds_rpm": starts above its end`
@@ -52,6 +53,8 @@ test tolerance_refusal {
   `null`                     => `"tolerance": is null`
   `[2, 10]`                  => `"tolerance": must be an object`
   `{"frequency_percent": 2, "material_percent": "10"}` => `"tolerance.material_percent": must be a number`
+  `{"material_percent": "10", "frequency_percent": "2"}` => `"tolerance.frequency_percent": must be a number`
+  `{"frequency_percent": "21", "material_percent": 10}` => `"tolerance.frequency_percent": must be 0 to 20`
 }
 
 // Returns why the example is refused with these ranges, at 20% in frequency and 50% in material.

@@ -83,6 +83,32 @@ test "the example keeps its best pocket, and its settings there" with scenarios 
     """
 }
 
+test "a tie goes to the shallower cut, and ranges stop at their last step" with scenarios {
+  var machine = samples.example()
+  machine.spindle.power_limit_kw = 0.5
+  machine.speeds_rpm = job.Speeds { from: 12_000, to: 16_999, step: 2000 }
+  machine.depths_mm = job.Depths { from: 0.6, to: 1.3, step: 0.2 }
+  expect report_of(machine, "-n 3") == """
+          mm
+       1.200 |...
+       1.000 |...
+       0.800 |...
+       0.600 |...
+              +--
+         rpm  12000
+
+    . 12 stable   ? 0 unclear   # 0 unstable
+
+    The fastest settings that have only stable neighbors and need at most 0.5 kW:
+         rpm  depth mm  feed mm/min  cm3/min     kW
+    1  16000     0.600       5760.0    34.56  0.461  edge
+    2  12000     0.800       4320.0    34.56  0.461  edge
+    3  14000     0.600       5040.0    30.24  0.403  edge
+    edge: on the chart's edge, so chatter could start just beyond it
+
+    """
+}
+
 test "a job that's missing or wrong is refused" with scenarios {
   with_tool(() => {
     expect run_command("x")
@@ -109,6 +135,17 @@ test "a tolerance that's out of range, or that covers too many speeds, is refuse
     expect run_command("fine.json") == CommandResult {
       exit_code: 2,
       stderr: "chatter: fine.json: the tolerance's spans cover more than 4000 speeds\n",
+    }
+  })
+}
+
+test "a tolerance in quotes is refused" with scenarios {
+  text = json.encode(samples.tolerant_example())
+  with_tool(() => {
+    write_file("bad.json", text.replace(`"material_percent":10.000`, `"material_percent":"10"`))
+    expect run_command("bad.json") == CommandResult {
+      exit_code: 2,
+      stderr: "chatter: bad.json: \"tolerance.material_percent\": must be a number\n",
     }
   })
 }

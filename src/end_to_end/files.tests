@@ -43,8 +43,9 @@ test "an output never replaces the job, and one that can't be saved is reported"
 }
 
 test "the picture and the CSV can't be saved under one name" with scenarios {
+  csv = each("chart", "./chart")
   with_tool(() => {
-    expect run_command("job.json --svg chart --csv chart")
+    expect run_command("job.json --svg chart --csv {csv}")
       == CommandResult { exit_code: 2, stderr: "chatter: --svg and --csv name the same file\n" }
     expect read_file("chart") is none
   })

@@ -241,6 +241,24 @@ test "passes whose trimmed last one would chatter aren't given" with scenarios {
     """
 }
 
+test "a count that leaves nothing for the last pass is skipped" with scenarios {
+  set_time_limit(120s)
+  expect report_of(samples.tiny_pocket_above_chatter(), "--stock 1675e-3") == """
+          mm
+       0.028 |.
+              +
+         rpm  19500
+
+    . 1 stable   ? 0 unclear   # 0 unstable
+
+    The fastest settings that have only stable neighbors and need at most 7.5 kW:
+         rpm  depth mm  feed mm/min  cm3/min     kW  passes  pass mm
+    1  19500     0.028       4680.0     0.13  0.002      63    0.027  edge
+    edge: on the chart's edge, so chatter could start just beyond it
+
+    """
+}
+
 test "passes work with a tolerance" with scenarios {
   set_time_limit(120s)
   var machine = samples.tolerant_example()
@@ -274,6 +292,29 @@ test "passes work with a tolerance" with scenarios {
     3  15300     9.000       5508.0   495.72  7.271       2    8.501
     4  15500     8.500       5580.0   474.30  6.956       3    5.667
     Without the tolerance: 15600 rpm, 10.000 mm, 561.60 cm3/min
+
+    """
+}
+
+test "a pass that's only marginal below the chart isn't given" with scenarios {
+  set_time_limit(120s)
+  var machine = samples.pocket_above_chatter()
+  machine.speeds_rpm = job.Speeds { from: 19_500, to: 19_500, step: 50 }
+  machine.depths_mm = job.Depths { from: 28, to: 28, step: 1 }
+  machine.tolerance = job.Tolerance { frequency_percent: 0.2, material_percent: 5 }
+  expect report_of(machine, "--stock 35") == """
+          mm
+      28.000 |.
+              +
+         rpm  19500
+
+    . 1 firm   : 0 marginal   ? 0 unclear   # 0 unstable
+
+    Tolerance: 0.2% in frequency, 5% in material
+    The fastest settings that are firm and need at most 7.5 kW:
+         rpm  depth mm  feed mm/min  cm3/min     kW  passes  pass mm
+    1  19500    28.000       4680.0   131.04  1.835       3   11.667
+    Without the tolerance: 19500 rpm, 28.000 mm, 131.04 cm3/min
 
     """
 }
