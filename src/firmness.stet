@@ -4,7 +4,7 @@ part proofs/firmness
 
 import parallel
 import ./chart { Cell, Chart }
-import ./job { Job, Millimeters, Speeds, Thousandths, Tolerance }
+import ./job { Depths, Job, Millimeters, Speeds, Thousandths, Tolerance }
 import ./labels { Labels }
 import ./mechanics { Setting }
 import ./span { Span }
@@ -78,6 +78,18 @@ pub spec fn is_strip_map(
     and span.speed_cover(speeds, tolerance).has_speeds(speeds, wide.speeds)
     and span.rows_around(depth, job.depths_mm, tolerance).has_depths(job.depths_mm, wide.depths)
     and wide.has_labels_of(job)
+}
+
+// The span of each of these speeds, as columns of the wide chart that covers them.
+fn wide_columns(speeds: Speeds, tolerance: Tolerance) -> List<Span> {
+  start = span.speed_cover(speeds, tolerance).first
+  List.filled_by(speeds.count(), i => span.speed_span(speeds, tolerance, i).counted_from(start))
+}
+
+// The span of each of these depths, as its rows.
+fn wide_rows(depths: Depths, tolerance: Tolerance) -> List<Span> {
+  start = span.depth_cover(depths, tolerance).first
+  List.filled_by(depths.count(), i => span.depth_span(depths, tolerance, i).counted_from(start))
 }
 
 // For each span, whether it lies within `line` and is true all along. This takes no longer for long
@@ -162,12 +174,11 @@ pub fn job_chart(job: Job, tolerance: Tolerance, wide: Chart) -> Chart {
 
   claim result.is_map_of(job) and result.is_in_order()
 
-  left = span.speed_cover(job.speeds_rpm, tolerance).before
-  bottom = span.depth_cover(job.depths_mm, tolerance).before
-  speed_spans =
-    List.filled_by(job.speeds_rpm.count(), i => span.speed_span(job.speeds_rpm, tolerance, i))
-  depth_spans =
-    List.filled_by(job.depths_mm.count(), i => span.depth_span(job.depths_mm, tolerance, i))
+  // The job's chart starts at this column and row of `wide`.
+  left = -span.speed_cover(job.speeds_rpm, tolerance).first
+  bottom = -span.depth_cover(job.depths_mm, tolerance).first
+  speed_spans = wide_columns(job.speeds_rpm, tolerance)
+  depth_spans = wide_rows(job.depths_mm, tolerance)
   chart = Chart {
     speeds: job.speeds_rpm.list(),
     depths: job.depths_mm.list(),
@@ -212,7 +223,7 @@ pub fn find_firm_speeds(speeds: Speeds, tolerance: Tolerance, wide: Chart) -> Li
     }
   }
 
-  speed_spans = List.filled_by(speeds.count(), i => span.speed_span(speeds, tolerance, i))
+  speed_spans = wide_columns(speeds, tolerance)
   all_depths = Span { first: 0, last: wide.depths.size - 1 }
   prove every job: Job {
     every depth: Millimeters {

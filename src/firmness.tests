@@ -23,13 +23,13 @@ fn Flaws.label(self, rpm: Int, depth_um: Int) -> Label {
 }
 
 fn Flaws.wide(self, machine: Job, tolerance: Tolerance, depths: [Millimeters]) -> Chart {
-  speeds = span.covered_speeds(machine.speeds_rpm, tolerance)
+  speeds = span.speed_cover(machine.speeds_rpm, tolerance).speeds(machine.speeds_rpm)
   labels = Labels.of(speeds.flat_map(rpm => depths.map(depth => @label(rpm, depth.units))))
   Chart { speeds, depths, labels }
 }
 
 fn Flaws.chart(self, machine: Job, tolerance: Tolerance) -> Chart {
-  depths = span.covered_depths(machine.depths_mm, tolerance)
+  depths = span.depth_cover(machine.depths_mm, tolerance).depths(machine.depths_mm)
   job_chart(machine, tolerance, @wide(machine, tolerance, depths))
 }
 

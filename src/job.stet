@@ -72,9 +72,9 @@ pub data Job {
   tolerance: Tolerance? = none,
 }
   where cut.width_mm <= cutter.diameter_mm, "the cut is wider than the cutter",
-    tolerance.map(off => span.speed_cover(speeds_rpm, off).size <= max_covered_side) else true,
+    tolerance.map(off => span.speed_cover(speeds_rpm, off).size() <= max_covered_side) else true,
     "the tolerance's spans cover more than 4000 speeds",
-    tolerance.map(off => span.depth_cover(depths_mm, off).size <= max_covered_side) else true,
+    tolerance.map(off => span.depth_cover(depths_mm, off).size() <= max_covered_side) else true,
     "the tolerance's spans cover more than 4000 depths"
 
 pub Job is Json { null_is_none = false }

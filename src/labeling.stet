@@ -42,7 +42,7 @@ pub fn make_chart(job: Job, is_plain: Bool) -> Chart {
   tolerance =
     job.tolerance else return chart_of(job, job.speeds_rpm.list(), job.depths_mm.list(), is_plain)
 
-  speeds = span.covered_speeds(job.speeds_rpm, tolerance)
-  depths = span.covered_depths(job.depths_mm, tolerance)
+  speeds = span.speed_cover(job.speeds_rpm, tolerance).speeds(job.speeds_rpm)
+  depths = span.depth_cover(job.depths_mm, tolerance).depths(job.depths_mm)
   firmness.job_chart(job, tolerance, chart_of(job, speeds, depths, is_plain))
 }

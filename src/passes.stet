@@ -164,10 +164,7 @@ fn find_margins(
   count_below = min(rows.last + 1, 0) - rows.first
   if count_below <= 0 { return on_chart }
 
-  depths = List.filled_by(count_below, i => {
-    Millimeters(job.depths_mm.from + job.depths_mm.step * (rows.first + i))
-  })
-
+  depths = Span { ..rows, last: min(rows.last, -1) }.depths(job.depths_mm)
   (left, end) = (max(first - 1, 0), min(last + 2, chart.speeds.size))
   below = labeling.chart_of(job, chart.speeds[left..end], depths, is_plain)
   all_rows = Span { first: 0, last: count_below - 1 }
@@ -212,7 +209,7 @@ fn find_firm(
     return List.filled(speeds.count(), false)
   }
 
-  covered = span.covered_speeds(speeds, tolerance)
+  covered = span.speed_cover(speeds, tolerance).speeds(speeds)
   if covered.size > max_covered_side or depths.size > max_covered_side {
     panic("a pass's span is within the same limits as its row's")
   }

@@ -10,6 +10,42 @@ import ./job {
 // 100%, in the units of a tolerance.
 pub const whole = 100_000
 
+// A run of steps along a chart's speeds or its depths, with both of its ends. The chart's first is
+// step 0, so those before it are negative.
+pub data Span { first: Int, last: Int }
+
+pub fn Span.size(self) -> Int { @last - @first + 1 }
+
+pub spec fn Span.is_within(self, size: Int) -> Bool { 0 <= @first and @last < size }
+
+// The same run on another chart, which starts at this one's step `start`.
+pub fn Span.counted_from(self, start: Int) -> Span {
+  Span { first: @first - start, last: @last - start }
+}
+
+pub spec fn Span.has_speeds(self, speeds: Speeds, list: [Rpm]) -> Bool {
+  list.size == @last - @first + 1
+    and every at, rpm in list { rpm == speeds.from + (@first + at) * speeds.step }
+}
+
+pub spec fn Span.has_depths(self, depths: Depths, list: [Millimeters]) -> Bool {
+  list.size == @last - @first + 1 and every at, depth in list {
+    depth.units == depths.from.units + (@first + at) * depths.step.units
+  }
+}
+
+pub fn Span.speeds(self, speeds: Speeds) -> List<Rpm> {
+  claim @has_speeds(speeds, result)
+
+  List.filled_by(@size(), i => Rpm(speeds.from + (@first + i) * speeds.step))
+}
+
+pub fn Span.depths(self, depths: Depths) -> List<Millimeters> {
+  claim @has_depths(depths, result)
+
+  List.filled_by(@size(), i => Millimeters(depths.from + depths.step * (@first + i)))
+}
+
 // Whether the speed that's `steps` away from `rpm` is in its span. It is unless a step nearer
 // already reaches rpm / (1 + f) or rpm / (1 - f).
 pub spec fn has_speed(rpm: Int, step: Int, tolerance: Tolerance, steps: Int) -> Bool {
@@ -73,58 +109,27 @@ pub fn depth_reach(depth: Millimeters, step: Millimeters, tolerance: Tolerance) 
   Reach { down: steps, up: steps }
 }
 
-// The speeds or the depths that a chart's spans cover together, within the limits of what can be
-// simulated. There are `size` of them, of which `before` come before the chart's first.
-pub data Cover { before: Int, size: Int }
-
-pub spec fn Cover.has_speeds(self, speeds: Speeds, list: [Rpm]) -> Bool {
-  list.size == @size and every at, rpm in list { rpm == speeds.from + (at - @before) * speeds.step }
-}
-
-pub spec fn Cover.has_depths(self, depths: Depths, list: [Millimeters]) -> Bool {
-  list.size == @size and every at, depth in list {
-    depth.units == depths.from.units + (at - @before) * depths.step.units
-  }
-}
-
-pub fn speed_cover(speeds: Speeds, tolerance: Tolerance) -> Cover {
+// The speeds that a chart's spans cover together, within the limits of what can be simulated.
+pub fn speed_cover(speeds: Speeds, tolerance: Tolerance) -> Span {
   claim never panics
-  claim 0 <= result.before <= result.size - speeds.count()
+  claim result.first <= 0 and result.last >= speeds.count() - 1
 
   (first, last, step) = (speeds.from, speeds.last(), speeds.step)
   before = min(speed_reach(first, step, tolerance).down, (first - min_rpm) / step)
   after = min(speed_reach(last, step, tolerance).up, (max_rpm - last) / step)
-  Cover { before, size: before + speeds.count() + after }
+  Span { first: -before, last: speeds.count() - 1 + after }
 }
 
-pub fn depth_cover(depths: Depths, tolerance: Tolerance) -> Cover {
+// The same for its depths.
+pub fn depth_cover(depths: Depths, tolerance: Tolerance) -> Span {
   claim never panics
-  claim 0 <= result.before <= result.size - depths.count()
+  claim result.first <= 0 and result.last >= depths.count() - 1
 
   (first, last, step) = (depths.from, depths.last(), depths.step)
   before = min(depth_reach(first, step, tolerance).down, (first.units - 1) / step.units)
   after = min(depth_reach(last, step, tolerance).up, (max_depth_um - last.units) / step.units)
-  Cover { before, size: before + depths.count() + after }
+  Span { first: -before, last: depths.count() - 1 + after }
 }
-
-pub fn covered_speeds(speeds: Speeds, tolerance: Tolerance) -> List<Rpm> {
-  claim speed_cover(speeds, tolerance).has_speeds(speeds, result)
-
-  cover = speed_cover(speeds, tolerance)
-  List.filled_by(cover.size, i => Rpm(speeds.from + (i - cover.before) * speeds.step))
-}
-
-pub fn covered_depths(depths: Depths, tolerance: Tolerance) -> List<Millimeters> {
-  claim depth_cover(depths, tolerance).has_depths(depths, result)
-
-  cover = depth_cover(depths, tolerance)
-  List.filled_by(cover.size, i => Millimeters(depths.from + depths.step * (i - cover.before)))
-}
-
-// A span's ends, as positions in the cover. An end that's beyond the limits is outside it.
-pub data Span { first: Int, last: Int }
-
-pub spec fn Span.is_within(self, size: Int) -> Bool { 0 <= @first and @last < size }
 
 // These are the ends of the span of the chart's speed `i`, and the cover has all of that span
 // that's within the limits.
@@ -132,16 +137,16 @@ pub spec fn Span.is_of_speed(
   self,
   speeds: Speeds,
   tolerance: Tolerance,
-  cover: Cover,
+  cover: Span,
   i: Int,
 ) -> Bool {
-  spec (rpm, middle) = (speeds.from + i * speeds.step, cover.before + i)
-  -max_rpm <= @first < middle < @last
+  spec rpm = speeds.from + i * speeds.step
+  -max_rpm <= @first < i < @last
     and (every steps: Int {
-      has_speed(rpm, speeds.step, tolerance, steps) == (@first <= middle + steps <= @last)
+      has_speed(rpm, speeds.step, tolerance, steps) == (@first <= i + steps <= @last)
     })
-    and (@first >= 0) == (rpm + (@first - middle) * speeds.step >= 100)
-    and (@last < cover.size) == (rpm + (@last - middle) * speeds.step <= 500_000)
+    and (@first >= cover.first) == (rpm + (@first - i) * speeds.step >= 100)
+    and (@last <= cover.last) == (rpm + (@last - i) * speeds.step <= 500_000)
 }
 
 // The same for the chart's depth `i`, apart from depths of zero or less.
@@ -149,17 +154,17 @@ pub spec fn Span.is_of_depth(
   self,
   depths: Depths,
   tolerance: Tolerance,
-  cover: Cover,
+  cover: Span,
   i: Int,
 ) -> Bool {
   spec step = depths.step.units
-  spec (depth, middle) = (depths.from.units + i * step, cover.before + i)
-  0 <= @first <= middle < @last
+  spec depth = depths.from.units + i * step
+  cover.first <= @first <= i < @last
     and (every steps: Int {
       (has_depth(depth, step, tolerance, steps) and depth + steps * step > 0)
-        == (@first <= middle + steps <= @last)
+        == (@first <= i + steps <= @last)
     })
-    and (@last < cover.size) == (depth + (@last - middle) * step <= 1_000_000)
+    and (@last <= cover.last) == (depth + (@last - i) * step <= 1_000_000)
 }
 
 pub fn speed_span(speeds: Speeds, tolerance: Tolerance, i: Int) -> Span {
@@ -167,7 +172,6 @@ pub fn speed_span(speeds: Speeds, tolerance: Tolerance, i: Int) -> Span {
 
   claim result.is_of_speed(speeds, tolerance, speed_cover(speeds, tolerance), i)
 
-  middle = speed_cover(speeds, tolerance).before + i
   rpm = Rpm(speeds.from + i * speeds.step)
   reach = speed_reach(rpm, speeds.step, tolerance)
   proof {
@@ -179,7 +183,7 @@ pub fn speed_span(speeds: Speeds, tolerance: Tolerance, i: Int) -> Span {
     steps_that_fit(max_rpm - last, step, reach.up - above)
   }
 
-  Span { first: middle - reach.down, last: middle + reach.up }
+  Span { first: i - reach.down, last: i + reach.up }
 }
 
 // This leaves out depths of zero or less, which count as stable.
@@ -188,7 +192,6 @@ pub fn depth_span(depths: Depths, tolerance: Tolerance, i: Int) -> Span {
 
   claim result.is_of_depth(depths, tolerance, depth_cover(depths, tolerance), i)
 
-  middle = depth_cover(depths, tolerance).before + i
   depth = Millimeters(depths.from + depths.step * i)
   reach = depth_reach(depth, depths.step, tolerance)
 
@@ -204,7 +207,7 @@ pub fn depth_span(depths: Depths, tolerance: Tolerance, i: Int) -> Span {
     }
   }
 
-  Span { first: max(middle - reach.down, 0), last: middle + reach.up }
+  Span { first: max(i - reach.down, depth_cover(depths, tolerance).first), last: i + reach.up }
 }
 
 // Whether the depth that's `row` steps above the chart's first is in the span of `depth`, which
@@ -218,7 +221,7 @@ pub spec fn has_row(depth: Millimeters, depths: Depths, tolerance: Tolerance, ro
       and (other - step) * 100_000 < depth.units * (100_000 + off))
 }
 
-// The ends of that span, in steps above the chart's first depth, apart from depths of zero or less.
+// The rows of that span, apart from depths of zero or less.
 pub fn rows_around(depth: Millimeters, depths: Depths, tolerance: Tolerance) -> Span {
   claim never panics
   claim result.first <= result.last
@@ -232,12 +235,6 @@ pub fn rows_around(depth: Millimeters, depths: Depths, tolerance: Tolerance) -> 
   Span {
     first: max((depth.units - reach - from).floor_div(step), (1 - from).ceil_div(step)),
     last: (depth.units + reach - from).ceil_div(step),
-  }
-}
-
-pub spec fn Span.has_depths(self, depths: Depths, list: [Millimeters]) -> Bool {
-  list.size == @last - @first + 1 and every at, depth in list {
-    depth.units == depths.from.units + (@first + at) * depths.step.units
   }
 }
 
@@ -255,8 +252,5 @@ pub fn depths_around(
   rows = rows_around(depth, depths, tolerance)
   if depths.from.units + rows.last * depths.step.units > max_depth_um { return none }
 
-  List.filled_by(
-    rows.last - rows.first + 1,
-    i => Millimeters(depths.from + depths.step * (rows.first + i)),
-  )
+  rows.depths(depths)
 }

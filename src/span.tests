@@ -24,19 +24,19 @@ test "a span reaches at least one step each way" {
 
 test "the spans go on past the chart's edges, from its last step and not from `to`" {
   expect speed_cover(Speeds { from: 6000, to: 8099, step: 100 }, off_by(20, 0))
-    == Cover { before: 10, size: 51 }
+    == Span { first: -10, last: 40 }
   expect depth_cover(Depths { from: 2, to: 4.09, step: 0.1 }, off_by(0, 10))
-    == Cover { before: 2, size: 27 }
+    == Span { first: -2, last: 24 }
 }
 
 test "the cover stops at the limits" {
   wide = off_by(20, 50)
-  expect speed_cover(Speeds { from: 110, to: 110, step: 5 }, wide) == Cover { before: 2, size: 9 }
+  expect speed_cover(Speeds { from: 110, to: 110, step: 5 }, wide) == Span { first: -2, last: 6 }
   expect speed_cover(Speeds { from: 450_000, to: 450_000, step: 50_000 }, wide)
-    == Cover { before: 2, size: 4 }
-  expect depth_cover(Depths { from: 1, to: 1, step: 1 }, wide) == Cover { before: 0, size: 2 }
-  expect depth_cover(Depths { from: 1.001, to: 2, step: 1 }, wide) == Cover { before: 1, size: 3 }
-  expect depth_cover(Depths { from: 900, to: 900, step: 100 }, wide) == Cover { before: 5, size: 7 }
+    == Span { first: -2, last: 1 }
+  expect depth_cover(Depths { from: 1, to: 1, step: 1 }, wide) == Span { first: 0, last: 1 }
+  expect depth_cover(Depths { from: 1.001, to: 2, step: 1 }, wide) == Span { first: -1, last: 1 }
+  expect depth_cover(Depths { from: 900, to: 900, step: 100 }, wide) == Span { first: -5, last: 1 }
 }
 
 fn ends_around(depth: Millimeters, depths: Depths, material_percent: job.MaterialPercent) -> Text {

@@ -31,13 +31,14 @@ proof fn block_decides(
   require 0 <= cell.column < job.speeds_rpm.count(), 0 <= cell.row < job.depths_mm.count()
   require rpm == job.speeds_rpm.from + cell.column * speed_step
   require depth == job.depths_mm.from.units + cell.row * depth_step
-  require across.is_of_speed(job.speeds_rpm, tolerance, speeds, cell.column)
-  require up.is_of_depth(job.depths_mm, tolerance, depths, cell.row)
+  require across.counted_from(-speeds.first)
+    .is_of_speed(job.speeds_rpm, tolerance, speeds, cell.column)
+  require up.counted_from(-depths.first).is_of_depth(job.depths_mm, tolerance, depths, cell.row)
 
   claim is_stable_block(wide, across, up) == is_firm(job, tolerance, setting)
 
   // The setting is at (x, y) in `wide`, so each cell there is a whole number of steps from it.
-  spec (x, y) = (speeds.before + cell.column, depths.before + cell.row)
+  spec (x, y) = (cell.column - speeds.first, cell.row - depths.first)
   prove every column in 0..wide.speeds.size {
     every row in 0..wide.depths.size {
       is_stable_nearby(job, setting, column - x, row - y) == (wide.label(column, row) == :stable)
@@ -70,12 +71,12 @@ proof fn strip_decides(
 
   require is_strip_map(wide, job, tolerance, speeds, cut.depth)
   require 0 <= i < speeds.count(), cut.rpm == speeds.from + i * speeds.step
-  require across.is_of_speed(speeds, tolerance, cover, i)
+  require across.counted_from(-cover.first).is_of_speed(speeds, tolerance, cover, i)
 
   claim is_stable_block(wide, across, up) == is_firm_cut(job, tolerance, cut)
 
   // The chart's first depth, at the cut's speed, would be at (x, y) in `wide`.
-  spec (x, y) = (cover.before + i, -span.rows_around(cut.depth, job.depths_mm, tolerance).first)
+  spec (x, y) = (i - cover.first, -span.rows_around(cut.depth, job.depths_mm, tolerance).first)
   spec origin = Setting { rpm: cut.rpm, depth: job.depths_mm.from }
   prove every column in 0..wide.speeds.size {
     every row in 0..wide.depths.size {
