@@ -3,7 +3,7 @@ import ./chart { Cell, Chart }
 import ./firmness
 import ./job { Job, Tolerance }
 import ./mechanics { Setting }
-import ./span { whole }
+import ./span { Span, whole }
 
 // The metal that a setting removes, in cubic micrometers a minute.
 fn exact_removal(job: Job, setting: Setting) -> i128 {
@@ -60,13 +60,7 @@ fn has_margin(chart: Chart, cell: Cell) -> Bool {
 
   claim result == is_surrounded_by_stable(chart, cell)
 
-  for column in max(cell.column - 1, 0)..min(cell.column + 2, chart.speeds.size) {
-    for row in max(cell.row - 1, 0)..min(cell.row + 2, chart.depths.size) {
-      if chart.label(column, row) != :stable { return false }
-    }
-  }
-
-  true
+  chart.is_stable_around(cell.column, Span { first: cell.row - 1, last: cell.row + 1 })
 }
 
 spec fn is_safe(job: Job, chart: Chart, cell: Cell) -> Bool {

@@ -3,6 +3,7 @@ import ./firmness
 import ./job { Job, Millimeters, Rpm }
 import ./labels { Labels }
 import ./mechanics { Setting }
+import ./span { Span }
 import ./verdict { Label }
 import ./vetting
 
@@ -66,6 +67,33 @@ pub fn Chart.label(self, column: Int, row: Int) -> Label {
   require 0 <= column < @speeds.size, 0 <= row < @depths.size
 
   @labels.get(column * @depths.size + row)
+}
+
+// The chart's cells are stable in these rows, at this column and any beside it.
+pub spec fn Chart.is_stable_patch(self, column: Int, rows: Span) -> Bool {
+  opaque
+  every beside in 0..@speeds.size {
+    every row in 0..@depths.size {
+      if -1 <= beside - column <= 1 and rows.first <= row <= rows.last {
+        @label(beside, row) == :stable
+      }
+    }
+  }
+}
+
+// Rows and passes both find out about their neighbors here. Cells beyond the chart are left out.
+pub fn Chart.is_stable_around(self, column: Int, rows: Span) -> Bool {
+  require 0 <= column < @speeds.size
+
+  claim result == @is_stable_patch(column, rows)
+
+  for beside in max(column - 1, 0)..min(column + 2, @speeds.size) {
+    for row in max(rows.first, 0)..min(rows.last + 1, @depths.size) {
+      if @label(beside, row) != :stable { return false }
+    }
+  }
+
+  true
 }
 
 pub fn Chart.is_firm(self, column: Int, row: Int) -> Bool {

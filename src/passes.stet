@@ -6,7 +6,7 @@ part proofs/passes
 import ./advice
 import ./chart { Cell, Chart }
 import ./firmness
-import ./job { Depths, Job, Millimeters, Rpm, Speeds, Thousandths, Tolerance, max_covered_side }
+import ./job { Job, Millimeters, Rpm, Speeds, Thousandths, Tolerance, max_covered_side }
 import ./labeling
 import ./mechanics { Setting }
 import ./plain
@@ -103,40 +103,6 @@ fn last_depth(stock: Millimeters, passes: Passes) -> Millimeters? {
   Millimeters.of(stock - passes.depth * (passes.count - 1))
 }
 
-// The rows within one step of this depth. A row below the chart is negative, and one whose depth
-// would be zero or less is left out.
-fn rows_near(depths: Depths, depth: Millimeters) -> Span {
-  claim never panics
-  claim result.last - result.first <= 2
-  claim every row: Int {
-    spec other = depths.from.units + row * depths.step.units
-    (other > 0 and (other - depth.units).abs() <= depths.step.units)
-      == (result.first <= row <= result.last)
-  }
-
-  (from, step) = (depths.from.units, depths.step.units)
-  Span {
-    first: (max(depth.units - step, 1) - from).ceil_div(step),
-    last: (depth.units + step - from).floor_div(step),
-  }
-}
-
-// Whether the chart is stable in these rows, at this column and the two beside it, as far as it
-// goes.
-fn is_stable_around(chart: Chart, column: Int, rows: Span) -> Bool {
-  require 0 <= column < chart.speeds.size
-
-  claim result == is_stable_patch(chart, column, rows)
-
-  for beside in max(column - 1, 0)..min(column + 2, chart.speeds.size) {
-    for row in max(rows.first, 0)..min(rows.last + 1, chart.depths.size) {
-      if chart.label(beside, row) != :stable { return false }
-    }
-  }
-
-  true
-}
-
 // For each of the chart's columns `first..=last`, whether a cut of this depth has stable neighbors.
 fn find_margins(
   job: Job,
@@ -154,8 +120,8 @@ fn find_margins(
     has_margin == has_stable_neighbors(job, chart, first + i, depth)
   }
 
-  rows = rows_near(job.depths_mm, depth)
-  on_chart = List.filled_by(last - first + 1, i => is_stable_around(chart, first + i, rows))
+  rows = span.rows_near(depth, job.depths_mm)
+  on_chart = List.filled_by(last - first + 1, i => chart.is_stable_around(first + i, rows))
   proof {
     neighbors_are_on_or_below(job, chart, depth, rows)
     piece_decides(job, chart, chart, 0, 0, rows)
@@ -171,7 +137,7 @@ fn find_margins(
   proof piece_decides(job, chart, below, left, rows.first, all_rows)
   List.filled_by(
     on_chart.size,
-    i => on_chart[i] and is_stable_around(below, first + i - left, all_rows),
+    i => on_chart[i] and below.is_stable_around(first + i - left, all_rows),
   )
 }
 

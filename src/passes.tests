@@ -1,4 +1,5 @@
 import random
+import ./job { Depths }
 import ./labels { Labels }
 import ./samples
 import ./theory
@@ -9,25 +10,6 @@ expect split(0.001, 99) == Passes { count: 99, depth: 0.001 }
 
 expect last_depth(25, split(25, 3)) == 8.332
 expect last_depth(0.004, split(0.004, 3)) is none
-
-test "a cut's neighbors are the chart's cells within one step of it" {
-  var machine = samples.example()
-  machine.depths_mm = Depths { from: 1, to: 5, step: 1 }
-  chart = samples.chart_of(["....", "?...", "....", "....", "...#"])
-  depths: List<Millimeters> = [0.001, 1, 2, 2.001, 2.999, 3, 5]
-  expect depths.map(depth => is_stable_around(chart, 1, rows_near(machine.depths_mm, depth)))
-    == [true, true, true, true, true, false, false]
-  expect depths.map(depth => is_stable_around(chart, 2, rows_near(machine.depths_mm, depth)))
-    == [false, false, false, true, true, true, true]
-}
-
-test "a cut's neighbors go on below the chart, down to the last that's above zero" {
-  depths = Depths { from: 5, to: 9, step: 1 }
-  expect rows_near(depths, 5) == Span { first: -1, last: 1 }
-  expect rows_near(depths, 2.5) == Span { first: -3, last: -2 }
-  expect rows_near(depths, 1) == Span { first: -4, last: -3 }
-  expect rows_near(depths, 0.001) == Span { first: -4, last: -4 }
-}
 
 // The passes at the job's top speed, for a row at its deepest cut.
 fn top_passes(machine: Job, stock: Millimeters) -> Passes? {

@@ -254,3 +254,20 @@ pub fn depths_around(
 
   rows.depths(depths)
 }
+
+// The rows within one step of this depth, apart from depths of zero or less.
+pub fn rows_near(depth: Millimeters, depths: Depths) -> Span {
+  claim never panics
+  claim result.last - result.first <= 2
+  claim every row: Int {
+    spec other = depths.from.units + row * depths.step.units
+    (other > 0 and (other - depth.units).abs() <= depths.step.units)
+      == (result.first <= row <= result.last)
+  }
+
+  (from, step) = (depths.from.units, depths.step.units)
+  Span {
+    first: (max(depth.units - step, 1) - from).ceil_div(step),
+    last: (depth.units + step - from).floor_div(step),
+  }
+}

@@ -62,3 +62,11 @@ test "the span of a depth below the chart keeps to its steps, and stops at the l
   expect ends_around(900, deep, 0) == "3 from 800.000 to 1000.000"
   expect ends_around(900.001, deep, 0) == "too deep"
 }
+
+test "a cut's neighbors go on below the chart, down to the last that's above zero" {
+  depths = Depths { from: 5, to: 9, step: 1 }
+  expect rows_near(5, depths) == Span { first: -1, last: 1 }
+  expect rows_near(2.5, depths) == Span { first: -3, last: -2 }
+  expect rows_near(1, depths) == Span { first: -4, last: -3 }
+  expect rows_near(0.001, depths) == Span { first: -4, last: -4 }
+}

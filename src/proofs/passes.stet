@@ -1,18 +1,6 @@
 // The terms and lemmas that the proofs in passes.stet use.
 part of passes
 
-// The chart's cells are stable in these rows, at this column and any beside it.
-spec fn is_stable_patch(chart: Chart, column: Int, rows: Span) -> Bool {
-  opaque
-  every beside in 0..chart.speeds.size {
-    every row in 0..chart.depths.size {
-      if -1 <= beside - column <= 1 and rows.first <= row <= rows.last {
-        chart.label(beside, row) == :stable
-      }
-    }
-  }
-}
-
 // The same for the rows `lowest..=highest`, which needn't be on the chart.
 spec fn has_stable_rows(job: Job, chart: Chart, column: Int, lowest: Int, highest: Int) -> Bool {
   opaque
@@ -26,7 +14,7 @@ spec fn has_stable_rows(job: Job, chart: Chart, column: Int, lowest: Int, highes
 }
 
 proof fn neighbors_are_on_or_below(job: Job, chart: Chart, depth: Millimeters, rows: Span) {
-  require rows == rows_near(job.depths_mm, depth)
+  require rows == span.rows_near(depth, job.depths_mm)
 
   claim every column: Int {
     has_stable_neighbors(job, chart, column, depth)
@@ -56,7 +44,7 @@ proof fn piece_decides(job: Job, chart: Chart, piece: Chart, left: Int, bottom: 
 
   claim every column: Int {
     if left <= max(column - 1, 0) and min(column + 2, chart.speeds.size) <= end {
-      is_stable_patch(piece, column - left, rows)
+      piece.is_stable_patch(column - left, rows)
         == has_stable_rows(job, chart, column, lowest, highest)
     }
   }
