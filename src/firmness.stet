@@ -115,8 +115,9 @@ fn hold_throughout(line: [Bool], spans: [Span]) -> List<Bool> {
   spans.map(span => span.last < line.size and run_starts[span.last] <= span.first)
 }
 
-// A span is a rectangle, so it's checked across the speeds first, and then up the depths.
-fn find_firm(wide: Chart, speed_spans: [Span], depth_spans: [Span]) -> List<List<Bool>> {
+// For each pair of spans, whether all of that block of `wide` is stable. A block is a rectangle, so
+// it's checked across the speeds first, and then up the depths.
+fn find_stable_blocks(wide: Chart, speed_spans: [Span], depth_spans: [Span]) -> List<List<Bool>> {
   proved require every span in speed_spans { span.first <= span.last }
   proved require every span in depth_spans { span.first <= span.last }
 
@@ -183,7 +184,7 @@ pub fn job_chart(job: Job, tolerance: Tolerance, wide: Chart) -> Chart {
     speeds: job.speeds_rpm.list(),
     depths: job.depths_mm.list(),
     labels: crop(wide, left, bottom, speed_spans.size, depth_spans.size),
-    firm: find_firm(wide, speed_spans, depth_spans),
+    firm: find_stable_blocks(wide, speed_spans, depth_spans),
   }
 
   // Each of the chart's cells has the same setting as the one that it was copied from.
@@ -246,5 +247,5 @@ pub fn find_firm_speeds(speeds: Speeds, tolerance: Tolerance, wide: Chart) -> Li
     )
   }
 
-  find_firm(wide, speed_spans, [all_depths]).map(firm => firm[0])
+  find_stable_blocks(wide, speed_spans, [all_depths]).map(firm => firm[0])
 }

@@ -103,73 +103,73 @@ fn last_depth(stock: Millimeters, passes: Passes) -> Millimeters? {
   Millimeters.of(stock - passes.depth * (passes.count - 1))
 }
 
-// For each of the chart's columns `first..=last`, whether a cut of this depth has stable neighbors.
-fn find_margins(
-  job: Job,
-  chart: Chart,
-  first: Int,
-  last: Int,
-  depth: Millimeters,
-  is_plain: Bool,
-) -> List<Bool> {
-  require 0 <= first <= last < chart.speeds.size
-  proved require chart.has_ranges_of(job), chart.has_labels_of(job)
+// What it takes to try out a depth: the job, its chart, and which simulation to run.
+type Planner { job: read Job, chart: read Chart, is_plain: Bool }
+  claim @chart.has_ranges_of(@job) and @chart.has_labels_of(@job)
 
-  claim result.size == last - first + 1
+// For each of the chart's `columns`, whether these rows below the chart are stable around it. They
+// have to be simulated, as a small chart of their own.
+fn Planner.find_stable_below(self, columns: Span, rows: Span) -> List<Bool> {
+  require 0 <= columns.first <= columns.last < @chart.speeds.size, rows.size() <= 3
+
+  claim result.size == columns.size()
+  claim every i, is_stable in result {
+    is_stable == has_stable_rows(@job, @chart, columns.first + i, rows.first, rows.last)
+  }
+
+  if rows.last < rows.first { return List.filled(columns.size(), true) }
+
+  (left, end) = (max(columns.first - 1, 0), min(columns.last + 2, @chart.speeds.size))
+  below = labeling.chart_of(@job, @chart.speeds[left..end], rows.depths(@job.depths_mm), @is_plain)
+  all_rows = rows.counted_from(rows.first)
+  proof piece_decides(@job, @chart, below, left, rows.first, all_rows)
+  List.filled_by(columns.size(), i => below.is_stable_around(columns.first + i - left, all_rows))
+}
+
+// For each of the chart's `columns`, whether a cut of this depth has stable neighbors.
+fn Planner.find_margins(self, columns: Span, depth: Millimeters) -> List<Bool> {
+  require 0 <= columns.first <= columns.last < @chart.speeds.size
+
+  claim result.size == columns.size()
   claim every i, has_margin in result {
-    has_margin == has_stable_neighbors(job, chart, first + i, depth)
+    has_margin == has_stable_neighbors(@job, @chart, columns.first + i, depth)
   }
 
-  rows = span.rows_near(depth, job.depths_mm)
-  on_chart = List.filled_by(last - first + 1, i => chart.is_stable_around(first + i, rows))
+  rows = span.rows_near(depth, @job.depths_mm)
+  below = @find_stable_below(columns, Span { ..rows, last: min(rows.last, -1) })
   proof {
-    neighbors_are_on_or_below(job, chart, depth, rows)
-    piece_decides(job, chart, chart, 0, 0, rows)
+    neighbors_are_on_or_below(@job, @chart, depth, rows)
+    piece_decides(@job, @chart, @chart, 0, 0, rows)
   }
 
-  count_below = min(rows.last + 1, 0) - rows.first
-  if count_below <= 0 { return on_chart }
-
-  depths = Span { ..rows, last: min(rows.last, -1) }.depths(job.depths_mm)
-  (left, end) = (max(first - 1, 0), min(last + 2, chart.speeds.size))
-  below = labeling.chart_of(job, chart.speeds[left..end], depths, is_plain)
-  all_rows = Span { first: 0, last: count_below - 1 }
-  proof piece_decides(job, chart, below, left, rows.first, all_rows)
-  List.filled_by(
-    on_chart.size,
-    i => on_chart[i] and below.is_stable_around(first + i - left, all_rows),
-  )
+  List.filled_by(below.size, i => below[i] and @chart.is_stable_around(columns.first + i, rows))
 }
 
 // For each of `speeds`, whether a cut of this depth is firm.
-fn find_firm(
-  job: Job,
-  tolerance: Tolerance,
-  speeds: Speeds,
-  depth: Millimeters,
-  is_plain: Bool,
-) -> List<Bool> {
-  proved require speeds.step == job.speeds_rpm.step
+fn Planner.find_firm(self, tolerance: Tolerance, speeds: Speeds, depth: Millimeters) -> List<Bool> {
+  proved require speeds.step == @job.speeds_rpm.step
 
   claim result.size == speeds.count()
   claim every i, firm in result {
-    firm
-      == firmness.is_firm_cut(job, tolerance, Setting { rpm: speeds.from + i * speeds.step, depth })
+    firm == firmness.is_firm_cut(@job, tolerance, Setting {
+      rpm: speeds.from + i * speeds.step,
+      depth,
+    })
   }
 
-  depths = span.depths_around(depth, job.depths_mm, tolerance) else {
+  depths = span.depths_around(depth, @job.depths_mm, tolerance) else {
     // The top of the span is too deep to count as stable.
-    spec top = span.rows_around(depth, job.depths_mm, tolerance).last
-    prove span.has_row(depth, job.depths_mm, tolerance, top)
+    spec top = span.rows_around(depth, @job.depths_mm, tolerance).last
+    prove span.has_row(depth, @job.depths_mm, tolerance, top)
     prove every i in 0..speeds.count() {
-      not firmness.is_firm_cut(job, tolerance, Setting {
+      not firmness.is_firm_cut(@job, tolerance, Setting {
         rpm: speeds.from + i * speeds.step,
         depth,
       })
     } by {
       spec rpm = speeds.from + i * speeds.step
       prove span.has_speed(rpm, speeds.step, tolerance, 0)
-      prove not firmness.is_stable_nearby(job, Setting { rpm, depth: job.depths_mm.from }, 0, top)
+      prove not firmness.is_stable_nearby(@job, Setting { rpm, depth: @job.depths_mm.from }, 0, top)
     }
 
     return List.filled(speeds.count(), false)
@@ -180,35 +180,27 @@ fn find_firm(
     panic("a pass's span is within the same limits as its row's")
   }
 
-  firmness.find_firm_speeds(speeds, tolerance, labeling.chart_of(job, covered, depths, is_plain))
+  firmness.find_firm_speeds(speeds, tolerance, labeling.chart_of(@job, covered, depths, @is_plain))
 }
 
-// For each of the chart's columns `first..=last`, whether passes of this depth may be recommended,
-// when the last of them is `trimmed` deep.
-fn find_safe(
-  job: Job,
-  chart: Chart,
-  first: Int,
-  last: Int,
-  depth: Millimeters,
-  trimmed: Millimeters,
-  is_plain: Bool,
-) -> List<Bool> {
-  require 0 <= first <= last < chart.speeds.size
-  proved require chart.has_ranges_of(job), chart.has_labels_of(job)
+// For each of the chart's `columns`, whether passes of this depth may be recommended, when the last
+// of them is `trimmed` deep.
+fn Planner.find_safe(self, columns: Span, depth: Millimeters, trimmed: Millimeters) -> List<Bool> {
+  require 0 <= columns.first <= columns.last < @chart.speeds.size
 
-  claim result.size == last - first + 1
+  claim result.size == columns.size()
   claim every i, safe in result {
     safe
-      == (is_safe(job, chart, first + i, depth)
-        and is_stable_cut(job, chart.speeds[first + i], trimmed.units))
+      == (is_safe(@job, @chart, columns.first + i, depth)
+        and is_stable_cut(@job, @chart.speeds[columns.first + i], trimmed.units))
   }
 
-  speeds = Speeds { ..job.speeds_rpm, from: chart.speeds[first], to: chart.speeds[last] }
-  own = labeling.chart_of(job, speeds.list(), [depth, trimmed], is_plain)
-  margins = find_margins(job, chart, first, last, depth, is_plain)
-  firm = if job.tolerance is some(tolerance) {
-    find_firm(job, tolerance, speeds, depth, is_plain)
+  (from, to) = (@chart.speeds[columns.first], @chart.speeds[columns.last])
+  speeds = Speeds { ..@job.speeds_rpm, from, to }
+  own = labeling.chart_of(@job, speeds.list(), [depth, trimmed], @is_plain)
+  margins = @find_margins(columns, depth)
+  firm = if @job.tolerance is some(tolerance) {
+    @find_firm(tolerance, speeds, depth)
   } else {
     List.filled(speeds.count(), true)
   }
@@ -224,18 +216,13 @@ fn is_waiting(chart: Chart, cell: Cell, plan: Passes?, depth: Millimeters) -> Bo
 }
 
 // The first and last columns that have such a row, if any does.
-fn waiting_columns(
-  chart: Chart,
-  picks: [Cell],
-  plans: [Passes?],
-  depth: Millimeters,
-) -> (Int, Int)? {
+fn waiting_columns(chart: Chart, picks: [Cell], plans: [Passes?], depth: Millimeters) -> Span? {
   proved require plans.size == picks.size, every cell in picks { chart.has(cell) }
 
-  claim if result is some((first, last)) { 0 <= first <= last < chart.speeds.size }
+  claim if result is some(columns) { 0 <= columns.first <= columns.last < chart.speeds.size }
   claim every i, cell in picks {
     if is_waiting(chart, cell, plans[i], depth) {
-      result is some((first, last)) and first <= cell.column <= last
+      result is some(columns) and columns.first <= cell.column <= columns.last
     }
   }
 
@@ -247,7 +234,7 @@ fn waiting_columns(
     }
   }
 
-  if first <= last { (first, last) } else { none }
+  if first <= last { Span { first, last } } else { none }
 }
 
 // Returns the fewest safe passes for each of `picks`, or none where that's more than `max_passes`.
@@ -290,6 +277,7 @@ pub fn plan(
     }
   }
 
+  planner = Planner { job, chart, is_plain }
   var plans: List<Passes?> = List.filled(picks.size, none)
   for count in 1..max_passes + 1 {
     invariant plans.size == picks.size
@@ -301,15 +289,15 @@ pub fn plan(
     }
 
     trimmed = last_depth(stock, passes) else continue
-    (first, last) = waiting_columns(chart, picks, plans, passes.depth) else continue
-    is_safe_at = find_safe(job, chart, first, last, passes.depth, trimmed, is_plain)
+    columns = waiting_columns(chart, picks, plans, passes.depth) else continue
+    safe = planner.find_safe(columns, passes.depth, trimmed)
     spec before = plans
     for i, cell in picks {
       invariant plans.size == picks.size
       invariant every j in i..picks.size { plans[j] == before[j] }
       invariant every j in 0..i { is_fewest(job, chart, picks[j], stock, plans[j], count) }
 
-      if is_waiting(chart, cell, plans[i], passes.depth) and is_safe_at[cell.column - first] {
+      if is_waiting(chart, cell, plans[i], passes.depth) and safe[cell.column - columns.first] {
         plans[i] = passes
       }
     }
