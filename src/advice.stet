@@ -139,14 +139,9 @@ fn keep_fastest(chart: Chart, edit cells: List<Cell>, count: Size) {
 
   claim cells.size == min((old cells).size, count)
   claim every cell in cells { (old cells).has(cell) }
-  claim every i in 1..cells.size { rate(chart, cells[i - 1]) >= rate(chart, cells[i]) }
-  claim every cell in cells { rate(chart, cell) >= rate(chart, cells[cells.size - 1]) }
-  claim every other in old cells {
-    cells.has(other)
-      or (cells.size == count and every cell in cells { rate(chart, cell) >= rate(chart, other) })
-  }
-
   claim is_best_first(chart, cells)
+
+  // If a cell was dropped, or was already beaten by `count` others, a full list beats it now.
   claim every other: Cell {
     if chart.has(other)
         and (count_better(chart, old cells, other) >= count
@@ -208,20 +203,12 @@ pub fn recommend(job: Job, chart: Chart, count: Size) -> List<Cell> {
 
   claim result.size <= count
   claim every cell in result { is_safe(job, chart, cell) }
-  claim every i in 1..result.size { rate(chart, result[i - 1]) >= rate(chart, result[i]) }
-
-  // A safe setting is only left out if the list is full of ones that are at least as fast.
-  claim every other: Cell {
-    if is_safe(job, chart, other) and not result.has(other) {
-      result.size == count and every cell in result { rate(chart, cell) >= rate(chart, other) }
-    }
-  }
-
-  // Ties go to the shallower cut, both within the list and for its last place.
   claim is_best_first(chart, result)
+
+  // A safe setting is only left out if the list is full of better ones.
   claim every other: Cell {
     if is_safe(job, chart, other) and not result.has(other) {
-      every cell in result { is_better(chart, cell, other) }
+      result.size == count and every cell in result { is_better(chart, cell, other) }
     }
   }
 
