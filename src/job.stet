@@ -79,16 +79,21 @@ pub data Job {
 
 pub Job is Json { null_is_none = false }
 
+// The JSON reader takes a Decimal with or without quotes, and a Job doesn't show which it was. A
+// length may have them, but a tolerance has to be plain numbers, so this goes back to the text.
+fn refuse_quoted_tolerance(text: [u8]) {
+  document = json.parse(text)
+  tolerance = document.at("tolerance")
+
+  // An error only names a field that `at` found. Sorting keeps the file's order from choosing it.
+  for name in tolerance.entries().map(field => field.name).sorted() {
+    _ = tolerance.at(name).float()
+  }
+}
+
 pub fn parse(text: [u8]) -> Job {
   job = json.decode_strict<Job>(text, accepts_non_finite: false)
-  if job.tolerance is not none {
-    // That would also take a Decimal in quotes, but a tolerance has to be two numbers.
-    fields = json.parse(text)
-    for name in ["frequency_percent", "material_percent"] {
-      _ = fields.at("tolerance").at(name).float()
-    }
-  }
-
+  if job.tolerance is not none { refuse_quoted_tolerance(text) }
   job
 }
 
