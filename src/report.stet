@@ -3,6 +3,7 @@ import unicode
 import ./advice
 import ./chart { Cell, Chart, Grade }
 import ./job { Job, Rpm, Tolerance }
+import ./mechanics { Setting }
 import ./passes { Passes }
 
 // These are steps between speeds, as shares of a row's speed.
@@ -31,21 +32,65 @@ fn heading(job: Job, has_picks: Bool) -> Text {
   }
 }
 
-// With a tolerance, the cells beyond the chart's edge have been simulated too.
-fn needs_edge_mark(job: Job, chart: Chart, cell: Cell) -> Bool {
-  job.tolerance is none and chart.is_on_edge(cell)
-}
+// A warning at the end of a row.
+type Mark = edge | coarse
+
+data Row { setting: Setting, mark: Mark? }
 
 // A span holds only the chart's steps, so wide ones can hide chatter that the modes drift into.
-fn needs_coarse_mark(job: Job, rpm: Rpm) -> Bool {
+fn is_coarse(job: Job, rpm: Rpm) -> Bool {
   job.tolerance is some(tolerance)
     and tolerance.frequency_percent > 0
     and 100 * job.speeds_rpm.step > max_fine_step_percent * rpm
 }
 
+fn mark_for(job: Job, chart: Chart, cell: Cell) -> Mark? {
+  // With a tolerance, the cells beyond the chart's edge have been simulated too.
+  if job.tolerance is none and chart.is_on_edge(cell) { return :edge }
+  if is_coarse(job, chart.speeds[cell.column]) { :coarse } else { none }
+}
+
 fn pass_columns(plan: Passes?) -> List<Text> {
   passes = plan else return ["-", "-"]
   ["{passes.count}", passes.depth.text()]
+}
+
+fn settings_table(job: Job, rows: [Row], plans: List<Passes?>?) -> Text {
+  var lines: List<List<Text>> = [["", "rpm", "depth mm", "feed mm/min", "cm3/min", "kW"]]
+  if plans is not none { lines[0].append(["passes", "pass mm"]) }
+  for i, row in rows {
+    setting = row.setting
+    feed = job.cut.feed_per_tooth_mm * (job.cutter.teeth * setting.rpm)
+    var line: List<Text> = [
+      "{i + 1}",
+      "{setting.rpm}",
+      setting.depth.text(),
+      (F64(feed.units) / 1000.0).to_fixed(1),
+      advice.removal_cm3_per_minute(job, setting).to_fixed(2),
+      advice.power_kw(job, setting).to_fixed(3),
+    ]
+    if plans is some(all) { line.append(pass_columns(all[i])) }
+    if row.mark is some(mark) { line.push(mark.name) }
+    lines.push(line)
+  }
+
+  unicode.format_table(lines, List.filled(lines[0].size, unicode.Align.right))
+}
+
+// A line for each kind of mark that the rows have.
+fn footnotes(rows: [Row]) -> Text {
+  var text = ""
+  if rows.any(row => row.mark == :edge) {
+    text.add("edge: on the chart's edge, so chatter could start just beyond it\n")
+  }
+
+  if rows.filter(row => row.mark == :coarse).map(row => row.setting.rpm).min() is some(lowest) {
+    step = lowest * suggested_step_percent / 100
+    text.add("coarse: chatter could lie between the chart's speeds, ")
+    text.add("so try steps of {step} rpm or less\n")
+  }
+
+  text
 }
 
 // `picks` are the recommended cells, best first. If there's stock to take off, `plans` has the
@@ -56,41 +101,10 @@ pub fn recommendations(
   picks: [Cell],
   plans: List<Passes?>? = none,
 ) -> Text {
-  var text = heading(job, has_picks: not picks.is_empty())
-  if picks.is_empty() { return text }
+  if picks.is_empty() { return heading(job, has_picks: false) }
 
-  var rows: List<List<Text>> = [["", "rpm", "depth mm", "feed mm/min", "cm3/min", "kW"]]
-  if plans is not none { rows[0].append(["passes", "pass mm"]) }
-  for i, cell in picks {
-    setting = chart.setting(cell)
-    feed = job.cut.feed_per_tooth_mm * (job.cutter.teeth * setting.rpm)
-    var row: List<Text> = [
-      "{i + 1}",
-      "{setting.rpm}",
-      setting.depth.text(),
-      (F64(feed.units) / 1000.0).to_fixed(1),
-      advice.removal_cm3_per_minute(job, setting).to_fixed(2),
-      advice.power_kw(job, setting).to_fixed(3),
-    ]
-    if plans is some(all) { row.append(pass_columns(all[i])) }
-    if needs_edge_mark(job, chart, cell) { row.push("edge") }
-    if needs_coarse_mark(job, setting.rpm) { row.push("coarse") }
-    rows.push(row)
-  }
-
-  text.add(unicode.format_table(rows, List.filled(rows[0].size, unicode.Align.right)))
-  if picks.any(cell => needs_edge_mark(job, chart, cell)) {
-    text.add("edge: on the chart's edge, so chatter could start just beyond it\n")
-  }
-
-  speeds = picks.map(cell => chart.speeds[cell.column])
-  if speeds.filter(rpm => needs_coarse_mark(job, rpm)).min() is some(lowest) {
-    step = lowest * suggested_step_percent / 100
-    text.add("coarse: chatter could lie between the chart's speeds, ")
-    text.add("so try steps of {step} rpm or less\n")
-  }
-
-  text
+  rows = picks.map(cell => Row { setting: chart.setting(cell), mark: mark_for(job, chart, cell) })
+  heading(job, has_picks: true) + settings_table(job, rows, plans) + footnotes(rows)
 }
 
 // `cell` is the one that would be recommended first if the job had no tolerance.
