@@ -11,7 +11,6 @@ import ./plain
 import ./report
 import ./survey
 import ./svg_chart
-import ./text_chart
 
 // Charts the speeds and depths at which a milling cutter cuts without chatter.
 data Options {
@@ -125,11 +124,7 @@ fn run(options: Options) {
   if options.csv is some(file) { write(file, add => report.write_cells_csv(chart, add)) }
 
   plans = options.stock.map(stock => passes.plan(job, chart, picks, stock, options.plain))
-  var text = "{text_chart.draw(chart)}\n{report.recommendations(job, chart, picks, plans)}"
-  if job.tolerance is not none and advice.recommend(job.without_tolerance(), chart, 1) is [cell] {
-    text.add(report.first_without_tolerance(job, chart, cell))
-  }
-
+  text = report.full_text(job, chart, picks, plans)
   write(none, add => add(text))
 }
 

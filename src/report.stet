@@ -1,10 +1,11 @@
-// Writes the results as tables: the recommended settings for people, and every cell for programs.
+// Writes the results as text: a report for people, and a table of every cell for programs.
 import unicode
 import ./advice
 import ./chart { Cell, Chart, Grade }
 import ./job { Job, Rpm, Tolerance }
 import ./mechanics { Setting }
 import ./passes { Passes }
+import ./text_chart
 
 // These are steps between speeds, as shares of a row's speed.
 const max_fine_step_percent = 2
@@ -95,12 +96,7 @@ fn footnotes(rows: [Row]) -> Text {
 
 // `picks` are the recommended cells, best first. If there's stock to take off, `plans` has the
 // passes for each.
-pub fn recommendations(
-  job: Job,
-  chart: Chart,
-  picks: [Cell],
-  plans: List<Passes?>? = none,
-) -> Text {
+fn recommendations(job: Job, chart: Chart, picks: [Cell], plans: List<Passes?>? = none) -> Text {
   if picks.is_empty() { return heading(job, has_picks: false) }
 
   rows = picks.map(cell => Row { setting: chart.setting(cell), mark: mark_for(job, chart, cell) })
@@ -108,10 +104,27 @@ pub fn recommendations(
 }
 
 // `cell` is the one that would be recommended first if the job had no tolerance.
-pub fn first_without_tolerance(job: Job, chart: Chart, cell: Cell) -> Text {
+fn first_without_tolerance(job: Job, chart: Chart, cell: Cell) -> Text {
   setting = chart.setting(cell)
   removal = advice.removal_cm3_per_minute(job, setting).to_fixed(2)
   "Without the tolerance: {setting.rpm} rpm, {setting.depth} mm, {removal} cm3/min\n"
+}
+
+// With a tolerance, the report ends with the setting that would come first without it, if any
+// would.
+fn last_line(job: Job, chart: Chart) -> Text {
+  proved require chart.is_in_order()
+
+  if job.tolerance is none { return "" }
+  [cell] = advice.recommend(job.without_tolerance(), chart, 1) else return ""
+  first_without_tolerance(job, chart, cell)
+}
+
+// All that the command prints.
+pub fn full_text(job: Job, chart: Chart, picks: [Cell], plans: List<Passes?>?) -> Text {
+  proved require chart.is_in_order()
+
+  "{text_chart.draw(chart)}\n{recommendations(job, chart, picks, plans)}{last_line(job, chart)}"
 }
 
 fn csv_ending(grade: Grade, has_firm: Bool) -> Text {
