@@ -6,6 +6,7 @@ import system
 import ./advice
 import ./job { Job, Millimeters }
 import ./labeling
+import ./outputs
 import ./passes
 import ./plain
 import ./report
@@ -26,38 +27,12 @@ Options is cli.Cli { job as "JOB", top as "-n --top", stock as "--stock MM" }
 
 type Top = Int where 1 <= it <= job.max_chart_side * job.max_chart_side
 
-// The ways that a run can fail. Each one holds the message for the user.
-type Failure = bad_input(Text) | write_failed(Text)
+// The job file can't be read, or isn't a valid job.
+type BadJob { message: Text }
 
 fn read_job(file: cli.File) -> Job {
-  text = io.read(file.path()) catch e { fail Failure.bad_input("{e}") }
-  job.parse(text) catch e { fail Failure.bad_input("{file.text()}: {e}") }
-}
-
-fn refuse_to_overwrite(job_file: cli.File, output: cli.File) {
-  is_same = io.is_same_file(job_file.path(), output.path()) catch e {
-    fail Failure.write_failed("{e}")  // The job was just read, so it's the output that's at fault.
-  }
-
-  if is_same { fail Failure.bad_input("{output.text()} is the job file") }
-}
-
-// Whether saving under one of these names would replace what was saved under the other. A device or
-// a pipe takes both. While there's no file yet, only the names can be compared.
-fn share_a_file(first: Path, second: Path) -> Bool {
-  stat = io.stat(first) else return io.is_within(first, second) and io.is_within(second, first)
-  stat.kind is :file and io.is_same_file(first, second)
-}
-
-fn refuse_shared_output(svg_file: cli.File?, csv_file: cli.File?) {
-  (some(svg), some(csv)) = (svg_file, csv_file) else return
-  is_shared = share_a_file(svg.path(), csv.path()) catch e { fail Failure.write_failed("{e}") }
-  if is_shared { fail Failure.bad_input("--svg and --csv name the same file") }
-}
-
-// With no file, this writes to standard output.
-fn write(file: cli.File?, fill: fn(fn([u8]) fails io.Error) fails io.Error) {
-  io.save_or_print(file?.path(), fill) catch e { fail Failure.write_failed("{e}") }
+  text = io.read(file.path()) catch e { fail BadJob { message: "{e}" } }
+  job.parse(text) catch e { fail BadJob { message: "{file.text()}: {e}" } }
 }
 
 fn run(options: Options) {
@@ -106,26 +81,19 @@ fn run(options: Options) {
   }
 
   // An output file never replaces the job file.
-  claim before write(file, _) {
-    if file is some(output) { refuse_to_overwrite(options.job, output) returned _ }
+  claim before outputs.write(file, _) {
+    if file is some(output) { outputs.refuse_to_overwrite(options.job, output) returned _ }
   }
 
   job = read_job(options.job)
-  if options.svg is some(file) { refuse_to_overwrite(options.job, file) }
-  if options.csv is some(file) { refuse_to_overwrite(options.job, file) }
-  refuse_shared_output(options.svg, options.csv)
+  outputs.refuse_clashes(options.job, options.svg, options.csv)
 
   chart = labeling.make_chart(job, options.plain)
   picks = advice.recommend(job, chart, options.top)
-  if options.svg is some(file) { write(file, add => svg_chart.draw(job, chart, picks, add)) }
-
-  // A link to a new file, or a name that differs only in case, may lead to the picture by now.
-  refuse_shared_output(options.svg, options.csv)
-  if options.csv is some(file) { write(file, add => report.write_cells_csv(chart, add)) }
+  outputs.save(options.svg, options.csv, job, chart, picks)
 
   plans = options.stock.map(stock => passes.plan(job, chart, picks, stock, options.plain))
-  text = report.full_text(job, chart, picks, plans)
-  write(none, add => add(text))
+  outputs.print(report.full_text(job, chart, picks, plans))
 }
 
 fn report_error(exit_code: u8, message: Str) -> u8 {
@@ -136,8 +104,9 @@ fn main() -> u8 {
   options = cli.read<Options>("chatter") catch e { return cli.report(e) }
   run(options) catch failure {
     return match failure {
-      :bad_input(message) => report_error(2, message)
-      :write_failed(message) => report_error(3, message)
+      BadJob(bad_job) => report_error(2, bad_job.message)
+      outputs.Clash(clash) => report_error(2, clash.message)
+      io.Error(e) => report_error(3, "{e}")  // The job has been read, so an output is at fault.
     }
   }
 
