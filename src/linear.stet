@@ -5,9 +5,11 @@
 // such a vibration wherever det(I - z M(z)) is zero, and it grows if that z is inside the unit
 // circle. So no vibration has to be waited for, and none is too faint to be found.
 import math { tau }
+import ./complex { Polar, Row, Values, points_per_row }
 import ./job { Job, Mode, Rpm }
+import ./matrix
 import ./mechanics { Setting, Sweep }
-import ./polynomial { Fit, Polar, Row, Values, points_per_row }
+import ./polynomial { Fit }
 import ./winding
 
 // Every vibration has to shrink by this power of e in a window, to cover the error of finite steps.
@@ -134,7 +136,7 @@ fn free_roots(job: Job, rpm: Rpm) -> List<Polar> {
 // moves drops out. Each line of M comes from a pass that starts with one unit of state. It's
 // divided a line at a time, as many slow modes would make either determinant underflow.
 fn Pass.relative_determinant(self, z: Values) -> Values {
-  polynomial.determinant(List.filled_by(2 * @step.size, unit => {
+  matrix.determinant(List.filled_by(2 * @step.size, unit => {
     var states = List.filled_by(@step.size, i => State {
       position: Values.all(F64(Int(unit == 2 * i))),
       motion: Values.all(F64(Int(unit == 2 * i + 1))),

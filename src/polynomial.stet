@@ -1,7 +1,6 @@
-// Complex numbers around the unit circle, and the polynomial that has given values there.
+// Polynomials on the unit circle: the one that has given roots, and the one that fits given values.
 import math { pi }
-
-pub const points_per_row = 16
+import ./complex { Polar, Values, points_per_row }
 
 // A fit is complete once the top quarter of its coefficients add up to less than the first of
 // these, apart from a share of the whole that's no more than rounding.
@@ -10,43 +9,6 @@ const rounding_share = 1e-11
 
 // A fit is only used where its value is this many times its error.
 const min_value_per_error = 100.0
-
-pub type Row = [F64; points_per_row]
-
-// A complex number for each of a row of points.
-pub data Values { real: Row, imaginary: Row }
-
-pub Values is vector
-
-pub inline fn Values.all(real: F64) -> Values {
-  Values { real: [real; points_per_row], imaginary: [0.0; points_per_row] }
-}
-
-pub inline fn Values.times(self, other: Values) -> Values {
-  var product = self
-  for k in 0..points_per_row {
-    product.real[k] = @real[k] * other.real[k] - @imaginary[k] * other.imaginary[k]
-    product.imaginary[k] = @real[k] * other.imaginary[k] + @imaginary[k] * other.real[k]
-  }
-
-  product
-}
-
-pub inline fn Values.reciprocal(self) -> Values {
-  var flipped = self
-  for k in 0..points_per_row {
-    square = @real[k] * @real[k] + @imaginary[k] * @imaginary[k]
-    flipped.real[k] = @real[k] / square
-    flipped.imaginary[k] = -@imaginary[k] / square
-  }
-
-  flipped
-}
-
-pub fn Values.size_at(self, k: Int) -> F64 { @real[k].hypot(@imaginary[k]) }
-
-// A complex number, as the logarithm of its size and its angle.
-pub data Polar { log_size: F64, angle: F64 }
 
 // Returns 1 - z / root.
 pub simd fn factor(root: Polar, z: Values) -> Values {
@@ -69,30 +31,9 @@ pub simd fn with_roots(roots: [Polar], z: Values) -> Values {
 // Points that are spread evenly over the top half of the unit circle. A real polynomial's values on
 // the bottom half are the mirror image.
 fn half_circle(rows: Size) -> List<Values> {
-  List.filled_by(rows, row => {
-    var points = Values.all(0.0)
-    for k in 0..points_per_row {
-      angle = pi * (F64(row * points_per_row + k) + 0.5) / F64(rows * points_per_row)
-      (points.real[k], points.imaginary[k]) = (angle.cos(), angle.sin())
-    }
-
-    points
-  })
-}
-
-// The points share each step, so there's no search for a pivot. One that's zero gives a NaN.
-pub simd fn determinant(take matrix: List<List<Values>>) -> Values {
-  var product = Values.all(1.0)
-  for last in reverse 0..matrix.size {
-    product = product * matrix[last][last]
-    scale = matrix[last][last].reciprocal()
-    for line in 0..last {
-      share = matrix[line][last] * scale
-      for i in 0..last { matrix[line][i] -= share * matrix[last][i] }
-    }
-  }
-
-  product
+  count = rows * points_per_row
+  angles = List.filled_by(count, i => pi * (F64(i) + 0.5) / F64(count))
+  angles.chunks(points_per_row).map(complex.on_circle)
 }
 
 // The coefficients, lowest power first, of the real polynomial that has these values at the points

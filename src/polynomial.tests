@@ -1,9 +1,5 @@
 import random
-
-fn is_close(a: Values, b: Values, limit: F64 = 1e-12) -> Bool {
-  error = a - b
-  error.real.all(it => it.abs() < limit) and error.imaginary.all(it => it.abs() < limit)
-}
+import ./complex { is_close }
 
 test "a fit has the polynomial's values between the points that it was given" (seed: u64) {
   var rng = random.new(seed), roots = List<Polar>()
@@ -26,11 +22,4 @@ test "a fit gives no values near a crowd of roots, and isn't complete with too f
   fit = Fit(1, z => with_roots(crowd, z))
   expect fit.at(points[0]) is none and fit.at(points[1]) is not none
   expect not Fit(1, z => with_roots(crowd + crowd + crowd, z)).is_complete()
-}
-
-test "each point gets its own determinant" {
-  z = half_circle(1)[0]
-  (one, two) = (Values.all(1.0), Values.all(2.0))
-  found = determinant([[z, one, two], [two, z, one], [one, two, z]])
-  expect is_close(found, z * z * z - z * 6.0 + Values.all(9.0))
 }

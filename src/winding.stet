@@ -2,7 +2,7 @@
 // circle. Coefficients won't do for that, since rounding them scatters roots that are close
 // together.
 import math { pi, tau }
-import ./polynomial { Polar, Values, points_per_row }
+import ./complex { Polar, Values, points_per_row }
 
 // From one sample to the next, the logarithm of the value may change by this much. That's far short
 // of the half turn at which its direction would be in doubt.
@@ -46,19 +46,9 @@ fn first_angles(degree: Int, poles: [Polar]) -> List<F64> {
   angles + [pi]
 }
 
-// If there are too few angles for a row, the other points are at 1.
-fn on_circle(angles: [F64]) -> Values {
-  var points = Values.all(1.0)
-  for k, angle in angles {
-    (points.real[k], points.imaginary[k]) = (angle.cos(), angle.sin())
-  }
-
-  points
-}
-
 fn add_samples(edit samples: List<Sample>, angles: [F64], values_at: fn(Values) -> Values) {
   for row in angles.chunks(points_per_row) {
-    values = values_at(on_circle(row))
+    values = values_at(complex.on_circle(row))
     for k, at in row {
       angle = values.imaginary[k].atan2(values.real[k])
       value = Polar { log_size: values.size_at(k).ln(), angle }

@@ -1,4 +1,5 @@
 import random
+import ./polynomial
 
 // The coefficients have the lowest power first.
 fn has_no_root_inside(coefficients: [F64]) -> Bool {
