@@ -1,9 +1,9 @@
 // Decides whether a cut is smooth in the linear theory, where the teeth never leave the metal.
 //
-// Take a vibration whose last pass was z times its present one. Its chip is then 1 - z times the
-// tooth's reach, with no delay, so a pass multiplies the modes' state by some matrix M(z). There is
-// such a vibration wherever det(I - z M(z)) is zero, and it grows if that z is inside the unit
-// circle. So no vibration has to be waited for, and none is too faint to be found.
+// Take a vibration whose last tooth pass was z times its present one. Its chip is then 1 - z times
+// the tooth's reach, with no delay, so a tooth pass multiplies the modes' state by some matrix
+// M(z). There is such a vibration wherever det(I - z M(z)) is zero, and it grows if that z is
+// inside the unit circle. So no vibration has to be waited for, and none is too faint to be found.
 import math { tau }
 import ./complex { Polar, Row, Values, points_per_row }
 import ./job { Job, Mode, Rpm }
@@ -68,36 +68,45 @@ inline fn move_all(swings: [Swing], edit states: [State], force: Values) -> Valu
   total
 }
 
-// The modes along x come first, in these lists and in a list of states.
-type Pass {
+// The cutter's turn from one tooth to the next. The modes along x come first, in these lists and in
+// a list of states.
+type ToothPass {
   sweep: Sweep,
   depth_mm: F64,
   x_modes: Size,
   step: List<Swing>,
   coast: List<Swing>,  // through all of the idle steps at once
   free_roots: List<Polar>,
+  margin: F64,  // the power of e by which every vibration has to shrink
 }
 
 fn modes_in_order(job: Job) -> List<Mode> { job.spindle.modes.sorted_by(mode => mode.axis == :y) }
 
-fn Pass.new(job: Job, setting: Setting) -> Pass {
+fn ToothPass.new(job: Job, setting: Setting) -> ToothPass {
   sweep = Sweep(job, mechanics.fine_pace_for(job, setting))
   steps = sweep.pace.steps_per_pass
   step_seconds = 1.0 / (mechanics.passes_per_second(job, setting.rpm) * F64(steps))
   idle_seconds = step_seconds * F64(steps - sweep.busy_steps())
+  margin = min_decay_per_window / F64(sweep.pace.passes_per_window)
   modes = modes_in_order(job)
-  Pass {
+  ToothPass {
     sweep,
     depth_mm: F64(setting.depth.units) / 1000.0,
     x_modes: modes.count(mode => mode.axis == :x),
     step: modes.map(mode => Swing(mode, step_seconds)),
     coast: modes.map(mode => Swing(mode, idle_seconds)),
     free_roots: free_roots(job, setting.rpm),
+    margin,
   }
 }
 
+// Roots are looked for inside a circle of radius e^margin, but a Fit and winding both work on the
+// unit circle. These two take a point from there to its z, and back.
+fn ToothPass.z_at(self, point: Values) -> Values { point * @margin.exp() }
+fn ToothPass.point_at(self, z: Polar) -> Polar { Polar { ..z, log_size: z.log_size - @margin } }
+
 // Multiplies the modes' states by M(z).
-simd fn Pass.run(self, z: Values, edit states: [State]) {
+simd fn ToothPass.run(self, z: Values, edit states: [State]) {
   area_per_reach = (one - z) * @depth_mm
   var x = zero, y = zero
   for state in states[..@x_modes] { x += state.position }
@@ -135,7 +144,8 @@ fn free_roots(job: Job, rpm: Rpm) -> List<Polar> {
 // Returns det(I - z M(z)), divided by what it is when nothing is cut, so that a mode which hardly
 // moves drops out. Each line of M comes from a pass that starts with one unit of state. It's
 // divided a line at a time, as many slow modes would make either determinant underflow.
-fn Pass.relative_determinant(self, z: Values) -> Values {
+fn ToothPass.relative_determinant(self, point: Values) -> Values {
+  z = @z_at(point)
   matrix.determinant(List.filled_by(2 * @step.size, unit => {
     var states = List.filled_by(@step.size, i => State {
       position: Values.all(F64(Int(unit == 2 * i))),
@@ -155,31 +165,40 @@ fn Pass.relative_determinant(self, z: Values) -> Values {
   }))
 }
 
-// Whether the determinant has no root inside the circle of radius e^margin, on which it has this
-// fit. That serves most machines all the way around. But where many roots are close together, as
-// slow modes' are, the determinant is too small for it.
-fn Pass.has_only_roots_outside(self, margin: F64, fit: Fit) -> Bool {
-  poles = @free_roots.map(root => Polar { ..root, log_size: root.log_size - margin })
+// What det(I - z M(z)) is when nothing is cut.
+fn ToothPass.free_determinant(self, point: Values) -> Values {
+  polynomial.with_roots(@free_roots, @z_at(point))
+}
+
+// Fits det(I - z M(z)) on this many rows of points around the circle. The relative determinant has
+// poles, which no polynomial can follow, so the free one is multiplied back in.
+fn ToothPass.fit_determinant(self, rows: Size) -> Fit {
+  Fit(rows, point => @relative_determinant(point) * @free_determinant(point))
+}
+
+// Whether the determinant has no root inside the circle. This follows the relative one, in which a
+// mode that hardly moves makes no sharp turn, so the free one is divided out of the fit again.
+fn ToothPass.has_only_roots_outside(self, fit: Fit) -> Bool {
+  poles = @free_roots.map(root => @point_at(root))
   winding.has_only_roots_outside(fit.degree(), poles, point => {
-    z = point * margin.exp()
-    fitted = fit.at(point) else return @relative_determinant(z)
-    fitted * polynomial.with_roots(@free_roots, z).reciprocal()
+    // Where many roots are close together, as slow modes' are, the value is too small for the fit.
+    fitted = fit.at(point) else return @relative_determinant(point)
+    fitted * @free_determinant(point).reciprocal()
   })
 }
 
 // This is false where it can't tell, as when a vibration overflows.
+//
+// Keep the loop here. It makes the prover take this function's answer as given. With the loop in a
+// helper, each claim about a label has to show that the solver's guards hold, and those proofs
+// fail.
 pub fn is_smooth(job: Job, setting: Setting) -> Bool {
-  pass = Pass(job, setting)
-  margin = min_decay_per_window / F64(pass.sweep.pace.passes_per_window)
+  tooth_pass = ToothPass(job, setting)
   var rows = (2 * job.spindle.modes.size).ceil_div(points_per_row)
   for _ in 0..=max_doublings {
-    fit = Fit(rows, point => {
-      z = point * margin.exp()
-      pass.relative_determinant(z) * polynomial.with_roots(pass.free_roots, z)
-    })
-
+    fit = tooth_pass.fit_determinant(rows)
     if not (fit.mean_log_size < max_mean_log_size) { return false }
-    if fit.is_complete() { return pass.has_only_roots_outside(margin, fit) }
+    if fit.is_complete() { return tooth_pass.has_only_roots_outside(fit) }
     rows *= 2
   }
 
