@@ -37,7 +37,10 @@
 - Only the rows that are listed count toward the step that the `coarse` line suggests.
 - The setting that would come first without the tolerance is judged as in a job that has none: by its
   neighbors on the chart, and its power in the material as given.
-- A pass's neighbors don't go on above the chart, or past its speeds.
+- A pass's neighbors don't go on above the chart or past its speeds, and one at a depth of zero or
+  less counts as stable.
+- The linear theory confirms a cut at its own depth, or at one up to 4% shallower. If it overflows,
+  the cut is unclear.
 - Where the terminal's chart has several cells to a character, it shows the worst of them. Marginal
   is worse than firm, and better than unclear.
 - A field that the job file shouldn't have is an error, so that a misspelling is noticed.
