@@ -187,8 +187,10 @@ pub fn job_chart(job: Job, tolerance: Tolerance, wide: Chart) -> Chart {
     firm: find_stable_blocks(wide, speed_spans, depth_spans),
   }
 
-  // Each of the chart's cells has the same setting as the one that it was copied from.
+  // Each of the chart's cells has the same speed as the one that it was copied from.
   prove every column, rpm in chart.speeds { wide.speeds[left + column] == rpm }
+
+  // It has the same depth too, and so the right label.
   prove every row, depth in chart.depths { wide.depths[bottom + row] == depth }
   proof crop_keeps_labels(job, wide, chart, left, bottom)
   prove every column, rpm in chart.speeds {

@@ -174,6 +174,8 @@ pub fn speed_span(speeds: Speeds, tolerance: Tolerance, i: Int) -> Span {
 
   rpm = Rpm(speeds.from + i * speeds.step)
   reach = speed_reach(rpm, speeds.step, tolerance)
+
+  // This span starts no lower than the first speed's, and ends no higher than the last's.
   proof {
     spec (first, last, step, above) =
       (speeds.from, speeds.last(), speeds.step, speeds.count() - 1 - i)
