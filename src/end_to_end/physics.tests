@@ -217,7 +217,7 @@ fn tool_with_rigid_modes() -> Job {
     modes.push(job.Mode { axis, frequency_hz, damping_ratio: 0.047, stiffness_n_per_um: 1e6 })
   }
 
-  machine = Job {
+  Job {
     spindle: job.Spindle { power_limit_kw: 30, modes },
     cutter: job.Cutter { teeth: 8, diameter_mm: 12 },
     material: job.Material { tangential_n_per_mm2: 2500, radial_n_per_mm2: 600 },
@@ -225,8 +225,6 @@ fn tool_with_rigid_modes() -> Job {
     speeds_rpm: job.Speeds { from: 8000, to: 8100, step: 50 },
     depths_mm: job.Depths { from: 0.2, to: 0.6, step: 0.2 },
   }
-
-  machine
 }
 
 test "a dozen modes that are as good as rigid cost a tool none of its list" with scenarios {

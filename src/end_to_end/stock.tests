@@ -186,7 +186,7 @@ fn lone_cell_below_chart() -> Job {
     job.Mode { axis: :x, frequency_hz: 483.0, damping_ratio: 0.006, stiffness_n_per_um: 1.9 },
   ]
 
-  machine = Job {
+  Job {
     spindle: job.Spindle { power_limit_kw: 22.2, modes },
     cutter: job.Cutter { teeth: 3, diameter_mm: 25 },
     material: job.Material { tangential_n_per_mm2: 800, radial_n_per_mm2: 320 },
@@ -194,8 +194,6 @@ fn lone_cell_below_chart() -> Job {
     speeds_rpm: job.Speeds { from: 20_100, to: 20_400, step: 300 },
     depths_mm: job.Depths { from: 0.58, to: 0.58, step: 0.01 },
   }
-
-  machine
 }
 
 test "a pass that's alone amid chatter below the chart isn't given" with scenarios {
